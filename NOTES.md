@@ -1,0 +1,16 @@
+# Notes
+
+## Open questions
+- **Can a count be negative,** as a refund or a withdrawn fault would be? It's refused for now, since a total that can fall has no use for "never below what has already arrived".
+- **How much evidence is too little?** The spec doesn't say, so the caller can set it. By default a growth factor needs 3 periods with a count of 10 between them, and a period needs a count of 1 to be projected.
+- **Does a final count include reports beyond the longest delay?** Here it doesn't. They're only in their own tally, so "complete" means complete up to that delay.
+- **Should old periods fade?** Here they don't. If reporting habits change for good, the caller starts a new tracker.
+
+## What must always hold
+1. A period's observed count is exactly what was reported for it in time.
+2. Nothing that was accepted is lost or counted twice, and a refused report changes nothing.
+3. A report beyond the longest delay goes in its own tally, and changes no period and no growth factor.
+4. A projection is never below what has already arrived.
+5. A growth factor uses only periods that are old enough to have shown both of its delays in full.
+6. A period with too little evidence gets no projection.
+7. A projection is scored as it was made at the time, with no hindsight.
