@@ -5,9 +5,11 @@
 
 pub module
 
+import ./growth
 import ./triangle { Row }
 
 pub type Count = triangle.Count
+pub type GrowthFactor = growth.GrowthFactor
 
 pub data Settings {
   // Reports that take longer than this many periods are tallied separately.
@@ -52,7 +54,10 @@ pub type Tracker {
   pub readonly tally: Tally,
   // Indexed by age, so the row for `now` comes first.
   rows: List<Row>,
+  // The growth factors of the settled periods alone.
+  folded: List<GrowthFactor>,
 }
+  claim @folded.size == @settings.longest_delay
   claim @first_period <= @now
   claim @rows.size == min(@now - @first_period, @settings.longest_delay) + 1
   claim triangle.is_triangle(@rows)
@@ -65,7 +70,14 @@ pub fn Tracker.new(first_period: Int, settings: Settings) -> Tracker {
   claim result.settings == settings and result.tally == Tally {}
   claim result.observed(first_period) == 0
 
-  Tracker { settings, first_period, now: first_period, tally: Tally {}, rows: [Row {}] }
+  Tracker {
+    settings,
+    first_period,
+    now: first_period,
+    tally: Tally {},
+    rows: [Row {}],
+    folded: List.filled(settings.longest_delay, GrowthFactor {}),
+  }
 }
 
 // Returns the count that has arrived for a period, or none if it isn't in the triangle, which has
@@ -77,6 +89,14 @@ pub fn Tracker.observed(self, period: Int) -> Count? {
 
   row = try @rows.get(try @now.checked_sub(period))
   row.counts.sum()
+}
+
+// Returns a factor for each delay below the longest, which compares it with the next delay.
+pub fn Tracker.growth_factors(self) -> List<GrowthFactor> {
+  claim result.size == @settings.longest_delay
+  claim every delay, factor in result { growth.adds_rows(factor, @folded[delay], @rows, delay) }
+
+  growth.with_rows(@folded, @rows)
 }
 
 // Counts a report. Reports add up, so one that's added twice is counted twice.
@@ -168,8 +188,23 @@ pub fn Tracker.advance_to(edit self, period: Int) -> ignorable List<Settled> {
 fn Tracker.advance_once(edit self) -> Settled? {
   require @now < Int.max_value()
 
+  // A period is only folded into the factors as its longest delay ends.
+  claim if result is none {
+    @folded == old @folded
+  } else {
+    old @rows.size == @settings.longest_delay + 1 and every delay, factor in @folded {
+      growth.is_sum(
+        factor,
+        (old @folded)[delay],
+        (old @rows)[@settings.longest_delay].counts,
+        delay,
+      )
+    }
+  }
+
   settled = if @rows.size > @settings.longest_delay {
     row = @rows.remove(@settings.longest_delay)
+    growth.learn(edit @folded, row.counts)
     count = row.counts.sum()
     @tally.recent -= count
     @tally.settled += count

@@ -66,3 +66,22 @@ test "periods can be any Ints, and a gap can be any length" {
   expect tracker.tally == Tally { recent: 1, settled: 7, too_late: 2 }
   expect tracker.observed(first) is none and tracker.observed(last) == 1
 }
+
+test "a growth factor waits until its later delay has ended" {
+  var tracker = Tracker.new(0, Settings { longest_delay: 2 })
+  tracker.add(report(0, 0, 10))
+  tracker.advance_to(1)
+  tracker.add(report(0, 1, 5))
+  tracker.add(report(1, 1, 100))
+  expect tracker.growth_factors().map(factor => factor.ratio()) == [none, none]
+  tracker.advance_to(2)
+  tracker.add(report(0, 2, 3))
+  expect tracker.growth_factors().map(factor => factor.ratio()) == [1.5, none]
+
+  // Period 0 is now folded, and period 1 is still in the triangle.
+  tracker.advance_to(3)
+  expect tracker.growth_factors() == [
+    GrowthFactor { earlier: 110, later: 115, periods: 2 },
+    GrowthFactor { earlier: 15, later: 18, periods: 1 },
+  ]
+}

@@ -1,0 +1,95 @@
+// Growth factors, which say how much a period's count usually grows from one delay to the next.
+
+import ./triangle { Count, Row }
+
+// Compares the same periods at two delays. The factor itself is `later` divided by `earlier`.
+pub data GrowthFactor {
+  earlier: Count = 0,  // Their total count by the end of one delay.
+  later: Count = 0,    // Their total count by the end of the next.
+  periods: Count = 0,  // How many of them had a count above 0 at the earlier delay.
+} where earlier <= later
+
+// Returns none if there's nothing at the earlier delay to compare with.
+pub fn GrowthFactor.ratio(self) -> F64? {
+  if @earlier == 0 { none } else { F64(@later) / F64(@earlier) }
+}
+
+// Adds one period to the factors, which are indexed by their earlier delay. `counts` has just the
+// delays that have ended, and a factor is left alone unless both of its delays are among them.
+pub fn learn(edit factors: List<GrowthFactor>, counts: [Count]) {
+  proved require counts.size <= factors.size + 1
+
+  claim factors.size == old factors.size
+  claim every delay, factor in factors { is_sum(factor, (old factors)[delay], counts, delay) }
+
+  var so_far = counts.first() else return
+  for next in 1..counts.size {
+    invariant factors.size == old factors.size and so_far == counts[..next].sum()
+    invariant every delay, factor in factors {
+      if delay + 1 < next {
+        is_sum(factor, (old factors)[delay], counts, delay)
+      } else {
+        factor == (old factors)[delay]
+      }
+    }
+
+    factor = factors[next - 1]
+    factors[next - 1] = GrowthFactor {
+      earlier: factor.earlier + so_far,
+      later: factor.later + so_far + counts[next],
+      periods: factor.periods + (if so_far > 0 { 1 } else { 0 }),
+    }
+
+    so_far += counts[next]
+  }
+}
+
+// Returns the factors that come from the settled periods and the triangle together.
+pub fn with_rows(settled: [GrowthFactor], rows: [Row]) -> List<GrowthFactor> {
+  proved require triangle.is_triangle(rows), rows.size <= settled.size + 1
+
+  claim result.size == settled.size
+  claim every delay, factor in result { adds_rows(factor, settled[delay], rows, delay) }
+
+  var factors = copy settled
+  for age, row in rows {
+    invariant factors.size == settled.size
+    invariant every delay, factor in factors {
+      adds_rows(factor, settled[delay], rows[..age], delay)
+    }
+
+    // The last delay is only partly reported, and would make growth look smaller than it is.
+    learn(edit factors, row.counts[..age])
+  }
+
+  factors
+}
+
+// Whether `factor` is `before` plus one period, if that period has shown both delays.
+pub spec fn is_sum(
+  factor: GrowthFactor,
+  before: GrowthFactor,
+  counts: [Count],
+  delay: Int,
+) -> Bool {
+  if 0 <= delay and delay + 2 <= counts.size {
+    factor.earlier == before.earlier + counts[..delay + 1].sum()
+      and factor.later == before.later + counts[..delay + 2].sum()
+      and factor.periods == before.periods + (if counts[..delay + 1].sum() > 0 { 1 } else { 0 })
+  } else {
+    factor == before
+  }
+}
+
+// Whether `factor` is `before` plus just those rows for which `delay + 1` has ended.
+pub spec fn adds_rows(factor: GrowthFactor, before: GrowthFactor, rows: [Row], delay: Int) -> Bool {
+  factor.earlier == before.earlier + rows.sum(row => shown(row, delay, delay + 1))
+    and factor.later == before.later + rows.sum(row => shown(row, delay + 1, delay + 1))
+    and factor.periods == before.periods + rows.count(row => shown(row, delay, delay + 1) > 0)
+}
+
+// A row's count by the end of `delay`, or 0 if it's too young for the delay `needed` to have ended.
+pub spec fn shown(row: Row, delay: Int, needed: Int) -> Int {
+  age = row.counts.size - 1
+  if 0 <= delay <= needed < age { row.counts[..delay + 1].sum() } else { 0 }
+}
