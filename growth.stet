@@ -7,7 +7,7 @@ pub data GrowthFactor {
   earlier: Count = 0,  // Their total count by the end of one delay.
   later: Count = 0,    // Their total count by the end of the next.
   periods: Count = 0,  // How many of them had a count above 0 at the earlier delay.
-} where earlier <= later
+} where periods <= earlier <= later
 
 // Returns none if there's nothing at the earlier delay to compare with.
 pub fn GrowthFactor.ratio(self) -> F64? {
@@ -18,6 +18,7 @@ pub fn GrowthFactor.ratio(self) -> F64? {
 // delays that have ended, and a factor is left alone unless both of its delays are among them.
 pub fn learn(edit factors: List<GrowthFactor>, counts: [Count]) {
   proved require counts.size <= factors.size + 1
+  proved require every factor in factors { factor.later + counts.sum() <= Int.max_value() }
 
   claim factors.size == old factors.size
   claim every delay, factor in factors { is_sum(factor, (old factors)[delay], counts, delay) }
@@ -47,6 +48,9 @@ pub fn learn(edit factors: List<GrowthFactor>, counts: [Count]) {
 // Returns the factors that come from the settled periods and the triangle together.
 pub fn with_rows(settled: [GrowthFactor], rows: [Row]) -> List<GrowthFactor> {
   proved require triangle.is_triangle(rows), rows.size <= settled.size + 1
+  proved require every factor in settled {
+    factor.later + rows.sum(row => row.counts.sum()) <= Int.max_value()
+  }
 
   claim result.size == settled.size
   claim every delay, factor in result { adds_rows(factor, settled[delay], rows, delay) }
@@ -54,6 +58,10 @@ pub fn with_rows(settled: [GrowthFactor], rows: [Row]) -> List<GrowthFactor> {
   var factors = copy settled
   for age, row in rows {
     invariant factors.size == settled.size
+    invariant every delay, factor in factors {
+      factor.later <= settled[delay].later + rows[..age].sum(each => each.counts.sum())
+    }
+
     invariant every delay, factor in factors {
       adds_rows(factor, settled[delay], rows[..age], delay)
     }

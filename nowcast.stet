@@ -5,15 +5,25 @@
 
 pub module
 
+must only panic explicitly
+
 import ./growth
+import ./projection
 import ./triangle { Row }
+
+pub type Positive = projection.Positive
 
 pub type Count = triangle.Count
 pub type GrowthFactor = growth.GrowthFactor
+pub type Evidence = projection.Evidence
+pub type Outlook = projection.Outlook
+pub type Projection = projection.Projection
+pub type Reason = projection.Reason
 
 pub data Settings {
   // Reports that take longer than this many periods are tallied separately.
   longest_delay: Size,
+  min_evidence: Evidence = Evidence {},
 }
 
 // Says that `count` things happened in one period, and were reported in the same or a later one.
@@ -44,8 +54,6 @@ pub data Tally {
   before_start: Count = 0,  // Reported in time, but for a period before the tracker's first.
 }
 
-pub fn Tally.total(self) -> Int { @recent + @settled + @too_late + @before_start }
-
 pub type Tracker {
   pub readonly settings: Settings,
   pub readonly first_period: Int,
@@ -57,12 +65,13 @@ pub type Tracker {
   // The growth factors of the settled periods alone.
   folded: List<GrowthFactor>,
 }
-  claim @folded.size == @settings.longest_delay
   claim @first_period <= @now
   claim @rows.size == min(@now - @first_period, @settings.longest_delay) + 1
   claim triangle.is_triangle(@rows)
   claim @tally.recent == @rows.sum(row => row.counts.sum())
   claim @tally.recent + @tally.settled + @tally.too_late + @tally.before_start <= Int.max_value()
+  claim @folded.size == @settings.longest_delay
+  claim every factor in @folded { factor.later <= @tally.settled }
 
 // `first_period` is the first one for which you have every report, and it starts as `now`.
 pub fn Tracker.new(first_period: Int, settings: Settings) -> Tracker {
@@ -88,7 +97,7 @@ pub fn Tracker.observed(self, period: Int) -> Count? {
   claim (result else 0) == @count_for(period)
 
   row = try @rows.get(try @now.checked_sub(period))
-  row.counts.sum()
+  row.total()
 }
 
 // Returns a factor for each delay below the longest, which compares it with the next delay.
@@ -97,6 +106,40 @@ pub fn Tracker.growth_factors(self) -> List<GrowthFactor> {
   claim every delay, factor in result { growth.adds_rows(factor, @folded[delay], @rows, delay) }
 
   growth.with_rows(@folded, @rows)
+}
+
+// Returns the share of a final count that has usually arrived by the end of each delay, from 0 to
+// the longest, or none where there's too little evidence.
+pub fn Tracker.usual_completeness(self) -> List<F64?> {
+  @usual_shares().map(share => share.map(known => projection.fraction(known)))
+}
+
+fn Tracker.usual_shares(self) -> List<projection.Share?> {
+  projection.usual_shares(@growth_factors(), @settings.min_evidence)
+}
+
+pub data Estimate { period: Int, observed: Count, outlook: Outlook }
+
+// Returns an estimate for each period in the triangle, oldest first, so the last is for `now`.
+pub fn Tracker.estimates(self) -> List<Estimate> {
+  claim result.size == min(@now - @first_period, @settings.longest_delay) + 1
+  claim every at, estimate in result {
+    estimate.period == @now - (result.size - 1 - at) and @is_sound(estimate)
+  }
+
+  shares = @usual_shares()
+  List.filled_by(@rows.size, at => @estimate(@rows.size - 1 - at, shares))
+}
+
+fn Tracker.estimate(self, age: Size, shares: [projection.Share?]) -> Estimate {
+  proved require age < @rows.size and shares.size == @settings.longest_delay + 1
+  proved require shares == @usual_shares()
+
+  claim result.period == @now - age and @is_sound(result)
+
+  row = @rows[age]
+  outlook = projection.outlook(row, shares, @settings.min_evidence)
+  Estimate { period: @now - age, observed: row.total(), outlook }
 }
 
 // Counts a report. Reports add up, so one that's added twice is counted twice.
@@ -153,7 +196,9 @@ fn Tracker.refusal(self, report: Report) -> Refusal? {
   is_settled =
     report.happened >= @first_period and i128(@now) - report.happened > @settings.longest_delay
   if is_settled and not @is_too_late(report) { return :already_settled }
-  if report.count > Int.max_value() - @tally.total() { return :total_too_large }
+
+  total = @tally.recent + @tally.settled + @tally.too_late + @tally.before_start
+  if report.count > Int.max_value() - total { return :total_too_large }
   none
 }
 
@@ -186,7 +231,7 @@ pub fn Tracker.advance_to(edit self, period: Int) -> ignorable List<Settled> {
 }
 
 fn Tracker.advance_once(edit self) -> Settled? {
-  require @now < Int.max_value()
+  proved require @now < Int.max_value()
 
   // A period is only folded into the factors as its longest delay ends.
   claim if result is none {
@@ -205,7 +250,7 @@ fn Tracker.advance_once(edit self) -> Settled? {
   settled = if @rows.size > @settings.longest_delay {
     row = @rows.remove(@settings.longest_delay)
     growth.learn(edit @folded, row.counts)
-    count = row.counts.sum()
+    count = row.total()
     @tally.recent -= count
     @tally.settled += count
     some(Settled { period: @now - @settings.longest_delay, count })
@@ -235,4 +280,20 @@ pub spec fn Tracker.keeps_counts_of(self, before: Tracker, settled: [Settled]) -
     and every period: Int {
       period < @now - @settings.longest_delay or @count_for(period) == before.count_for(period)
     }
+}
+
+// Whether an estimate has the exact count, and any projection is at least that and has evidence.
+pub spec fn Tracker.is_sound(self, estimate: Estimate) -> Bool {
+  age = @now - estimate.period
+  least = @settings.min_evidence
+  0 <= age < @rows.size
+    and estimate.observed == @count_for(estimate.period)
+    and (if estimate.outlook is :projected(projected) {
+      projected.final >= estimate.observed
+        and projected.final == estimate.observed + projected.still_expected
+    })
+    and (estimate.outlook is :projected(_) | :withheld(:too_large))
+      == (age > 0
+        and @rows[age].counts[..age].sum() >= least.observed
+        and projection.has_history(@growth_factors(), age - 1, least))
 }

@@ -85,3 +85,109 @@ test "a growth factor waits until its later delay has ended" {
     GrowthFactor { earlier: 15, later: 18, periods: 1 },
   ]
 }
+
+// Returns a tracker whose first `periods` periods each got these counts, by delay, and settled.
+fn trained(counts: [Int], periods: Int = 3, min_evidence: Evidence = Evidence {}) -> Tracker {
+  var tracker = Tracker.new(0, Settings { longest_delay: Size(counts.size - 1), min_evidence })
+  for now in 0..periods + counts.size - 1 {
+    for delay, count in counts {
+      if 0 <= now - delay < periods { tracker.add(report(now - delay, now, count)) }
+    }
+
+    tracker.advance_to(now + 1)
+  }
+
+  tracker
+}
+
+// Reports a count for the period in progress, and ends that period.
+fn Tracker.end_period_with(edit self, count: Int) {
+  @add(report(@now, @now, count))
+  @advance_to(@now + 1)
+}
+
+fn Tracker.outlook_at_age(self, age: Int) -> Outlook { @estimates().reversed()[age].outlook }
+
+fn projected(final: Count, still_expected: Count, completeness: F64) -> Outlook {
+  :projected(Projection { final, still_expected, completeness })
+}
+
+test "recent periods are scaled up by how reports usually arrive" {
+  var tracker = trained([50, 30, 20])
+  expect tracker.usual_completeness() == [0.5, 0.8, 1.0]
+  tracker.end_period_with(100)
+  tracker.add(report(5, 6, 60))
+  tracker.end_period_with(20)
+  tracker.add(report(7, 7, 4))
+  expect tracker.estimates() == [
+    Estimate { period: 5, observed: 160, outlook: projected(200, 40, 0.8) },
+    Estimate { period: 6, observed: 20, outlook: projected(40, 20, 0.5) },
+    Estimate { period: 7, observed: 4, outlook: :withheld(:in_progress) },
+  ]
+}
+
+test "today's reports only raise a projection once they pass what was expected" {
+  var tracker = trained([50, 30, 20])
+  tracker.end_period_with(100)
+  tracker.add(report(5, 6, 50))
+  expect tracker.outlook_at_age(1) == projected(200, 50, 0.75)
+  tracker.add(report(5, 6, 250))
+  expect tracker.outlook_at_age(1) == projected(500, 100, 0.8)
+}
+
+test "each kind of evidence is needed, and just enough of it will do" {
+  (least, expected) = each(
+    (Evidence { periods: 3, count: 150, observed: 10 }, projected(20, 10, 0.5)),
+    (Evidence { periods: 4, count: 150, observed: 10 }, Outlook.withheld(:too_little_history)),
+    (Evidence { periods: 3, count: 151, observed: 10 }, Outlook.withheld(:too_little_history)),
+    (Evidence { periods: 3, count: 150, observed: 11 }, Outlook.withheld(:too_few_reports)),
+  )
+
+  var tracker = trained([50, 50], min_evidence: least)
+  tracker.end_period_with(10)
+  expect tracker.outlook_at_age(1) == expected
+}
+
+test "empty periods aren't evidence" {
+  var tracker = trained([50, 50], periods: 2)
+  tracker.advance_to(100)
+  tracker.end_period_with(10)
+  expect tracker.outlook_at_age(1) == :withheld(:too_little_history)
+}
+
+test "a period with nothing yet isn't projected to end with nothing" {
+  var tracker = trained([50, 50])
+  tracker.end_period_with(0)
+  expect tracker.outlook_at_age(1) == :withheld(:too_few_reports)
+}
+
+test "older periods are projected even if nothing is ever reported at once" {
+  var tracker = trained([0, 60, 40])
+  expect tracker.usual_completeness() == [none, 0.6, 1.0]
+  tracker.advance_to(6)
+  tracker.add(report(5, 6, 30))
+  tracker.advance_to(7)
+  expect tracker.outlook_at_age(2) == projected(50, 20, 0.6)
+}
+
+test "small growth isn't rounded away at each delay, and a half rounds up" {
+  var tracker = trained([10, 1, 1, 1, 1, 1])
+  tracker.end_period_with(3)
+  expect tracker.outlook_at_age(1) is :projected(Projection { final: 5, .. })
+}
+
+test "a count too large for a float keeps all of its digits" {
+  var tracker = trained([50, 50])
+  tracker.end_period_with((1 << 60) + 1)
+  expect tracker.outlook_at_age(1) == projected((1 << 61) + 2, (1 << 60) + 1, 0.5)
+}
+
+test "a projection that's too large is withheld" {
+  var tracker = trained([50, 50])
+  tracker.end_period_with(1 << 62)
+  expect tracker.outlook_at_age(1) == :withheld(:too_large)
+
+  var steep = trained([1, 1 << 62], periods: 1, min_evidence: Evidence { periods: 1, count: 1 })
+  steep.end_period_with(1)
+  expect steep.outlook_at_age(1) == :withheld(:too_large)
+}

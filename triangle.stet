@@ -5,6 +5,12 @@ pub type Count = Int where it >= 0
 // One period's counts, indexed by delay. The last is for the delay that's still being reported.
 pub data Row { counts: List<Count> = [0] }
 
+pub fn Row.total(self) -> Count {
+  proved require @counts.sum() <= Int.max_value()
+
+  @counts.sum()
+}
+
 // Rows are indexed by age, and each has a count for every delay that it has reached.
 pub spec fn is_triangle(rows: [Row]) -> Bool {
   every age, row in rows { row.counts.size == age + 1 }

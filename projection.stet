@@ -1,0 +1,106 @@
+// Turns a period's count so far into a final count, by the chain-ladder method: multiply it by the
+// growth factor of each delay that's still to come.
+
+import ./growth { GrowthFactor }
+import ./triangle { Count, Row }
+
+pub type Positive = Int where it >= 1
+
+// The least evidence that a projection may rest on.
+pub data Evidence {
+  periods: Positive = 3,   // Each growth factor that it uses needs this many periods behind it,
+  count: Positive = 10,    // and this count between them, at its earlier delay.
+  observed: Positive = 1,  // The period itself needs this count, from delays that have ended.
+}
+
+pub data Projection {
+  final: Count,           // The observed count plus `still_expected`.
+  still_expected: Count,  // This is rounded to the nearest whole count.
+  completeness: F64,      // The share that has likely arrived, from 0 to 1, before that rounding.
+}
+
+// Why a period has no projection.
+pub type Reason =
+  | in_progress  // The period itself hasn't ended.
+  | too_little_history  // A growth factor that it needs has too little evidence.
+  | too_few_reports  // Its own count is too small to scale up.
+  | too_large  // Its final count wouldn't fit in an Int, or would be over 10^18 times its count.
+
+pub type Outlook = projected(Projection) | withheld(Reason)
+
+// A share of a final count, to 18 places. Floats would drop the low digits of a large count.
+const whole = 1_000_000_000_000_000_000
+pub type Share = Int where 0 <= it <= whole
+
+pub fn fraction(share: Share) -> F64 { F64(share) / F64(whole) }
+
+// Returns the share of a final count that has usually arrived by the end of each delay, up to and
+// including the longest. It's none if a factor from that delay on has too little evidence.
+pub fn usual_shares(factors: [GrowthFactor], least: Evidence) -> List<Share?> {
+  claim result.size == factors.size + 1 and result[factors.size] == whole
+  claim every delay, share in result { (share is not none) == has_history(factors, delay, least) }
+
+  var shares = List<Share?>.filled(factors.size + 1, none), share: Share = whole
+  shares[factors.size] = share
+  for delay, factor in reverse factors {
+    invariant shares.size == factors.size + 1 and shares[factors.size] == whole
+    invariant has_history(factors, delay, least)
+    invariant every at, each in shares { (each is not none) == (at >= delay) }
+
+    if factor.periods < least.periods or factor.earlier < least.count { break }
+
+    // Rounding down here keeps a projection that's exactly on a half from slipping below it.
+    share = share.mul_div(factor.earlier, factor.later, :floor) else never
+    shares[delay] = share
+  }
+
+  shares
+}
+
+// `shares` comes from `usual_shares`.
+pub fn outlook(row: Row, shares: [Share?], least: Evidence) -> Outlook {
+  spec open = row.counts.size - 1
+
+  proved require 0 <= open < shares.size and row.counts.sum() <= Int.max_value()
+
+  claim if result is :projected(projection) {
+    projection.final >= row.counts.sum()
+      and projection.final == row.counts.sum() + projection.still_expected
+  }
+
+  claim (result is :projected(_) | :withheld(:too_large))
+    == (open > 0
+      and shares[open - 1] is not none
+      and shares[open] is not none
+      and row.counts[..open].sum() >= least.observed)
+
+  age = row.counts.size - 1
+  if age == 0 { return :withheld(:in_progress) }
+  ended_share = shares[age - 1] else return :withheld(:too_little_history)
+  open_share = shares[age] else return :withheld(:too_little_history)
+  ended = row.counts[..age].sum()
+  if ended < least.observed { return :withheld(:too_few_reports) }
+
+  // The open delay is only partly reported. It can raise the projection, by bringing more than was
+  // expected of all of it, but it's too soon for it to lower one.
+  observed = ended + row.counts[age]
+  from_ended = scale_up(ended, ended_share) else return :withheld(:too_large)
+  from_observed = scale_up(observed, open_share) else return :withheld(:too_large)
+  final = max(from_ended, from_observed)
+  completeness = min(fraction(ended_share) * (F64(observed) / F64(ended)), fraction(open_share))
+  :projected(Projection { final, still_expected: final - observed, completeness })
+}
+
+// Returns the total that `count` is that share of, or none if it's too large.
+fn scale_up(count: Count, share: Share) -> Int? {
+  claim if result is some(total) { total >= count }
+
+  count.mul_div(whole, share, :half_up)
+}
+
+// Whether every factor from `delay` on has enough evidence.
+pub spec fn has_history(factors: [GrowthFactor], delay: Int, least: Evidence) -> Bool {
+  every at, factor in factors {
+    at < delay or (factor.periods >= least.periods and factor.earlier >= least.count)
+  }
+}
