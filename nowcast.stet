@@ -9,6 +9,7 @@ must only panic explicitly
 
 import ./growth
 import ./projection
+import ./scoring
 import ./triangle { Row }
 
 pub type Positive = projection.Positive
@@ -19,6 +20,8 @@ pub type Evidence = projection.Evidence
 pub type Outlook = projection.Outlook
 pub type Projection = projection.Projection
 pub type Reason = projection.Reason
+pub type Forecast = scoring.Forecast
+pub type Score = scoring.Score
 
 pub data Settings {
   // Reports that take longer than this many periods are tallied separately.
@@ -60,6 +63,8 @@ pub type Tracker {
   // The period in progress. Reporting has ended for all of the periods before it.
   pub readonly now: Int,
   pub readonly tally: Tally,
+  // How earlier projections held up, indexed by the delay that had just ended when they were made.
+  pub readonly scores: List<Score>,
   // Indexed by age, so the row for `now` comes first.
   rows: List<Row>,
   // The growth factors of the settled periods alone.
@@ -70,7 +75,7 @@ pub type Tracker {
   claim triangle.is_triangle(@rows)
   claim @tally.recent == @rows.sum(row => row.counts.sum())
   claim @tally.recent + @tally.settled + @tally.too_late + @tally.before_start <= Int.max_value()
-  claim @folded.size == @settings.longest_delay
+  claim @folded.size == @settings.longest_delay and @scores.size == @settings.longest_delay
   claim every factor in @folded { factor.later <= @tally.settled }
 
 // `first_period` is the first one for which you have every report, and it starts as `now`.
@@ -84,6 +89,7 @@ pub fn Tracker.new(first_period: Int, settings: Settings) -> Tracker {
     first_period,
     now: first_period,
     tally: Tally {},
+    scores: List.filled(settings.longest_delay, Score {}),
     rows: [Row {}],
     folded: List.filled(settings.longest_delay, GrowthFactor {}),
   }
@@ -203,7 +209,7 @@ fn Tracker.refusal(self, report: Report) -> Refusal? {
 }
 
 // A period that can get no more reports, and has left the triangle.
-pub data Settled { period: Int, count: Count }
+pub data Settled { period: Int, count: Count, forecasts: List<Forecast> }
 
 // Makes `period` the one in progress, which says that reporting has ended for those before it. It
 // does nothing if the tracker is already there, or past it.
@@ -222,8 +228,9 @@ pub fn Tracker.advance_to(edit self, period: Int) -> ignorable List<Settled> {
     // Once the triangle is full and has only zeros, each further step would leave it the same.
     if @tally.recent == 0 and @rows.size > @settings.longest_delay {
       @now = period
-    } else if @advance_once() is some(oldest) and oldest.count > 0 {
-      settled.push(oldest)
+    } else {
+      if @advance_once() is some(oldest) and oldest.count > 0 { settled.push(oldest) }
+      @record_forecasts()
     }
   }
 
@@ -251,9 +258,10 @@ fn Tracker.advance_once(edit self) -> Settled? {
     row = @rows.remove(@settings.longest_delay)
     growth.learn(edit @folded, row.counts)
     count = row.total()
+    scoring.record(edit @scores, row.forecasts, count)
     @tally.recent -= count
     @tally.settled += count
-    some(Settled { period: @now - @settings.longest_delay, count })
+    some(Settled { period: @now - @settings.longest_delay, count, forecasts: row.forecasts })
   } else {
     none
   }
@@ -261,6 +269,20 @@ fn Tracker.advance_once(edit self) -> Settled? {
   triangle.open_period(edit @rows)
   @now += 1
   settled
+}
+
+// Notes each projection as it stands at the start of a period, so that it can be scored later.
+fn Tracker.record_forecasts(edit self) {
+  claim identical(self, Tracker { ..old self, rows: @rows })
+  claim every age, row in @rows { row.counts == (old @rows)[age].counts }
+
+  shares = @usual_shares()
+  for age in 1..@rows.size {
+    edit row = @rows[age]
+    if projection.outlook(row, shares, @settings.min_evidence) is :projected(made) {
+      row.forecasts.push(Forecast { delay: age - 1, observed: row.total(), projected: made.final })
+    }
+  }
 }
 
 // The count for a period in the triangle, and 0 for any other.

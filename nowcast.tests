@@ -191,3 +191,41 @@ test "a projection that's too large is withheld" {
   steep.end_period_with(1)
   expect steep.outlook_at_age(1) == :withheld(:too_large)
 }
+
+test "projections are scored as they were made, once their periods settle" {
+  var tracker = trained([50, 50])
+  expect tracker.scores == [Score {}] and tracker.scores[0].error() is none
+
+  // This one is projected to reach 200, and reaches 150.
+  tracker.end_period_with(100)
+  tracker.add(report(4, 5, 50))
+  expect tracker.scores == [Score {}]
+
+  // The factor is then 450 / 250, so this one is projected to reach 180. It reaches 250.
+  tracker.add(report(5, 5, 100))
+  expect tracker.advance_to(6) == [
+    Settled {
+      period: 4,
+      count: 150,
+      forecasts: [Forecast { delay: 0, observed: 100, projected: 200 }],
+    },
+  ]
+
+  tracker.add(report(5, 6, 150))
+  tracker.advance_to(7)
+  score = tracker.scores[0]
+  expect score == Score { periods: 2, observed: 200, projected: 380, final: 400, missed_by: 120 }
+  expect score.error() == 0.3 and score.bias() == -0.05 and score.error_without_projecting() == 0.5
+}
+
+test "scores hold projections that add up to more than an Int" {
+  var tracker = trained([1, 999_999], periods: 10)
+  for _ in 0..2 {
+    tracker.add(report(tracker.now, tracker.now, 9_000_000_000_000))
+    tracker.advance_to(tracker.now + 1)
+    tracker.add(report(tracker.now - 1, tracker.now, 4_000_000_000_000_000_000))
+  }
+
+  tracker.advance_to(100)
+  expect tracker.scores[0].projected > Int.max_value()
+}

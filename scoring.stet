@@ -1,0 +1,48 @@
+// Compares earlier projections with the final counts.
+
+import ./triangle { Count }
+
+// What was projected for a period as one of its delays ended.
+pub data Forecast { delay: Size, observed: Count, projected: Count }
+
+// How the projections that were made at one delay held up, over all settled periods. The sums are
+// i128s because projections, unlike counts, can add up to more than an Int holds.
+pub data Score {
+  periods: Size = 0,    // How many periods had a projection at this delay.
+  observed: i128 = 0,   // Their total count at the time.
+  projected: i128 = 0,  // The total that was projected for them.
+  final: i128 = 0,      // The total that they ended with.
+  missed_by: i128 = 0,  // The sum of the projections' errors, whether over or under.
+}
+
+// Returns how far off the projections were, as a share of the final counts. Like the next two, it's
+// none until a projection has been scored.
+pub fn Score.error(self) -> F64? { @share_of_final(F64(@missed_by)) }
+
+// Like `error`, but projections that were too high (positive) cancel those that were too low.
+pub fn Score.bias(self) -> F64? { @share_of_final(F64(@projected) - F64(@final)) }
+
+// Returns what `error` would have been if the observed counts had been taken as final.
+pub fn Score.error_without_projecting(self) -> F64? {
+  @share_of_final(F64(@final) - F64(@observed))
+}
+
+fn Score.share_of_final(self, amount: F64) -> F64? {
+  if @final == 0 { none } else { amount / F64(@final) }
+}
+
+// Adds a settled period's forecasts to the scores, which are indexed by delay.
+pub fn record(edit scores: List<Score>, forecasts: [Forecast], final: Count) {
+  proved require every forecast in forecasts { forecast.delay < scores.size }
+
+  claim scores.size == old scores.size
+
+  for forecast in forecasts {
+    edit score = scores[forecast.delay]
+    score.periods += 1
+    score.observed += forecast.observed
+    score.projected += forecast.projected
+    score.final += final
+    score.missed_by += (forecast.projected - final).abs()
+  }
+}
