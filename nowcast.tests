@@ -187,6 +187,11 @@ test "a projection that's too large is withheld" {
   tracker.end_period_with(1 << 62)
   expect tracker.outlook_at_age(1) == :withheld(:too_large)
 
+  var sudden = trained([50, 25, 25])
+  sudden.end_period_with(1)
+  sudden.add(report(5, 6, 7 << 60))
+  expect sudden.outlook_at_age(1) == :withheld(:too_large)
+
   var steep = trained([1, 1 << 62], periods: 1, min_evidence: Evidence { periods: 1, count: 1 })
   steep.end_period_with(1)
   expect steep.outlook_at_age(1) == :withheld(:too_large)

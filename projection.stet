@@ -62,6 +62,7 @@ pub fn outlook(row: Row, shares: [Share?], least: Evidence) -> Outlook {
   spec open = row.counts.size - 1
 
   proved require 0 <= open < shares.size and row.counts.sum() <= Int.max_value()
+  proved require open == 0 or shares[open - 1] is none or shares[open] is not none
 
   claim if result is :projected(projection) {
     projection.final >= row.counts.sum()
@@ -77,7 +78,7 @@ pub fn outlook(row: Row, shares: [Share?], least: Evidence) -> Outlook {
   age = row.counts.size - 1
   if age == 0 { return :withheld(:in_progress) }
   ended_share = shares[age - 1] else return :withheld(:too_little_history)
-  open_share = shares[age] else return :withheld(:too_little_history)
+  open_share = shares[age] else never
   ended = row.counts[..age].sum()
   if ended < least.observed { return :withheld(:too_few_reports) }
 
