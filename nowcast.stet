@@ -237,6 +237,29 @@ pub fn Tracker.advance_to(edit self, period: Int) -> ignorable List<Settled> {
   settled
 }
 
+// Adds reports as if each had come in when it says it did, and ends by advancing to `now`. They can
+// be in any order. This makes and scores the projections that would have been made along the way,
+// so it's also a backtest. If any report is refused, nothing changes.
+//
+// Returns the periods that this settles, as `advance_to` does.
+pub fn Tracker.replay(edit self, reports: [Report], now: Int) -> ignorable List<Settled>
+    fails Refused {
+  claim if fails { identical(self, old self) } else { @now == max(old @now, now) }
+
+  var draft = copy self, settled = List<Settled>()
+  for report in reports.sorted_by(each => each.reported) {
+    invariant @now <= draft.now <= max(@now, now)
+
+    // A report from after `now` doesn't move the clock, so `add` refuses it.
+    settled.append(draft.advance_to(min(report.reported, now)))
+    draft.add(report)
+  }
+
+  settled.append(draft.advance_to(now))
+  self = draft
+  settled
+}
+
 fn Tracker.advance_once(edit self) -> Settled? {
   proved require @now < Int.max_value()
 

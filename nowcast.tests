@@ -1,3 +1,5 @@
+import random
+
 fn report(happened: Int, reported: Int, count: Int) -> Report {
   Report { happened, reported, count }
 }
@@ -233,4 +235,35 @@ test "scores hold projections that add up to more than an Int" {
 
   tracker.advance_to(100)
   expect tracker.scores[0].projected > Int.max_value()
+}
+
+test "replaying shuffled reports is the same as having added them as they came" (seed: u64) {
+  var rng = random.new(seed), reports = List<Report>(), settled = List<Settled>()
+  var live = Tracker.new(0, Settings { longest_delay: 3 })
+  var replayed = copy live
+  for now in 0..20 {
+    for _ in 0..rng.below(8) {
+      next = report(now - rng.below(5), now, rng.below(30))
+      live.add(next)
+      reports.push(next)
+    }
+
+    settled.append(live.advance_to(now + 1))
+  }
+
+  rng.shuffle(edit reports)
+  expect replayed.replay(reports, now: 20) == settled
+  expect replayed == live
+}
+
+test "a replay with one bad report changes nothing" {
+  var tracker = trained([50, 50])
+  before = copy tracker
+  mistyped = report(5, 5000, 1)
+  expect tracker.replay([report(4, 4, 9), mistyped, report(4, 5, 9)], now: 6) fails Refused {
+    report: mistyped,
+    reason: :in_the_future,
+  }
+
+  expect tracker == before
 }
