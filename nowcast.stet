@@ -12,10 +12,9 @@ import ./projection
 import ./scoring
 import ./triangle { Row }
 
-pub type Positive = projection.Positive
-
 pub type Count = triangle.Count
 pub type GrowthFactor = growth.GrowthFactor
+pub type Positive = projection.Positive
 pub type Evidence = projection.Evidence
 pub type Outlook = projection.Outlook
 pub type Projection = projection.Projection
@@ -57,6 +56,8 @@ pub data Tally {
   before_start: Count = 0,  // Reported in time, but for a period before the tracker's first.
 }
 
+pub spec fn Tally.total(self) -> Int { @recent + @settled + @too_late + @before_start }
+
 pub type Tracker {
   pub readonly settings: Settings,
   pub readonly first_period: Int,
@@ -74,7 +75,7 @@ pub type Tracker {
   claim @rows.size == min(@now - @first_period, @settings.longest_delay) + 1
   claim triangle.is_triangle(@rows)
   claim @tally.recent == @rows.sum(row => row.counts.sum())
-  claim @tally.recent + @tally.settled + @tally.too_late + @tally.before_start <= Int.max_value()
+  claim @tally.total() <= Int.max_value()
   claim @folded.size == @settings.longest_delay and @scores.size == @settings.longest_delay
   claim every factor in @folded { factor.later <= @tally.settled }
 
@@ -156,7 +157,12 @@ pub fn Tracker.add(edit self, report: Report) fails Refused {
 
   claim fails == ((old self).refusal(report) is not none)
   claim if fails { identical(self, old self) }
-  claim @now == old @now and @first_period == old @first_period and @settings == old @settings
+
+  // A sound report for the period in progress is always accepted, while there's room for its count.
+  claim if report.happened <= report.reported and report.reported == @now and report.count >= 0 {
+    succeeds or (old @tally).total() + report.count > Int.max_value()
+  }
+
   claim if succeeds {
     @tally.too_late == old @tally.too_late + (if is_late { report.count } else { 0 })
       and @tally.before_start == old @tally.before_start + (if is_early { report.count } else { 0 })
@@ -175,6 +181,16 @@ pub fn Tracker.add(edit self, report: Report) fails Refused {
   }
 
   claim is_counted or identical(self, Tracker { ..old self, tally: @tally })
+  claim identical(self, Tracker { ..old self, tally: @tally, rows: @rows })
+
+  // It goes under its own delay, which is what the growth factors are learned from.
+  claim if succeeds and is_counted {
+    every age, row in @rows {
+      every delay, count in row.counts {
+        count == (old @rows)[age].counts[delay] + report.count_at(@now - age, delay)
+      }
+    }
+  }
 
   if @refusal(report) is some(reason) { fail Refused { report, reason } }
   if @is_too_late(report) {
@@ -306,6 +322,11 @@ fn Tracker.record_forecasts(edit self) {
       row.forecasts.push(Forecast { delay: age - 1, observed: row.total(), projected: made.final })
     }
   }
+}
+
+// What a report adds to one period at one delay.
+pub spec fn Report.count_at(self, period: Int, delay: Int) -> Int {
+  if @happened == period and @reported == period + delay { @count } else { 0 }
 }
 
 // The count for a period in the triangle, and 0 for any other.
