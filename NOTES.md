@@ -14,3 +14,12 @@
 5. A growth factor uses only periods that are old enough to have shown both of its delays in full.
 6. A period with too little evidence gets no projection.
 7. A projection is scored as it was made at the time, with no hindsight.
+
+## Other rules
+- Reports made in the period in progress are observed at once. They raise a projection only if they pass what was expected of that whole period, and never lower it.
+- A projection is worked out from shares with 18 decimal places, and rounded once to a whole count, with a half going up. Its completeness comes from before the rounding, so it can be under 1 when nothing more is expected.
+- A projection that wouldn't fit in an Int, or that's over 10^18 times the count, is withheld as `too_large`.
+- A period counts as evidence for a factor only if it had a count above 0 at the factor's earlier delay. Its later reports are in the factor either way.
+- The projection that's scored is the one at the moment a delay ends. A backdated report changes later projections and the final count, but not projections already made.
+- A report that's both beyond the longest delay and from before the first period is tallied as too late.
+- Advancing to a period that has already been reached does nothing.
