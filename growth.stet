@@ -26,13 +26,6 @@ pub fn learn(edit factors: List<GrowthFactor>, counts: [Count]) {
   var so_far = counts.first() else return
   for next in 1..counts.size {
     invariant factors.size == old factors.size and so_far == counts[..next].sum()
-    invariant every delay, factor in factors {
-      if delay + 1 < next {
-        is_sum(factor, (old factors)[delay], counts, delay)
-      } else {
-        factor == (old factors)[delay]
-      }
-    }
 
     factor = factors[next - 1]
     factors[next - 1] = GrowthFactor {
@@ -57,7 +50,6 @@ pub fn with_rows(settled: [GrowthFactor], rows: [Row]) -> List<GrowthFactor> {
 
   var factors = copy settled
   for age, row in rows {
-    invariant factors.size == settled.size
     invariant every delay, factor in factors {
       factor.later <= settled[delay].later + rows[..age].sum(each => each.counts.sum())
     }

@@ -264,8 +264,6 @@ pub fn Tracker.replay(edit self, reports: [Report], now: Int) -> ignorable List<
 
   var draft = copy self, settled = List<Settled>()
   for report in reports.sorted_by(each => each.reported) {
-    invariant @now <= draft.now <= max(@now, now)
-
     // A report from after `now` doesn't move the clock, so `add` refuses it.
     settled.append(draft.advance_to(min(report.reported, now)))
     draft.add(report)

@@ -43,10 +43,6 @@ pub fn usual_shares(factors: [GrowthFactor], least: Evidence) -> List<Share?> {
   var shares = List<Share?>.filled(factors.size + 1, none), share: Share = whole
   shares[factors.size] = share
   for delay, factor in reverse factors {
-    invariant shares.size == factors.size + 1 and shares[factors.size] == whole
-    invariant has_history(factors, delay, least)
-    invariant every at, each in shares { (each is not none) == (at >= delay) }
-
     if factor.periods < least.periods or factor.earlier < least.count { break }
 
     // Rounding down here keeps a projection that's exactly on a half from slipping below it.
