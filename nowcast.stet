@@ -234,6 +234,7 @@ pub data Settled { period: Int, count: Count, forecasts: List<Forecast> }
 pub fn Tracker.advance_to(edit self, period: Int) -> ignorable List<Settled> {
   claim @now == max(old @now, period)
   claim @keeps_counts_of(old self, result)
+  claim terminates
 
   var settled = List<Settled>()
   while @now < period {
