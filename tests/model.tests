@@ -2,16 +2,15 @@
 // and projects with exact fractions.
 import big { Integer }
 import nowcast {
-  Estimate, Evidence, Forecast, GrowthFactor, Outlook, Projection, Report, Score, Settings, Settled,
-  Tally, Tracker,
+  Estimate, Evidence, Forecast, GrowthFactor, Outlook, Projection, Refusal, Refused, Report, Score,
+  Settings, Settled, Tally, Tracker,
 }
 import random
 
 // `added` is the period that was in progress when the report was added.
 data Entry { report: Report, added: Int }
 
-// Its first period is 0.
-data Model { longest: Int, least: Evidence, now: Int = 0, entries: List<Entry> = [] }
+data Model { first: Int, longest: Int, least: Evidence, now: Int, entries: List<Entry> = [] }
 
 fn delay_of(report: Report) -> Int { report.reported - report.happened }
 
@@ -23,26 +22,40 @@ fn Model.count_by(self, period: Int, delay: Int) -> Int {
   @total(report => report.happened == period and delay_of(report) <= delay)
 }
 
-fn Model.is_settled(self, period: Int) -> Bool { 0 <= period and period + @longest < @now }
+fn Model.is_settled(self, period: Int) -> Bool { @first <= period and period + @longest < @now }
 
-fn Model.accepts(self, report: Report) -> Bool {
-  report.count >= 0
-    and report.happened <= report.reported <= @now
-    and (delay_of(report) > @longest or not @is_settled(report.happened))
+fn Model.refusal(self, report: Report) -> Refusal? {
+  if report.count < 0 { return :negative_count }
+  if delay_of(report) < 0 { return :reported_too_soon }
+  if report.reported > @now { return :in_the_future }
+  if delay_of(report) <= @longest and @is_settled(report.happened) { return :already_settled }
+  if @total(_ => true).checked_add(report.count) is none { return :total_too_large }
+  none
+}
+
+// Returns the periods that this settles, even those whose count is 0.
+fn Model.advance_to(edit self, target: Int) -> List<Settled> {
+  before = @now
+  @now = max(before, target)
+  List
+    .filled_by(@now - before, step => before + step - @longest)
+    .filter(period => period >= @first)
+    .map(period => @settled(period))
 }
 
 fn Model.tally(self) -> Tally {
   in_time = Model { ..self, entries: @entries.filter(entry => delay_of(entry.report) <= @longest) }
   Tally {
-    recent: in_time.total(report => report.happened >= 0 and not @is_settled(report.happened)),
+    recent: in_time.total(report => report.happened >= @first and not @is_settled(report.happened)),
     settled: in_time.total(report => @is_settled(report.happened)),
     too_late: @total(report => delay_of(report) > @longest),
-    before_start: in_time.total(report => report.happened < 0),
+    before_start: in_time.total(report => report.happened < @first),
   }
 }
 
 fn Model.factor(self, delay: Int) -> GrowthFactor {
-  old_enough = List.filled_by(@now, period => period).filter(period => period + delay + 1 < @now)
+  old_enough =
+    List.filled_by(@now - @first, step => @first + step).filter(period => period + delay + 1 < @now)
   GrowthFactor {
     earlier: old_enough.sum(period => @count_by(period, delay)),
     later: old_enough.sum(period => @count_by(period, delay + 1)),
@@ -118,49 +131,139 @@ fn agree(actual: Outlook, expected: Outlook) -> Bool {
   }
 }
 
-type Longest = Int where 0 <= it <= 4
-type Least = Int where 1 <= it <= 3
+fn Model.new(first: Int, longest: Int, least: [Least; 3]) -> Model {
+  evidence = Evidence { periods: least[0], count: least[1] * least[1], observed: least[2] }
+  Model { first, longest, least: evidence, now: first }
+}
+
+fn Model.new_tracker(self) -> Tracker {
+  Tracker.new(@first, Settings { longest_delay: @longest, min_evidence: @least })
+}
+
+// Most are for today. The rest are backdated, or have something wrong with them.
+fn Model.draw_report(self, edit rng: random.Rng, count: Int) -> Report {
+  reported = @now + (if rng.below(5) == 0 { 1 - rng.below(5) } else { 0 })
+  delay = if rng.below(8) == 0 {
+    rng.below(max(9, @longest + 5)) - 1
+  } else {
+    rng.below(@longest + 1)
+  }
+
+  Report { happened: reported - delay, reported, count }
+}
+
+fn add_to_both(edit tracker: Tracker, edit model: Model, report: Report) {
+  if model.refusal(report) is some(reason) {
+    expect tracker.add(report) fails Refused { report, reason }
+  } else {
+    tracker.add(report)
+    model.entries.push(Entry { report, added: model.now })
+  }
+}
+
+fn expect_same_counts(tracker: Tracker, model: Model) {
+  expect tracker.now == model.now and tracker.tally == model.tally()
+  expect tracker.growth_factors() == List.filled_by(model.longest, delay => model.factor(delay))
+  estimates = tracker.estimates()
+  oldest = max(model.first, model.now - model.longest)
+  expect estimates.size == model.now - oldest + 1
+  for at, estimate in estimates {
+    expect estimate.period == oldest + at
+    expect estimate.observed == model.count_by(estimate.period, model.longest)
+  }
+}
+
+fn expect_same(tracker: Tracker, model: Model, history: [Settled]) {
+  expect_same_counts(tracker, model)
+  expect tracker.scores == List.filled_by(model.longest, delay => score_of(history, delay))
+  for estimate in tracker.estimates() {
+    expect agree(estimate.outlook, model.outlook(estimate.period))
+  }
+}
 
 // The steps come from a seed, since a generated list is seldom busy enough to reach a projection.
-test "the tracker agrees with the model" (seed: u64, longest: Longest, least: [Least; 3]) {
-  min_evidence = Evidence { periods: least[0], count: least[1] * least[1], observed: least[2] }
-  var tracker = Tracker.new(0, Settings { longest_delay: longest, min_evidence })
-  var model = Model { longest, least: min_evidence }, history = List<Settled>()
+fn compare_steps(take start: Model, seed: u64, steps: Int, largest_count: Int) {
+  var tracker = start.new_tracker(), model = start, history = List<Settled>()
   var rng = random.new(seed)
-  for _ in 0..100 {
+  for _ in 0..steps {
     if rng.below(5) == 0 {
-      before = model.now
-      target = before + (if rng.below(12) == 0 { rng.below(14) - 2 } else { 1 })
-      model.now = max(before, target)
-      settled = List
-        .filled_by(model.now - before, step => before + step - longest)
-        .filter(period => period >= 0)
-        .map(period => model.settled(period))
+      target = model.now + (if rng.below(12) == 0 { rng.below(14) - 2 } else { 1 })
+      settled = model.advance_to(target)
       expect tracker.advance_to(target) == settled.filter(period => period.count > 0)
       history.append(settled)
     } else {
-      // Most are for today. The rest are backdated, or have something wrong with them.
-      reported = model.now + (if rng.below(5) == 0 { 1 - rng.below(5) } else { 0 })
-      delay = if rng.below(8) == 0 { rng.below(9) - 1 } else { rng.below(longest + 1) }
-      report = Report { happened: reported - delay, reported, count: rng.below(12) - 1 }
-      if model.accepts(report) {
-        tracker.add(report)
-        model.entries.push(Entry { report, added: model.now })
-      } else {
-        expect tracker.add(report) fails nowcast.Refused { .. }
-      }
+      count = rng.between(-1, largest_count)
+      add_to_both(edit tracker, edit model, model.draw_report(edit rng, count))
     }
 
-    expect tracker.now == model.now and tracker.tally == model.tally()
-    expect tracker.growth_factors() == List.filled_by(longest, delay => model.factor(delay))
-    expect tracker.scores == List.filled_by(longest, delay => score_of(history, delay))
-    estimates = tracker.estimates()
-    oldest = max(0, model.now - longest)
-    expect estimates.size == model.now - oldest + 1
-    for at, estimate in estimates {
-      expect estimate.period == oldest + at
-      expect estimate.observed == model.count_by(estimate.period, longest)
-      expect agree(estimate.outlook, model.outlook(estimate.period))
+    expect_same(tracker, model, history)
+  }
+}
+
+// This leaves room for the model's own arithmetic. nowcast.tests tries the very ends.
+type First = Int where Int.min_value() + 100 <= it <= Int.max_value() - 10_000
+type Longest = Int where 0 <= it <= 4
+type Least = Int where 1 <= it <= 3
+
+test "the tracker agrees with the model" (
+  seed: u64,
+  first: First,
+  longest: Longest,
+  least: [Least; 3],
+) {
+  compare_steps(Model.new(first, longest, least), seed, steps: 100, largest_count: 10)
+}
+
+type LongerDelay = Int where 5 <= it <= 12
+
+test "it agrees for longer delays and larger counts" (
+  seed: u64,
+  first: First,
+  longest: LongerDelay,
+  least: [Least; 3],
+) {
+  set_time_limit(120s)
+  compare_steps(Model.new(first, longest, least), seed, steps: 150, largest_count: 100_000)
+}
+
+// Batches overlap, so some reports are backdated, and some batches end before the tracker's `now`.
+test "replaying batches agrees with the model" (
+  seed: u64,
+  first: First,
+  longest: Longest,
+  least: [Least; 3],
+) {
+  var model = Model.new(first, longest, least), history = List<Settled>()
+  var tracker = model.new_tracker(), rng = random.new(seed)
+  for _ in 0..8 {
+    now = model.now + rng.between(-1, 6)
+    var batch = List<Report>()
+    for _ in 0..rng.below(20) {
+      then = Model { ..model, now: rng.between(model.now, max(model.now, now)) }
+      report = then.draw_report(edit rng, rng.between(-1, 100_000))
+      if then.refusal(report) is none or rng.below(30) == 0 { batch.push(report) }
     }
+
+    var after = copy model, settled = List<Settled>(), refused: Refused? = none
+    for report in batch.sorted_by(each => each.reported) {
+      settled.append(after.advance_to(min(report.reported, now)))
+      if after.refusal(report) is some(reason) {
+        refused = Refused { report, reason }
+        break
+      }
+
+      after.entries.push(Entry { report, added: after.now })
+    }
+
+    if refused is some(Refused { report, reason }) {
+      expect tracker.replay(batch, now) fails Refused { report, reason }
+    } else {
+      settled.append(after.advance_to(now))
+      expect tracker.replay(batch, now) == settled.filter(period => period.count > 0)
+      history.append(settled)
+      model = after
+    }
+
+    expect_same(tracker, model, history)
   }
 }
