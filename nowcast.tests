@@ -199,6 +199,19 @@ test "a projection that's too large is withheld" {
   expect steep.outlook_at_age(1) == :withheld(:too_large)
 }
 
+test "the steepest growth and the largest count that fit are still projected" {
+  least = Evidence { periods: 1, count: 1 }
+  growth = Int(10).pow(18)
+  var steep = trained([1, growth - 1], periods: 1, min_evidence: least)
+  steep.end_period_with(1)
+  expect steep.outlook_at_age(1) == projected(growth, growth - 1, 1e-18)
+
+  half = Int.max_value() / 2
+  var large = trained([50, 50])
+  large.end_period_with(half)
+  expect large.outlook_at_age(1) == projected(2 * half, half, 0.5)
+}
+
 test "projections are scored as they were made, once their periods settle" {
   var tracker = trained([50, 50])
   expect tracker.scores == [Score {}] and tracker.scores[0].error() is none

@@ -2,8 +2,8 @@
 // and projects with exact fractions.
 import big { Integer }
 import nowcast {
-  Estimate, Evidence, Forecast, GrowthFactor, Outlook, Projection, Refusal, Refused, Report, Score,
-  Settings, Settled, Tally, Tracker,
+  Estimate, Evidence, Forecast, GrowthFactor, Outlook, Projection, Reason, Refusal, Refused, Report,
+  Score, Settings, Settled, Tally, Tracker,
 }
 import random
 
@@ -63,26 +63,42 @@ fn Model.factor(self, delay: Int) -> GrowthFactor {
   }
 }
 
-fn Model.outlook(self, period: Int) -> Outlook {
-  if period == @now { return :withheld(:in_progress) }
+// The factors that are still to come once `delay` has ended.
+fn Model.factors_from(self, delay: Int) -> List<GrowthFactor> {
+  List.filled_by(@longest - delay, step => @factor(delay + step))
+}
+
+fn Model.missing_evidence(self, period: Int) -> Reason? {
+  if period == @now { return :in_progress }
   ended = @now - period - 1
-  factors = List.filled_by(@longest - ended, step => @factor(ended + step))
+  factors = @factors_from(ended)
   if factors.any(factor => factor.periods < @least.periods or factor.earlier < @least.count) {
-    return :withheld(:too_little_history)
+    return :too_little_history
   }
 
-  if @count_by(period, ended) < @least.observed { return :withheld(:too_few_reports) }
+  if @count_by(period, ended) < @least.observed { :too_few_reports } else { none }
+}
 
-  // Grow the count a delay at a time, as a fraction, and never let it be under what has arrived.
+// Returns a period's projected final count, as the top and bottom of an exact fraction.
+fn Model.exact_final(self, period: Int) -> (Integer, Integer) {
+  // Grow the count a delay at a time, and never let it be under what has arrived.
+  ended = @now - period - 1
   observed = @count_by(period, @longest)
   var top = Integer.from_int(@count_by(period, ended)), bottom = Integer.from_int(1)
-  for factor in factors {
+  for factor in @factors_from(ended) {
     top = top.mul_int(factor.later)
     bottom = bottom.mul_int(factor.earlier)
     if top.compare(bottom.mul_int(observed)) < 0 { top = bottom.mul_int(observed) }
   }
 
-  final = top.div_rounded(bottom, :half_up)?.to_int() else panic("the counts are small")
+  (top, bottom)
+}
+
+fn Model.outlook(self, period: Int) -> Outlook {
+  if @missing_evidence(period) is some(reason) { return :withheld(reason) }
+  observed = @count_by(period, @longest)
+  (top, bottom) = @exact_final(period)
+  final = top.div_rounded(bottom, :half_up)?.to_int() else return :withheld(:too_large)
   completeness = bottom.mul_int(observed).divide_to_float(top) else panic("top is above 0")
   :projected(Projection { final, still_expected: final - observed, completeness })
 }
@@ -265,5 +281,63 @@ test "replaying batches agrees with the model" (
     }
 
     expect_same(tracker, model, history)
+  }
+}
+
+// Shares have 18 places, and each factor can take up to one unit off the last. Returns the most
+// that this can raise a period's projection to, or none if it may then be too large to give.
+fn Model.highest_final(self, period: Int) -> Int? {
+  var highest = 0
+  for delay in @now - period - 1..=@now - period {
+    factors = @factors_from(delay)
+    var earlier = Integer.from_int(1), later = Integer.from_int(1)
+    for factor in factors {
+      earlier = earlier.mul_int(factor.earlier)
+      later = later.mul_int(factor.later)
+    }
+
+    whole = Int(10).pow(18)
+    lowest_share = earlier.mul_int(whole).sub(later.mul_int(factors.size))
+    if lowest_share.sign() <= 0 { return none }
+    scaled = later.mul_int(whole).mul_int(@count_by(period, delay))
+    highest = max(highest, try scaled.div_rounded(lowest_share, :half_up)?.to_int())
+  }
+
+  highest
+}
+
+fn Model.allows(self, estimate: Estimate) -> Bool {
+  match (estimate.outlook, @outlook(estimate.period)) {
+    (:projected(actual), :projected(exact)) => exact.final
+        <= actual.final
+        <= (@highest_final(estimate.period) else Int.max_value())
+      and actual.still_expected == actual.final - estimate.observed
+      and 0.0 <= actual.completeness <= 1.0
+    (:withheld(:too_large), :projected(_)) => @highest_final(estimate.period) is none
+    (actual, exact) => actual == exact
+  }
+}
+
+// These reach steep growth, projections that don't fit and a total that would overflow.
+test "with counts of any size, a projection is off by no more than its shares' rounding" (
+  seed: u64,
+  first: First,
+  longest: Longest,
+  least: [Least; 3],
+) {
+  var model = Model.new(first, longest, least)
+  var tracker = model.new_tracker(), rng = random.new(seed)
+  most_bits = rng.between(20, 63)
+  for _ in 0..100 {
+    if rng.below(5) == 0 {
+      model.now += 1
+      tracker.advance_to(model.now)
+    } else {
+      count = Int(rng.next() >> (64 - rng.between(1, most_bits)))
+      add_to_both(edit tracker, edit model, model.draw_report(edit rng, count))
+    }
+
+    expect_same_counts(tracker, model)
+    for estimate in tracker.estimates() { expect model.allows(estimate) }
   }
 }
