@@ -118,6 +118,12 @@ pub fn Tracker.growth_factors(self) -> List<GrowthFactor> {
 // Returns the share of a final count that has usually arrived by the end of each delay, from 0 to
 // the longest, or none where there's too little evidence.
 pub fn Tracker.usual_completeness(self) -> List<F64?> {
+  claim result.size == @settings.longest_delay + 1
+  claim every delay, share in result {
+    (share is not none) == projection.has_history(@growth_factors(), delay, @settings.min_evidence)
+      and (if share is some(known) { 0.0 <= known <= 1.0 })
+  }
+
   @usual_shares().map(share => share.map(known => projection.fraction(known)))
 }
 
@@ -356,7 +362,16 @@ pub spec fn Tracker.is_sound(self, estimate: Estimate) -> Bool {
     and (if estimate.outlook is :projected(projected) {
       projected.final >= estimate.observed
         and projected.final == estimate.observed + projected.still_expected
+        and 0.0 <= projected.completeness <= 1.0
     })
+    and projection.is_outlook(
+      estimate.outlook,
+      age,
+      @rows[age].counts[..age].sum(),
+      estimate.observed,
+      @growth_factors(),
+      least,
+    )
     and (estimate.outlook is :projected(_) | :withheld(:too_large))
       == (age > 0
         and @rows[age].counts[..age].sum() >= least.observed

@@ -1,6 +1,8 @@
 // Turns a period's count so far into a final count, by the chain-ladder method: multiply it by the
 // growth factor of each delay that's still to come.
 
+part proofs/projection
+
 import ./growth { GrowthFactor }
 import ./triangle { Count, Row }
 
@@ -32,21 +34,35 @@ pub type Outlook = projected(Projection) | withheld(Reason)
 const whole = 1_000_000_000_000_000_000
 pub type Share = Int where 0 <= it <= whole
 
-pub fn fraction(share: Share) -> F64 { F64(share) / F64(whole) }
+pub fn fraction(share: Share) -> F64 {
+  claim 0.0 <= result <= 1.0
+
+  F64(share) / F64(whole)
+}
 
 // Returns the share of a final count that has usually arrived by the end of each delay, up to and
 // including the longest. It's none if a factor from that delay on has too little evidence.
 pub fn usual_shares(factors: [GrowthFactor], least: Evidence) -> List<Share?> {
   claim result.size == factors.size + 1 and result[factors.size] == whole
   claim every delay, share in result { (share is not none) == has_history(factors, delay, least) }
+  claim every delay, share in result {
+    if share is some(known) { known == share_by(factors, delay) }
+  }
 
   var shares = List<Share?>.filled(factors.size + 1, none), share: Share = whole
   shares[factors.size] = share
   for delay, factor in reverse factors {
+    invariant share == share_by(factors, delay)
+    invariant every at, each in shares {
+      if each is some(known) { known == share_by(factors, at) }
+    }
+
     if factor.periods < least.periods or factor.earlier < least.count { break }
 
     // Rounding down here keeps a projection that's exactly on a half from slipping below it.
+    spec next = share
     share = share.mul_div(factor.earlier, factor.later, :floor) else never
+    proof is_quotient(share, next * factor.earlier, factor.later)
     shares[delay] = share
   }
 
@@ -65,6 +81,15 @@ pub fn outlook(row: Row, shares: [Share?], least: Evidence) -> Outlook {
       and projection.final == row.counts.sum() + projection.still_expected
   }
 
+  claim if result is :projected(projection) { 0.0 <= projection.completeness <= 1.0 }
+  claim if result is :projected(_) | :withheld(:too_large) {
+    shares[open - 1] is some(ended_share)
+      and shares[open] is some(open_share)
+      and is_scaled(result, row.counts[..open].sum(), ended_share, row.counts.sum(), open_share)
+  }
+
+  claim (result is :withheld(:in_progress)) == (open == 0)
+  claim (result is :withheld(:too_little_history)) == (open > 0 and shares[open - 1] is none)
   claim (result is :projected(_) | :withheld(:too_large))
     == (open > 0
       and shares[open - 1] is not none
@@ -90,7 +115,8 @@ pub fn outlook(row: Row, shares: [Share?], least: Evidence) -> Outlook {
 
 // Returns the total that `count` is that share of, or none if it's too large.
 fn scale_up(count: Count, share: Share) -> Int? {
-  claim if result is some(total) { total >= count }
+  claim if result is some(total) { total >= count and total == scaled(count, share) }
+  claim (result is not none) == fits(count, share)
 
   count.mul_div(whole, share, :half_up)
 }
@@ -100,4 +126,54 @@ pub spec fn has_history(factors: [GrowthFactor], delay: Int, least: Evidence) ->
   every at, factor in factors {
     at < delay or (factor.periods >= least.periods and factor.earlier >= least.count)
   }
+}
+
+// The share of a final count that has usually arrived by the end of `delay`, to 18 places.
+pub spec fn share_by(factors: [GrowthFactor], delay: Int) -> Int {
+  decreases factors.size - delay
+  claim 0 <= result <= whole
+
+  factor = factors.get(delay) else return whole
+  if factor.later == 0 { 0 } else { share_by(factors, delay + 1) * factor.earlier / factor.later }
+}
+
+// The total that `count` is that share of, to the nearest whole number, with a half going up.
+pub spec fn scaled(count: Int, share: Int) -> Int {
+  if share <= 0 { 0 } else { (2 * count * whole + share) / (2 * share) }
+}
+
+pub spec fn fits(count: Int, share: Int) -> Bool {
+  share > 0 and scaled(count, share) <= Int.max_value()
+}
+
+// Whether an outlook is the larger of two counts scaled up, or is withheld because one doesn't fit.
+pub spec fn is_scaled(
+  outlook: Outlook,
+  ended: Int,
+  ended_share: Int,
+  observed: Int,
+  open_share: Int,
+) -> Bool {
+  if fits(ended, ended_share) and fits(observed, open_share) {
+    outlook is :projected(made)
+      and made.final == max(scaled(ended, ended_share), scaled(observed, open_share))
+  } else {
+    outlook is :withheld(:too_large)
+  }
+}
+
+// Whether an outlook is the right one for a period of this age. `ended` is its count from the
+// delays that have ended, and `observed` is all of its count.
+pub spec fn is_outlook(
+  outlook: Outlook,
+  age: Int,
+  ended: Int,
+  observed: Int,
+  factors: [GrowthFactor],
+  least: Evidence,
+) -> Bool {
+  if age == 0 { return outlook is :withheld(:in_progress) }
+  if not has_history(factors, age - 1, least) { return outlook is :withheld(:too_little_history) }
+  if ended < least.observed { return outlook is :withheld(:too_few_reports) }
+  is_scaled(outlook, ended, share_by(factors, age - 1), observed, share_by(factors, age))
 }
