@@ -177,3 +177,45 @@ pub spec fn is_outlook(
   if ended < least.observed { return outlook is :withheld(:too_few_reports) }
   is_scaled(outlook, ended, share_by(factors, age - 1), observed, share_by(factors, age))
 }
+
+// The chain-ladder growth from the end of `delay` on is exactly `later_product / earlier_product`.
+pub spec fn earlier_product(factors: [GrowthFactor], delay: Int) -> Int {
+  decreases factors.size - delay
+  claim result >= 0
+
+  factor = factors.get(delay) else return 1
+  factor.earlier * earlier_product(factors, delay + 1)
+}
+
+pub spec fn later_product(factors: [GrowthFactor], delay: Int) -> Int {
+  decreases factors.size - delay
+  claim result >= 0
+
+  factor = factors.get(delay) else return 1
+  factor.later * later_product(factors, delay + 1)
+}
+
+// Rounding the shares does no harm at everyday sizes. A count that's expected to grow at most
+// `growth` times isn't too large, and is scaled up to within 1 of what exact fractions would give.
+pub proof fn is_near_exact(
+  factors: [GrowthFactor],
+  least: Evidence,
+  delay: Size,
+  count: Positive,
+  growth: Positive,
+) {
+  spec earlier = earlier_product(factors, delay)
+  spec later = later_product(factors, delay)
+
+  require delay <= factors.size, factors.size > 0, has_history(factors, delay, least)
+  require later <= growth * earlier,
+    count * growth * growth * factors.size <= 100_000_000_000_000_000
+
+  claim fits(count, share_by(factors, delay))
+  claim earlier > 0
+    and (scaled(count, share_by(factors, delay)) * earlier - count * later).abs() <= earlier
+
+  share_is_near_exact(factors, least, delay)
+  mul_monotonic(factors.size - delay, factors.size, later)
+  scaled_is_near_exact(count, share_by(factors, delay), earlier, later, factors.size, growth)
+}

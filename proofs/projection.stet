@@ -6,3 +6,86 @@ proof fn is_quotient(quotient: Int, top: Int, bottom: Int) {
 
   claim quotient == top / bottom
 }
+
+// A share is never over the exact one, and each factor takes at most one unit off it.
+proof fn share_is_near_exact(factors: [GrowthFactor], least: Evidence, delay: Int) {
+  spec share = share_by(factors, delay)
+  spec earlier = earlier_product(factors, delay)
+  spec later = later_product(factors, delay)
+
+  require 0 <= delay <= factors.size, has_history(factors, delay, least)
+  decreases factors.size - delay
+
+  claim earlier > 0 and later > 0
+  claim share * later <= whole * earlier <= (share + factors.size - delay) * later
+
+  if delay < factors.size {
+    share_is_near_exact(factors, least, delay + 1)
+    one_more_factor(
+      share_by(factors, delay + 1),
+      earlier_product(factors, delay + 1),
+      later_product(factors, delay + 1),
+      factors.size - delay - 1,
+      factors[delay],
+    )
+  }
+}
+
+proof fn one_more_factor(share: Int, earlier: Int, later: Int, lost: Int, factor: GrowthFactor) {
+  spec next = share * factor.earlier / factor.later
+
+  require share >= 0, earlier > 0, later > 0, lost >= 0, factor.earlier > 0
+  require share * later <= whole * earlier <= (share + lost) * later
+
+  claim next * (factor.later * later) <= whole * (factor.earlier * earlier)
+  claim whole * (factor.earlier * earlier) <= (next + lost + 1) * (factor.later * later)
+
+  mul_monotonic(next * factor.later, share * factor.earlier, later)
+  mul_monotonic(share * later, whole * earlier, factor.earlier)
+  mul_monotonic(whole * earlier, (share + lost) * later, factor.earlier)
+  mul_monotonic(factor.earlier, factor.later, lost)
+  mul_monotonic((share + lost) * factor.earlier, (next + lost + 1) * factor.later, later)
+}
+
+proof fn scaled_is_near_exact(
+  count: Int,
+  share: Int,
+  earlier: Int,
+  later: Int,
+  lost: Int,
+  growth: Int,
+) {
+  spec total = scaled(count, share)
+
+  require count > 0, share >= 0, earlier > 0, later > 0, lost > 0, growth > 0
+  require share * later <= whole * earlier <= (share + lost) * later
+  require later <= growth * earlier, count * growth * growth * lost <= whole / 10
+
+  claim fits(count, share)
+  claim (total * earlier - count * later).abs() <= earlier
+
+  // The share is so large that what it lost adds under a half to the total.
+  mul_monotonic(later, growth * earlier, share + lost)
+  prove whole <= (share + lost) * growth
+  mul_monotonic(1, count * growth, growth * lost)
+  prove 2 * (count * growth * lost) * growth <= share * growth
+  prove 2 * count * growth * lost <= share
+  mul_monotonic(later, growth * earlier, 2 * count * lost)
+  mul_monotonic(2 * count * growth * lost, share, earlier)
+  prove 2 * count * lost * later <= share * earlier
+
+  // Rounding to a whole count moves it by at most another half.
+  prove share > 0 and 2 * count * whole - share <= 2 * total * share <= 2 * count * whole + share
+  mul_monotonic(2 * total * share, 2 * count * whole + share, earlier)
+  mul_monotonic(whole * earlier, (share + lost) * later, count)
+  prove total * earlier * share <= (count * later + earlier) * share
+  prove total * earlier <= count * later + earlier
+  mul_monotonic(2 * count * whole - share, 2 * total * share, earlier)
+  mul_monotonic(share * later, whole * earlier, count)
+  prove (count * later - earlier) * share <= total * earlier * share
+  prove count * later - earlier <= total * earlier
+
+  mul_monotonic(later, growth * earlier, count)
+  prove total <= count * growth + 1
+  mul_monotonic(1, growth * lost, count * growth)
+}
