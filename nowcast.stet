@@ -8,6 +8,7 @@ pub module
 must only panic explicitly
 
 import ./growth
+import ./history { Entry }
 import ./projection
 import ./scoring
 import ./triangle { Row }
@@ -70,6 +71,8 @@ pub type Tracker {
   rows: List<Row>,
   // The growth factors of the settled periods alone.
   folded: List<GrowthFactor>,
+  // Every report that was accepted, in order. Only proofs have this, so it takes no time or memory.
+  accepted: ProofOnly<List<Entry>>,
 }
   claim @first_period <= @now
   claim @rows.size == min(@now - @first_period, @settings.longest_delay) + 1
@@ -78,12 +81,20 @@ pub type Tracker {
   claim @tally.total() <= Int.max_value()
   claim @folded.size == @settings.longest_delay and @scores.size == @settings.longest_delay
   claim every factor in @folded { factor.later <= @tally.settled }
+  claim history.is_well_formed(@accepted, @now)
+  claim history.fills(@accepted, @rows, @now)
+  claim @tally.recent == history.total_by(@accepted, @oldest(), @now + 1, @settings.longest_delay)
+  claim @tally.settled
+    == history.total_by(@accepted, @first_period, @oldest(), @settings.longest_delay)
+  claim @tally.too_late == history.too_late(@accepted, @settings.longest_delay)
+  claim @tally.before_start
+    == history.before_start(@accepted, @first_period, @settings.longest_delay)
 
 // `first_period` is the first one for which you have every report, and it starts as `now`.
 pub fn Tracker.new(first_period: Int, settings: Settings) -> Tracker {
   claim result.now == first_period and result.first_period == first_period
   claim result.settings == settings and result.tally == Tally {}
-  claim result.observed(first_period) == 0
+  claim result.observed(first_period) == 0 and result.accepted == []
 
   Tracker {
     settings,
@@ -93,6 +104,7 @@ pub fn Tracker.new(first_period: Int, settings: Settings) -> Tracker {
     scores: List.filled(settings.longest_delay, Score {}),
     rows: [Row {}],
     folded: List.filled(settings.longest_delay, GrowthFactor {}),
+    accepted: proof_only([]),
   }
 }
 
@@ -102,6 +114,11 @@ pub fn Tracker.observed(self, period: Int) -> Count? {
   claim (result is not none)
     == (max(@first_period, @now - @settings.longest_delay) <= period <= @now)
   claim (result else 0) == @count_for(period)
+  claim if result is some(count) { count == @reported_for(period) }
+
+  prove if 0 <= @now - period < @rows.size { @count_for(period) == @reported_for(period) } by {
+    history.row_is_exact(@accepted, @rows, @now, @now - period, @settings.longest_delay)
+  }
 
   row = try @rows.get(try @now.checked_sub(period))
   row.total()
@@ -150,6 +167,7 @@ fn Tracker.estimate(self, age: Size, shares: [projection.Share?]) -> Estimate {
 
   claim result.period == @now - age and @is_sound(result)
 
+  proof history.row_is_exact(@accepted, @rows, @now, age, @settings.longest_delay)
   row = @rows[age]
   outlook = projection.outlook(row, shares, @settings.min_evidence)
   Estimate { period: @now - age, observed: row.total(), outlook }
@@ -162,7 +180,10 @@ pub fn Tracker.add(edit self, report: Report) fails Refused {
   spec is_counted = not is_late and not is_early
 
   claim fails == ((old self).refusal(report) is not none)
+  claim succeeds
+    == ((old self).allows(report) and (old @tally).total() + report.count <= Int.max_value())
   claim if fails { identical(self, old self) }
+  claim if succeeds { @accepted == old @accepted + [Entry { report, added: @now }] }
 
   // A sound report for the period in progress is always accepted, while there's room for its count.
   claim if report.happened <= report.reported and report.reported == @now and report.count >= 0 {
@@ -186,8 +207,8 @@ pub fn Tracker.add(edit self, report: Report) fails Refused {
     period == report.happened or @observed(period) == (old self).observed(period)
   }
 
-  claim is_counted or identical(self, Tracker { ..old self, tally: @tally })
-  claim identical(self, Tracker { ..old self, tally: @tally, rows: @rows })
+  claim is_counted or identical(self, Tracker { ..old self, tally: @tally, accepted: @accepted })
+  claim identical(self, Tracker { ..old self, tally: @tally, rows: @rows, accepted: @accepted })
 
   // It goes under its own delay, which is what the growth factors are learned from.
   claim if succeeds and is_counted {
@@ -208,6 +229,8 @@ pub fn Tracker.add(edit self, report: Report) fails Refused {
     @rows[@now - report.happened].counts[report.reported - report.happened] += report.count
     @tally.recent += report.count
   }
+
+  @accepted = proof_only(@accepted + [Entry { report, added: @now }])
 }
 
 fn Tracker.is_too_late(self, report: Report) -> Bool {
@@ -239,17 +262,20 @@ pub data Settled { period: Int, count: Count, forecasts: List<Forecast> }
 // Returns the periods that this settles, oldest first, apart from those whose count is 0.
 pub fn Tracker.advance_to(edit self, period: Int) -> ignorable List<Settled> {
   claim @now == max(old @now, period)
+  claim @accepted == old @accepted
   claim @keeps_counts_of(old self, result)
   claim terminates
 
   var settled = List<Settled>()
   while @now < period {
     invariant old @now <= @now <= max(old @now, period)
+    invariant @accepted == old @accepted
     invariant @keeps_counts_of(old self, settled)
     decreases period - @now
 
     // Once the triangle is full and has only zeros, each further step would leave it the same.
     if @tally.recent == 0 and @rows.size > @settings.longest_delay {
+      proof history.stays_empty(@accepted, @now, @oldest(), @settings.longest_delay)
       @now = period
     } else {
       if @advance_once() is some(oldest) and oldest.count > 0 { settled.push(oldest) }
@@ -284,6 +310,8 @@ pub fn Tracker.replay(edit self, reports: [Report], now: Int) -> ignorable List<
 fn Tracker.advance_once(edit self) -> Settled? {
   proved require @now < Int.max_value()
 
+  claim @now == old @now + 1 and @accepted == old @accepted
+
   // A period is only folded into the factors as its longest delay ends.
   claim if result is none {
     @folded == old @folded
@@ -298,7 +326,25 @@ fn Tracker.advance_once(edit self) -> Settled? {
     }
   }
 
+  proof history.future_is_empty(@accepted, @now)
   settled = if @rows.size > @settings.longest_delay {
+    proof history.row_is_exact(
+      @accepted, @rows, @now, @settings.longest_delay, @settings.longest_delay,
+    )
+    proof history.total_splits(
+      @accepted,
+      @first_period,
+      @oldest(),
+      @oldest() + 1,
+      @settings.longest_delay,
+    )
+    proof history.total_splits(
+      @accepted,
+      @oldest(),
+      @oldest() + 1,
+      @now + 1,
+      @settings.longest_delay,
+    )
     row = @rows.remove(@settings.longest_delay)
     growth.learn(edit @folded, row.counts)
     count = row.total()
@@ -327,6 +373,24 @@ fn Tracker.record_forecasts(edit self) {
       row.forecasts.push(Forecast { delay: age - 1, observed: row.total(), projected: made.final })
     }
   }
+}
+
+pub spec fn Report.delay(self) -> Int { @reported - @happened }
+
+// The oldest period in the triangle. Those from `first_period` up to it are settled.
+pub spec fn Tracker.oldest(self) -> Int { max(@first_period, @now - @settings.longest_delay) }
+
+// The sum of the reports that were accepted for a period, apart from those that were too late.
+pub spec fn Tracker.reported_for(self, period: Int) -> Int {
+  history.count_by(@accepted, period, @settings.longest_delay)
+}
+
+// Whether a report makes sense, has been made by now, and leaves the settled periods as they are.
+pub spec fn Tracker.allows(self, report: Report) -> Bool {
+  report.count >= 0
+    and report.happened <= report.reported <= @now
+    and (report.delay() > @settings.longest_delay
+      or not (@first_period <= report.happened < @oldest()))
 }
 
 // What a report adds to one period at one delay.
@@ -359,6 +423,7 @@ pub spec fn Tracker.is_sound(self, estimate: Estimate) -> Bool {
   least = @settings.min_evidence
   0 <= age < @rows.size
     and estimate.observed == @count_for(estimate.period)
+    and estimate.observed == @reported_for(estimate.period)
     and (if estimate.outlook is :projected(projected) {
       projected.final >= estimate.observed
         and projected.final == estimate.observed + projected.still_expected

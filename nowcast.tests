@@ -4,6 +4,13 @@ fn report(happened: Int, reported: Int, count: Int) -> Report {
   Report { happened, reported, count }
 }
 
+// A Tracker has a field that's only for proofs, so it has no `==`. This returns all of the others,
+// and stops compiling if one is added.
+fn Tracker.state(self) -> (Settings, Int, Int, Tally, List<Score>, List<Row>, List<GrowthFactor>) {
+  Tracker { settings, first_period, now, tally, scores, rows, folded, accepted: _ } = self
+  (settings, first_period, now, tally, scores, rows, folded)
+}
+
 test "a period's reports add up, in whatever order they come" {
   var tracker = Tracker.new(10, Settings { longest_delay: 2 })
   tracker.add(report(10, 10, 5))
@@ -44,9 +51,9 @@ test "a refused report changes nothing" {
     (report(0, 3, Int.max_value()), Refusal.total_too_large),
   )
 
-  before = copy tracker
+  before = tracker.state()
   expect tracker.add(bad) fails Refused { report: bad, reason }
-  expect tracker == before
+  expect tracker.state() == before
 }
 
 expect "{Refused { report: report(3, 2, 1), reason: :reported_too_soon }}"
@@ -266,17 +273,17 @@ test "replaying shuffled reports is the same as having added them as they came" 
 
   rng.shuffle(edit reports)
   expect replayed.replay(reports, now: 20) == settled
-  expect replayed == live
+  expect replayed.state() == live.state()
 }
 
 test "a replay with one bad report changes nothing" {
   var tracker = trained([50, 50])
-  before = copy tracker
+  before = tracker.state()
   mistyped = report(5, 5000, 1)
   expect tracker.replay([report(4, 4, 9), mistyped, report(4, 5, 9)], now: 6) fails Refused {
     report: mistyped,
     reason: :in_the_future,
   }
 
-  expect tracker == before
+  expect tracker.state() == before
 }
