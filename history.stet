@@ -3,7 +3,8 @@
 
 part proofs/history
 
-import ./nowcast { Report }
+import ./growth { GrowthFactor }
+import ./nowcast { Report, Settled }
 import ./triangle { Row }
 
 // `added` is the period that was in progress when the report was accepted.
@@ -52,4 +53,41 @@ pub spec fn fills(entries: [Entry], rows: [Row], now: Int) -> Bool {
   every age, row in rows {
     every delay, count in row.counts { count == count_at(entries, now - age, delay) }
   }
+}
+
+// How many of the periods in `from..to` had a count above 0 by the end of this delay.
+pub spec fn periods_by(entries: [Entry], from: Int, to: Int, delay: Int) -> Int {
+  range_list(from, to).count(period => count_by(entries, period, delay) > 0)
+}
+
+// Whether the factor for a delay comes from all of the periods in `from..to`, and from no others.
+pub spec fn is_learned(
+  factor: GrowthFactor,
+  entries: [Entry],
+  from: Int,
+  to: Int,
+  delay: Int,
+) -> Bool {
+  factor.earlier == total_by(entries, from, to, delay)
+    and factor.later == total_by(entries, from, to, delay + 1)
+    and factor.periods == periods_by(entries, from, to, delay)
+}
+
+// Whether `settled` has each period in `from..to` whose count is above 0, once and in order.
+pub spec fn lists_settled(
+  settled: [Settled],
+  entries: [Entry],
+  from: Int,
+  to: Int,
+  longest: Int,
+) -> Bool {
+  (every each in settled {
+    from <= each.period < to
+      and each.count > 0
+      and each.count == count_by(entries, each.period, longest)
+  })
+    and (every at in 1..settled.size { settled[at - 1].period < settled[at].period })
+    and every period in from..to {
+      count_by(entries, period, longest) == 0 or any each in settled { each.period == period }
+    }
 }

@@ -7,6 +7,8 @@ pub module
 
 must only panic explicitly
 
+part proofs/nowcast
+
 import ./growth
 import ./history { Entry }
 import ./projection
@@ -83,6 +85,9 @@ pub type Tracker {
   claim every factor in @folded { factor.later <= @tally.settled }
   claim history.is_well_formed(@accepted, @now)
   claim history.fills(@accepted, @rows, @now)
+  claim every delay, factor in @folded {
+    history.is_learned(factor, @accepted, @first_period, @oldest(), delay)
+  }
   claim @tally.recent == history.total_by(@accepted, @oldest(), @now + 1, @settings.longest_delay)
   claim @tally.settled
     == history.total_by(@accepted, @first_period, @oldest(), @settings.longest_delay)
@@ -128,6 +133,21 @@ pub fn Tracker.observed(self, period: Int) -> Count? {
 pub fn Tracker.growth_factors(self) -> List<GrowthFactor> {
   claim result.size == @settings.longest_delay
   claim every delay, factor in result { growth.adds_rows(factor, @folded[delay], @rows, delay) }
+
+  // A period is used from when its delay `delay + 1` has ended, whether or not it's been folded.
+  claim every delay, factor in result {
+    history.is_learned(factor, @accepted, @first_period, @now - delay - 1, delay)
+  } by {
+    history.rows_complete_factor(
+      factor,
+      @folded[delay],
+      @accepted,
+      @rows,
+      @first_period,
+      @now,
+      delay,
+    )
+  }
 
   growth.with_rows(@folded, @rows)
 }
@@ -220,6 +240,13 @@ pub fn Tracker.add(edit self, report: Report) fails Refused {
   }
 
   if @refusal(report) is some(reason) { fail Refused { report, reason } }
+  proof history.keeps_settled(
+    @accepted,
+    Entry { report, added: @now },
+    @first_period,
+    @oldest(),
+    @settings.longest_delay,
+  )
   if @is_too_late(report) {
     @tally.too_late += report.count
   } else if report.happened < @first_period {
@@ -264,18 +291,40 @@ pub fn Tracker.advance_to(edit self, period: Int) -> ignorable List<Settled> {
   claim @now == max(old @now, period)
   claim @accepted == old @accepted
   claim @keeps_counts_of(old self, result)
+  claim history.lists_settled(
+    result,
+    @accepted,
+    (old self).oldest(),
+    @oldest(),
+    @settings.longest_delay,
+  )
   claim terminates
 
   var settled = List<Settled>()
   while @now < period {
     invariant old @now <= @now <= max(old @now, period)
     invariant @accepted == old @accepted
-    invariant @keeps_counts_of(old self, settled)
+    invariant @settings == old @settings and @first_period == old @first_period
+    invariant @tally.settled == old @tally.settled + settled.sum(each => each.count)
+    invariant history.lists_settled(
+      settled,
+      @accepted,
+      (old self).oldest(),
+      @oldest(),
+      @settings.longest_delay,
+    )
     decreases period - @now
 
     // Once the triangle is full and has only zeros, each further step would leave it the same.
     if @tally.recent == 0 and @rows.size > @settings.longest_delay {
       proof history.stays_empty(@accepted, @now, @oldest(), @settings.longest_delay)
+      proof history.empty_periods_teach_nothing(
+        @accepted,
+        @first_period,
+        @oldest(),
+        period - @settings.longest_delay,
+        @settings.longest_delay,
+      )
       @now = period
     } else {
       if @advance_once() is some(oldest) and oldest.count > 0 { settled.push(oldest) }
@@ -283,6 +332,7 @@ pub fn Tracker.advance_to(edit self, period: Int) -> ignorable List<Settled> {
     }
   }
 
+  proof same_reports_keep_counts(self, old self, settled)
   settled
 }
 
@@ -311,6 +361,16 @@ fn Tracker.advance_once(edit self) -> Settled? {
   proved require @now < Int.max_value()
 
   claim @now == old @now + 1 and @accepted == old @accepted
+
+  claim @settings == old @settings and @first_period == old @first_period
+  claim if result is some(oldest) {
+    oldest.period == (old self).oldest()
+      and @oldest() == oldest.period + 1
+      and oldest.count == @reported_for(oldest.period)
+      and @tally.settled == old @tally.settled + oldest.count
+  } else {
+    @oldest() == (old self).oldest() and @tally.settled == old @tally.settled
+  }
 
   // A period is only folded into the factors as its longest delay ends.
   claim if result is none {
@@ -347,6 +407,12 @@ fn Tracker.advance_once(edit self) -> Settled? {
     )
     row = @rows.remove(@settings.longest_delay)
     growth.learn(edit @folded, row.counts)
+    prove every delay, factor in @folded {
+      history.is_learned(factor, @accepted, @first_period, @oldest() + 1, delay)
+    } by {
+      history.one_more_period(@accepted, @first_period, @oldest(), delay)
+    }
+
     count = row.total()
     scoring.record(edit @scores, row.forecasts, count)
     @tally.recent -= count

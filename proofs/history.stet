@@ -54,11 +54,118 @@ pub proof fn row_is_exact(entries: [Entry], rows: [Row], now: Int, age: Int, lon
   prove count_by(entries, now - age, age) == count_by(entries, now - age, longest)
 }
 
+// Whether nothing was reported in time for the periods from `from` on.
+pub spec fn is_empty_from(entries: [Entry], from: Int, longest: Int) -> Bool {
+  every entry in entries {
+    entry.report.happened < from or entry.report.delay() > longest or entry.report.count == 0
+  }
+}
+
 // If a total is 0, so is each part of it.
 pub proof fn stays_empty(entries: [Entry], now: Int, from: Int, longest: Int) {
   require is_well_formed(entries, now), total_by(entries, from, now + 1, longest) == 0
 
-  claim every entry in entries {
-    entry.report.happened < from or entry.report.delay() > longest or entry.report.count == 0
+  claim is_empty_from(entries, from, longest)
+}
+
+pub proof fn one_more_period(entries: [Entry], from: Int, to: Int, delay: Int) {
+  require from <= to
+
+  claim total_by(entries, from, to + 1, delay)
+    == total_by(entries, from, to, delay) + count_by(entries, to, delay)
+  claim total_by(entries, from, to + 1, delay + 1)
+    == total_by(entries, from, to, delay + 1) + count_by(entries, to, delay + 1)
+  claim periods_by(entries, from, to + 1, delay)
+    == periods_by(entries, from, to, delay) + (if count_by(entries, to, delay) > 0 { 1 } else { 0 })
+
+  total_splits(entries, from, to, to + 1, delay)
+  total_splits(entries, from, to, to + 1, delay + 1)
+}
+
+// A report that's too late, or for another period, changes nothing about those in `from..to`.
+pub proof fn keeps_settled(entries: [Entry], entry: Entry, from: Int, to: Int, longest: Int) {
+  require entry.report.delay() > longest or not (from <= entry.report.happened < to)
+
+  claim every delay in 0..=longest {
+    total_by(entries + [entry], from, to, delay) == total_by(entries, from, to, delay)
   }
+
+  claim every delay in 0..=longest {
+    periods_by(entries + [entry], from, to, delay) == periods_by(entries, from, to, delay)
+  } by {
+    count_same(
+      range_list(from, to),
+      period => count_by(entries + [entry], period, delay) > 0,
+      period => count_by(entries, period, delay) > 0,
+    )
+  }
+}
+
+pub proof fn empty_periods_teach_nothing(
+  entries: [Entry],
+  first: Int,
+  from: Int,
+  to: Int,
+  longest: Int,
+) {
+  require first <= from <= to, is_empty_from(entries, from, longest)
+  decreases to - from
+
+  claim every delay in 0..=longest {
+    total_by(entries, first, to, delay) == total_by(entries, first, from, delay)
+      and periods_by(entries, first, to, delay) == periods_by(entries, first, from, delay)
+  } by {
+    if from < to {
+      empty_periods_teach_nothing(entries, first, from, to - 1, longest)
+      one_more_period(entries, first, to - 1, delay)
+      prove count_by(entries, to - 1, delay) == 0
+    }
+  }
+}
+
+// The rows younger than `ages` that have shown both delays are the periods from the oldest of them
+// to the last one whose delay `delay + 1` has ended.
+proof fn rows_add_up(entries: [Entry], rows: [Row], first: Int, now: Int, delay: Int, ages: Int) {
+  spec young = rows[..ages]
+  spec to = now - delay - 1
+  spec from = min(now - ages + 1, to)
+
+  require is_well_formed(entries, now), triangle.is_triangle(rows), fills(entries, rows, now)
+  require 0 <= ages <= rows.size, delay >= 0, first <= now - ages + 1
+  decreases ages
+
+  claim young.sum(row => growth.shown(row, delay, delay + 1))
+    == total_by(entries, first, to, delay) - total_by(entries, first, from, delay)
+  claim young.sum(row => growth.shown(row, delay + 1, delay + 1))
+    == total_by(entries, first, to, delay + 1) - total_by(entries, first, from, delay + 1)
+  claim young.count(row => growth.shown(row, delay, delay + 1) > 0)
+    == periods_by(entries, first, to, delay) - periods_by(entries, first, from, delay)
+
+  if ages > 0 {
+    rows_add_up(entries, rows, first, now, delay, ages - 1)
+    row_is_exact(entries, rows, now, ages - 1, ages - 1)
+    one_more_period(entries, first, now - ages + 1, delay)
+  }
+}
+
+// The settled periods and the rows together are all of the periods that are old enough.
+pub proof fn rows_complete_factor(
+  factor: GrowthFactor,
+  folded: GrowthFactor,
+  entries: [Entry],
+  rows: [Row],
+  first: Int,
+  now: Int,
+  delay: Int,
+) {
+  spec oldest = now - rows.size + 1
+
+  require is_well_formed(entries, now), triangle.is_triangle(rows), fills(entries, rows, now)
+  require delay >= 0, first <= oldest, oldest == first or delay + 1 < rows.size
+  require is_learned(folded, entries, first, oldest, delay),
+    growth.adds_rows(factor, folded, rows, delay)
+
+  claim is_learned(factor, entries, first, now - delay - 1, delay)
+
+  rows_add_up(entries, rows, first, now, delay, rows.size)
 }
