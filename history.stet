@@ -91,3 +91,8 @@ pub spec fn lists_settled(
       count_by(entries, period, longest) == 0 or any each in settled { each.period == period }
     }
 }
+
+// The entries for reports that are each added as soon as they're made, starting in `now`.
+pub spec fn as_if_live(reports: [Report], now: Int) -> [Entry] {
+  reports.map(report => Entry { report, added: max(now, report.reported) })
+}

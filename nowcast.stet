@@ -201,7 +201,8 @@ pub fn Tracker.add(edit self, report: Report) fails Refused {
 
   claim fails == ((old self).refusal(report) is not none)
   claim succeeds
-    == ((old self).allows(report) and (old @tally).total() + report.count <= Int.max_value())
+    == ((old self).allows(report, old @now)
+      and (old @tally).total() + report.count <= Int.max_value())
   claim if fails { identical(self, old self) }
   claim if succeeds { @accepted == old @accepted + [Entry { report, added: @now }] }
 
@@ -343,18 +344,99 @@ pub fn Tracker.advance_to(edit self, period: Int) -> ignorable List<Settled> {
 // Returns the periods that this settles, as `advance_to` does.
 pub fn Tracker.replay(edit self, reports: [Report], now: Int) -> ignorable List<Settled>
     fails Refused {
-  claim if fails { identical(self, old self) } else { @now == max(old @now, now) }
+  spec longest = old @settings.longest_delay
+  spec last = max(old @now, now)
 
-  var draft = copy self, settled = List<Settled>()
-  for report in reports.sorted_by(each => each.reported) {
-    // A report from after `now` doesn't move the clock, so `add` refuses it.
-    settled.append(draft.advance_to(min(report.reported, now)))
-    draft.add(report)
+  claim if fails { identical(self, old self) } else { @now == last }
+  claim @settings == old @settings and @first_period == old @first_period
+  claim succeeds
+    == ((every report in reports { (old self).allows(report, last) })
+      and (old @tally).total() + reports.sum(report => report.count) <= Int.max_value())
+
+  // Each report is accepted once, in the period that it was made in, unless that one had ended.
+  claim if succeeds {
+    @accepted == old @accepted + history.as_if_live(in_order_made(reports), old @now)
   }
 
-  settled.append(draft.advance_to(now))
+  claim if succeeds {
+    @tally.total() == (old @tally).total() + reports.sum(report => report.count)
+  }
+
+  claim if succeeds {
+    every period: Int {
+      @reported_for(period)
+        == (old self).reported_for(period) + reports.sum(report => report.count_by(period, longest))
+    }
+  }
+
+  claim if succeeds {
+    history.lists_settled(result, @accepted, (old self).oldest(), @oldest(), longest)
+  }
+
+  var draft = copy self, settled = List<Settled>()
+  in_order = in_order_made(reports)
+  for at, report in in_order {
+    invariant draft.settings == @settings and draft.first_period == @first_period
+    invariant draft.now == if at == 0 { @now } else { max(@now, in_order[at - 1].reported) }
+    invariant draft.now <= last
+    invariant every each in in_order[..at] { @allows(each, last) }
+    invariant draft.accepted == @accepted + history.as_if_live(in_order[..at], @now)
+    invariant draft.tally.total() == @tally.total() + in_order[..at].sum(each => each.count)
+    invariant history.lists_settled(settled, draft.accepted, @oldest(), draft.oldest(), longest)
+
+    // A report from after `now` doesn't move the clock, so `add` refuses it.
+    spec from = draft.oldest()
+    newly_settled = draft.advance_to(min(report.reported, now))
+    proof history.settled_lists_join(
+      settled,
+      newly_settled,
+      draft.accepted,
+      @oldest(),
+      from,
+      draft.oldest(),
+      longest,
+    )
+    settled.append(newly_settled)
+    spec known = draft.accepted
+    draft.add(report)
+    proof history.settled_list_is_kept(
+      settled,
+      known,
+      Entry { report, added: draft.now },
+      @oldest(),
+      draft.oldest(),
+      longest,
+    )
+  }
+
+  spec from = draft.oldest()
+  newly_settled = draft.advance_to(now)
+  proof history.settled_lists_join(
+    settled,
+    newly_settled,
+    draft.accepted,
+    @oldest(),
+    from,
+    draft.oldest(),
+    longest,
+  )
+  settled.append(newly_settled)
+  prove every period: Int {
+    draft.reported_for(period)
+      == @reported_for(period) + reports.sum(report => report.count_by(period, longest))
+  } by {
+    history.order_is_ignored(@accepted, reports, in_order, @now, period, longest)
+  }
+
   self = draft
   settled
+}
+
+fn in_order_made(reports: [Report]) -> List<Report> {
+  claim is_permutation(result, reports)
+  claim every at in 1..result.size { result[at - 1].reported <= result[at].reported }
+
+  reports.sorted_by(each => each.reported)
 }
 
 fn Tracker.advance_once(edit self) -> Settled? {
@@ -451,12 +533,18 @@ pub spec fn Tracker.reported_for(self, period: Int) -> Int {
   history.count_by(@accepted, period, @settings.longest_delay)
 }
 
-// Whether a report makes sense, has been made by now, and leaves the settled periods as they are.
-pub spec fn Tracker.allows(self, report: Report) -> Bool {
+// Whether a report makes sense, has been made by `latest`, and leaves the settled periods as they
+// are.
+pub spec fn Tracker.allows(self, report: Report, latest: Int) -> Bool {
   report.count >= 0
-    and report.happened <= report.reported <= @now
+    and report.happened <= report.reported <= latest
     and (report.delay() > @settings.longest_delay
       or not (@first_period <= report.happened < @oldest()))
+}
+
+// What a report adds to one period by the end of a delay.
+pub spec fn Report.count_by(self, period: Int, delay: Int) -> Int {
+  if @happened == period and @delay() <= delay { @count } else { 0 }
 }
 
 // What a report adds to one period at one delay.

@@ -169,3 +169,50 @@ pub proof fn rows_complete_factor(
 
   rows_add_up(entries, rows, first, now, delay, rows.size)
 }
+
+pub proof fn settled_lists_join(
+  older: [Settled],
+  newer: [Settled],
+  entries: [Entry],
+  from: Int,
+  middle: Int,
+  to: Int,
+  longest: Int,
+) {
+  require from <= middle <= to
+  require lists_settled(older, entries, from, middle, longest),
+    lists_settled(newer, entries, middle, to, longest)
+
+  claim lists_settled(older + newer, entries, from, to, longest)
+}
+
+pub proof fn settled_list_is_kept(
+  settled: [Settled],
+  entries: [Entry],
+  entry: Entry,
+  from: Int,
+  to: Int,
+  longest: Int,
+) {
+  require lists_settled(settled, entries, from, to, longest)
+  require entry.report.delay() > longest or not (from <= entry.report.happened < to)
+
+  claim lists_settled(settled, entries + [entry], from, to, longest)
+}
+
+pub proof fn order_is_ignored(
+  entries: [Entry],
+  reports: [Report],
+  in_order: [Report],
+  now: Int,
+  period: Int,
+  delay: Int,
+) {
+  require is_permutation(in_order, reports)
+
+  claim count_by(entries + as_if_live(in_order, now), period, delay)
+    == count_by(entries, period, delay) + reports.sum(report => report.count_by(period, delay))
+
+  prove count_by(as_if_live(in_order, now), period, delay)
+    == in_order.sum(report => report.count_by(period, delay))
+}
