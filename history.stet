@@ -1,10 +1,12 @@
 // What a tracker should know, defined from a plain list of every report that it has accepted. This
 // is only for claims, and the list is never built.
 
-part proofs/history
+part proofs/history, proofs/forecasts
 
 import ./growth { GrowthFactor }
-import ./nowcast { Report, Settled }
+import ./nowcast { Report, Settings, Settled }
+import ./projection
+import ./scoring { Forecast }
 import ./triangle { Row }
 
 // `added` is the period that was in progress when the report was accepted.
@@ -95,4 +97,74 @@ pub spec fn lists_settled(
 // The entries for reports that are each added as soon as they're made, starting in `now`.
 pub spec fn as_if_live(reports: [Report], now: Int) -> [Entry] {
   reports.map(report => Entry { report, added: max(now, report.reported) })
+}
+
+// The growth factors while `now` is in progress.
+pub spec fn factors(entries: [Entry], first: Int, now: Int, longest: Int) -> [GrowthFactor] {
+  range_list(0, longest).map(delay => factor_from(entries, first, now - delay - 1, delay))
+}
+
+spec fn factor_from(entries: [Entry], from: Int, to: Int, delay: Int) -> GrowthFactor {
+  earlier = total_by(entries, from, to, delay)
+  later = total_by(entries, from, to, delay + 1)
+  periods = periods_by(entries, from, to, delay)
+
+  // A tracker's sums always fit, but those of just any list might not.
+  if 0 <= periods <= earlier <= later <= Int.max_value() {
+    GrowthFactor { earlier, later, periods }
+  } else {
+    GrowthFactor {}
+  }
+}
+
+// The reports that had been added when `period` began. A backdated one counts from when it was
+// added.
+pub spec fn known_before(entries: [Entry], period: Int) -> [Entry] {
+  entries.filter(entry => entry.added < period)
+}
+
+// What could be projected for a period as this delay ended, from just what was known by then.
+pub spec fn projected_then(
+  entries: [Entry],
+  first: Int,
+  settings: Settings,
+  period: Int,
+  delay: Int,
+) -> Int? {
+  opaque
+
+  then = period + delay + 1
+  known = known_before(entries, then)
+  projection.final_at_end(
+    delay,
+    count_by(known, period, delay),
+    factors(known, first, then, settings.longest_delay),
+    settings.min_evidence,
+  )
+}
+
+// Whether `forecasts` has each projection that was made in a period's first `delays` delays, once
+// and in order, as it was at the time.
+pub spec fn are_as_made(
+  forecasts: [Forecast],
+  entries: [Entry],
+  first: Int,
+  settings: Settings,
+  period: Int,
+  delays: Int,
+) -> Bool {
+  opaque
+
+  (every forecast in forecasts {
+    forecast.delay < delays
+      and forecast.observed
+        == count_by(known_before(entries, period + forecast.delay + 1), period, forecast.delay)
+      and projected_then(entries, first, settings, period, forecast.delay) is some(final)
+      and forecast.projected == final
+  })
+    and (every at in 1..forecasts.size { forecasts[at - 1].delay < forecasts[at].delay })
+    and every delay in 0..delays {
+      projected_then(entries, first, settings, period, delay) is none
+        or any forecast in forecasts { forecast.delay == delay }
+    }
 }

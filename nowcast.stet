@@ -88,6 +88,9 @@ pub type Tracker {
   claim every delay, factor in @folded {
     history.is_learned(factor, @accepted, @first_period, @oldest(), delay)
   }
+  claim every age, row in @rows {
+    history.are_as_made(row.forecasts, @accepted, @first_period, @settings, @now - age, age)
+  }
   claim @tally.recent == history.total_by(@accepted, @oldest(), @now + 1, @settings.longest_delay)
   claim @tally.settled
     == history.total_by(@accepted, @first_period, @oldest(), @settings.longest_delay)
@@ -101,6 +104,7 @@ pub fn Tracker.new(first_period: Int, settings: Settings) -> Tracker {
   claim result.settings == settings and result.tally == Tally {}
   claim result.observed(first_period) == 0 and result.accepted == []
 
+  proof history.starts_without_forecasts([], first_period, settings, first_period)
   Tracker {
     settings,
     first_period,
@@ -248,6 +252,27 @@ pub fn Tracker.add(edit self, report: Report) fails Refused {
     @oldest(),
     @settings.longest_delay,
   )
+  prove every age, row in @rows {
+    history.are_as_made(
+      row.forecasts,
+      @accepted + [Entry { report, added: @now }],
+      @first_period,
+      @settings,
+      @now - age,
+      age,
+    )
+  } by {
+    history.has_no_hindsight(
+      row.forecasts,
+      @accepted,
+      Entry { report, added: @now },
+      @first_period,
+      @settings,
+      @now - age,
+      age,
+    )
+  }
+
   if @is_too_late(report) {
     @tally.too_late += report.count
   } else if report.happened < @first_period {
@@ -326,10 +351,32 @@ pub fn Tracker.advance_to(edit self, period: Int) -> ignorable List<Settled> {
         period - @settings.longest_delay,
         @settings.longest_delay,
       )
+      prove every age, row in @rows {
+        history.are_as_made(row.forecasts, @accepted, @first_period, @settings, period - age, age)
+      } by {
+        history.empty_has_no_forecasts(
+          row.forecasts,
+          @accepted,
+          @now,
+          @first_period,
+          @settings,
+          @now - age,
+          age,
+        )
+        history.empty_has_no_forecasts(
+          row.forecasts,
+          @accepted,
+          @now,
+          @first_period,
+          @settings,
+          period - age,
+          age,
+        )
+      }
+
       @now = period
     } else {
       if @advance_once() is some(oldest) and oldest.count > 0 { settled.push(oldest) }
-      @record_forecasts()
     }
   }
 
@@ -506,21 +553,57 @@ fn Tracker.advance_once(edit self) -> Settled? {
 
   triangle.open_period(edit @rows)
   @now += 1
+  spec opened = @rows
+  factors = growth.with_rows(@folded, @rows)
+  record_forecasts(edit @rows, factors, @settings.min_evidence)
+  proof forecasts_are_current(
+    @rows, opened, factors, @folded, @accepted, @first_period, @now, @settings,
+  )
   settled
 }
 
 // Notes each projection as it stands at the start of a period, so that it can be scored later.
-fn Tracker.record_forecasts(edit self) {
-  claim identical(self, Tracker { ..old self, rows: @rows })
-  claim every age, row in @rows { row.counts == (old @rows)[age].counts }
+fn record_forecasts(edit rows: List<Row>, factors: [GrowthFactor], least: Evidence) {
+  proved require 1 <= rows.size <= factors.size + 1, triangle.is_triangle(rows)
+  proved require every age, row in rows {
+    row.counts[age] == 0 and row.counts.sum() <= Int.max_value()
+  }
 
-  shares = @usual_shares()
-  for age in 1..@rows.size {
-    edit row = @rows[age]
-    if projection.outlook(row, shares, @settings.min_evidence) is :projected(made) {
+  claim rows.size == old rows.size and triangle.is_triangle(rows)
+  claim every age, row in rows { has_noted(row, (old rows)[age], age, factors, least) }
+
+  shares = projection.usual_shares(factors, least)
+  for age in 1..rows.size {
+    invariant rows.size == old rows.size
+    invariant every at, row in rows {
+      if at < age {
+        has_noted(row, (old rows)[at], at, factors, least)
+      } else {
+        row == (old rows)[at]
+      }
+    }
+
+    edit row = rows[age]
+    outlook = projection.outlook(row, shares, least)
+    proof projection.ended_delays_decide(outlook, age - 1, row.counts.sum(), factors, least)
+    if outlook is :projected(made) {
       row.forecasts.push(Forecast { delay: age - 1, observed: row.total(), projected: made.final })
     }
   }
+}
+
+// Whether `row` is `before` with any projection that can be made as its last delay opens.
+spec fn has_noted(
+  row: Row,
+  before: Row,
+  age: Int,
+  factors: [GrowthFactor],
+  least: Evidence,
+) -> Bool {
+  count = before.counts.sum()
+  projected = if age == 0 { none } else { projection.final_at_end(age - 1, count, factors, least) }
+  row.counts == before.counts
+    and scoring.is_noted(row.forecasts, before.forecasts, age - 1, count, projected)
 }
 
 pub spec fn Report.delay(self) -> Int { @reported - @happened }

@@ -178,6 +178,16 @@ pub spec fn is_outlook(
   is_scaled(outlook, ended, share_by(factors, age - 1), observed, share_by(factors, age))
 }
 
+// What's projected for a count at the moment that `delay` ends, or none if it's withheld.
+pub spec fn final_at_end(delay: Int, count: Int, factors: [GrowthFactor], least: Evidence) -> Int? {
+  share = share_by(factors, delay)
+  if has_history(factors, delay, least) and count >= least.observed and fits(count, share) {
+    scaled(count, share)
+  } else {
+    none
+  }
+}
+
 // The chain-ladder growth from the end of `delay` on is exactly `later_product / earlier_product`.
 pub spec fn earlier_product(factors: [GrowthFactor], delay: Int) -> Int {
   decreases factors.size - delay

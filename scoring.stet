@@ -5,6 +5,22 @@ import ./triangle { Count }
 // What was projected for a period as one of its delays ended.
 pub data Forecast { delay: Size, observed: Count, projected: Count }
 
+// Whether `after` is `before` with a forecast added, or just `before` if nothing was projected.
+pub spec fn is_noted(
+  after: [Forecast],
+  before: [Forecast],
+  delay: Int,
+  observed: Int,
+  projected: Int?,
+) -> Bool {
+  final = projected else return after == before
+  after.last() is some(last)
+    and after == before + [last]
+    and last.delay == delay
+    and last.observed == observed
+    and last.projected == final
+}
+
 // How the projections that were made at one delay held up, over all settled periods. The sums are
 // i128s because projections, unlike counts, can add up to more than an Int holds.
 pub data Score {

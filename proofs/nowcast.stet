@@ -44,3 +44,65 @@ proof fn same_reports_keep_counts(after: Tracker, before: Tracker, settled: [Set
     }
   }
 }
+
+// The forecasts that are noted as a period begins are those that its history calls for.
+proof fn forecasts_are_current(
+  rows: [Row],
+  opened: [Row],
+  factors: [GrowthFactor],
+  folded: [GrowthFactor],
+  entries: [Entry],
+  first: Int,
+  now: Int,
+  settings: Settings,
+) {
+  spec longest = settings.longest_delay
+
+  require first <= now,
+    rows.size == opened.size == min(now - first, longest) + 1,
+    factors.size == folded.size == longest
+  require history.is_well_formed(entries, now - 1),
+    triangle.is_triangle(opened),
+    history.fills(entries, opened, now)
+  require every delay, factor in folded {
+    history.is_learned(factor, entries, first, max(first, now - longest), delay)
+  }
+
+  require every delay, factor in factors { growth.adds_rows(factor, folded[delay], opened, delay) }
+  require opened[0].forecasts == []
+  require every age in 1..opened.size {
+    history.are_as_made(opened[age].forecasts, entries, first, settings, now - age, age - 1)
+  }
+
+  require every age, row in rows {
+    has_noted(row, opened[age], age, factors, settings.min_evidence)
+  }
+
+  claim every age, row in rows {
+    history.are_as_made(row.forecasts, entries, first, settings, now - age, age)
+  }
+
+  prove every delay, factor in factors {
+    history.is_learned(factor, entries, first, now - delay - 1, delay)
+  } by {
+    history.rows_complete_factor(factor, folded[delay], entries, opened, first, now, delay)
+  }
+
+  history.learned_factors_are_unique(factors, entries, first, now)
+  history.starts_without_forecasts(entries, first, settings, now)
+  prove every age in 1..rows.size {
+    history.are_as_made(rows[age].forecasts, entries, first, settings, now - age, age)
+  } by {
+    history.row_is_exact(entries, opened, now, age, longest)
+    prove opened[age].counts.sum() == history.count_by(entries, now - age, age - 1)
+    history.one_more_forecast(
+      rows[age].forecasts,
+      opened[age].forecasts,
+      entries,
+      first,
+      settings,
+      now - age,
+      age - 1,
+    )
+  }
+}

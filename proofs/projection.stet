@@ -89,3 +89,39 @@ proof fn scaled_is_near_exact(
   prove total <= count * growth + 1
   mul_monotonic(1, growth * lost, count * growth)
 }
+
+// While the open delay has brought nothing, it's the delays that have ended that set a projection.
+pub proof fn ended_delays_decide(
+  outlook: Outlook,
+  delay: Int,
+  count: Int,
+  factors: [GrowthFactor],
+  least: Evidence,
+) {
+  spec share = share_by(factors, delay)
+  spec next = share_by(factors, delay + 1)
+
+  require 0 <= delay < factors.size, is_outlook(outlook, delay + 1, count, count, factors, least)
+
+  claim if final_at_end(delay, count, factors, least) is some(final) {
+    outlook is :projected(made) and made.final == final
+  } else {
+    outlook is :withheld(_)
+  }
+
+  mul_monotonic(factors[delay].earlier, factors[delay].later, next)
+  prove share <= next
+  if share > 0 and count > 0 { larger_share_scales_less(count, share, next) }
+}
+
+proof fn larger_share_scales_less(count: Int, share: Int, larger: Int) {
+  require count > 0, 0 < share <= larger
+
+  claim scaled(count, larger) <= scaled(count, share)
+
+  prove (2 * scaled(count, larger) - 1) * larger
+    <= 2 * count * whole
+    < (2 * scaled(count, share) + 1) * share
+
+  mul_monotonic(share, larger, 2 * scaled(count, share) + 1)
+}

@@ -1,0 +1,105 @@
+// Lemmas about the projections that were made along the way.
+part of history
+
+pub proof fn starts_without_forecasts(
+  entries: [Entry],
+  first: Int,
+  settings: Settings,
+  period: Int,
+) {
+  claim are_as_made([], entries, first, settings, period, 0)
+}
+
+// A report changes no forecast from before it was added.
+pub proof fn has_no_hindsight(
+  forecasts: [Forecast],
+  entries: [Entry],
+  entry: Entry,
+  first: Int,
+  settings: Settings,
+  period: Int,
+  delays: Int,
+) {
+  require are_as_made(forecasts, entries, first, settings, period, delays),
+    period + delays <= entry.added
+
+  claim are_as_made(forecasts, entries + [entry], first, settings, period, delays)
+
+  prove every delay in 0..delays {
+    known_before(entries + [entry], period + delay + 1) == known_before(entries, period + delay + 1)
+      and projected_then(entries + [entry], first, settings, period, delay)
+        == projected_then(entries, first, settings, period, delay)
+  } by {
+    prove known_before(entries + [entry], period + delay + 1)
+      == known_before(entries, period + delay + 1)
+  }
+}
+
+// A period with no count was never projected.
+pub proof fn empty_has_no_forecasts(
+  forecasts: [Forecast],
+  entries: [Entry],
+  now: Int,
+  first: Int,
+  settings: Settings,
+  period: Int,
+  delays: Int,
+) {
+  require is_well_formed(entries, now), delays <= settings.longest_delay
+  require count_by(entries, period, settings.longest_delay) == 0
+
+  claim are_as_made(forecasts, entries, first, settings, period, delays) == forecasts.is_empty()
+
+  prove every delay in 0..delays {
+    projected_then(entries, first, settings, period, delay) is none
+  } by {
+    prove count_by(known_before(entries, period + delay + 1), period, delay)
+      <= count_by(entries, period, settings.longest_delay)
+  }
+
+  prove if forecasts.size > 0 and forecasts[0].delay < delays {
+    projected_then(entries, first, settings, period, forecasts[0].delay) is none
+  }
+}
+
+pub proof fn learned_factors_are_unique(
+  learned: [GrowthFactor],
+  entries: [Entry],
+  first: Int,
+  now: Int,
+) {
+  require every delay, factor in learned {
+    is_learned(factor, entries, first, now - delay - 1, delay)
+  }
+
+  claim learned == factors(entries, first, now, learned.size)
+}
+
+pub proof fn one_more_forecast(
+  after: [Forecast],
+  before: [Forecast],
+  entries: [Entry],
+  first: Int,
+  settings: Settings,
+  period: Int,
+  delay: Int,
+) {
+  spec count = count_by(entries, period, delay)
+  spec learned = factors(entries, first, period + delay + 1, settings.longest_delay)
+
+  require delay >= 0, is_well_formed(entries, period + delay)
+  require are_as_made(before, entries, first, settings, period, delay)
+  require scoring.is_noted(
+    after,
+    before,
+    delay,
+    count,
+    projection.final_at_end(delay, count, learned, settings.min_evidence),
+  )
+
+  claim are_as_made(after, entries, first, settings, period, delay + 1)
+
+  prove known_before(entries, period + delay + 1) == entries
+  prove projected_then(entries, first, settings, period, delay)
+    == projection.final_at_end(delay, count, learned, settings.min_evidence)
+}
