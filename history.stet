@@ -6,7 +6,7 @@ part proofs/history, proofs/forecasts
 import ./growth { GrowthFactor }
 import ./nowcast { Report, Settings, Settled }
 import ./projection
-import ./scoring { Forecast }
+import ./scoring { Forecast, Score }
 import ./triangle { Row }
 
 // `added` is the period that was in progress when the report was accepted.
@@ -167,4 +167,16 @@ pub spec fn are_as_made(
       projected_then(entries, first, settings, period, delay) is none
         or any forecast in forecasts { forecast.delay == delay }
     }
+}
+
+// Whether `scores` is `before` plus each forecast in `settled`, set against its period's final
+// count.
+pub spec fn are_scored(scores: [Score], before: [Score], settled: [Settled]) -> Bool {
+  scores.size == before.size and every delay, score in scores {
+    every sum: scoring.Sum {
+      score.get(sum)
+        == before[delay].get(sum)
+          + settled.sum(each => scoring.added_to(sum, delay, each.forecasts, each.count))
+    }
+  }
 }

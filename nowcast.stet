@@ -15,6 +15,8 @@ import ./projection
 import ./scoring
 import ./triangle { Row }
 
+pub type Sum = scoring.Sum
+
 pub type Count = triangle.Count
 pub type GrowthFactor = growth.GrowthFactor
 pub type Positive = projection.Positive
@@ -102,6 +104,7 @@ pub type Tracker {
 pub fn Tracker.new(first_period: Int, settings: Settings) -> Tracker {
   claim result.now == first_period and result.first_period == first_period
   claim result.settings == settings and result.tally == Tally {}
+  claim every score in result.scores { score == Score {} }
   claim result.observed(first_period) == 0 and result.accepted == []
 
   proof history.starts_without_forecasts([], first_period, settings, first_period)
@@ -324,6 +327,7 @@ pub fn Tracker.advance_to(edit self, period: Int) -> ignorable List<Settled> {
     @oldest(),
     @settings.longest_delay,
   )
+  claim @has_forecasts_of(result) and history.are_scored(@scores, old @scores, result)
   claim terminates
 
   var settled = List<Settled>()
@@ -339,6 +343,8 @@ pub fn Tracker.advance_to(edit self, period: Int) -> ignorable List<Settled> {
       @oldest(),
       @settings.longest_delay,
     )
+    invariant @has_forecasts_of(settled)
+    invariant history.are_scored(@scores, old @scores, settled)
     decreases period - @now
 
     // Once the triangle is full and has only zeros, each further step would leave it the same.
@@ -376,7 +382,11 @@ pub fn Tracker.advance_to(edit self, period: Int) -> ignorable List<Settled> {
 
       @now = period
     } else {
-      if @advance_once() is some(oldest) and oldest.count > 0 { settled.push(oldest) }
+      spec scores = @scores
+      if @advance_once() is some(oldest) and oldest.count > 0 {
+        proof history.scores_join(old @scores, scores, @scores, settled, [oldest])
+        settled.push(oldest)
+      }
     }
   }
 
@@ -420,6 +430,10 @@ pub fn Tracker.replay(edit self, reports: [Report], now: Int) -> ignorable List<
     history.lists_settled(result, @accepted, (old self).oldest(), @oldest(), longest)
   }
 
+  claim if succeeds {
+    @has_forecasts_of(result) and history.are_scored(@scores, old @scores, result)
+  }
+
   var draft = copy self, settled = List<Settled>()
   in_order = in_order_made(reports)
   for at, report in in_order {
@@ -430,10 +444,14 @@ pub fn Tracker.replay(edit self, reports: [Report], now: Int) -> ignorable List<
     invariant draft.accepted == @accepted + history.as_if_live(in_order[..at], @now)
     invariant draft.tally.total() == @tally.total() + in_order[..at].sum(each => each.count)
     invariant history.lists_settled(settled, draft.accepted, @oldest(), draft.oldest(), longest)
+    invariant draft.has_forecasts_of(settled)
+    invariant history.are_scored(draft.scores, @scores, settled)
 
     // A report from after `now` doesn't move the clock, so `add` refuses it.
     spec from = draft.oldest()
+    spec scores = draft.scores
     newly_settled = draft.advance_to(min(report.reported, now))
+    proof history.scores_join(@scores, scores, draft.scores, settled, newly_settled)
     proof history.settled_lists_join(
       settled,
       newly_settled,
@@ -446,6 +464,22 @@ pub fn Tracker.replay(edit self, reports: [Report], now: Int) -> ignorable List<
     settled.append(newly_settled)
     spec known = draft.accepted
     draft.add(report)
+    prove every each in settled {
+      history.are_as_made(
+        each.forecasts, draft.accepted, @first_period, @settings, each.period, longest,
+      )
+    } by {
+      history.has_no_hindsight(
+        each.forecasts,
+        known,
+        Entry { report, added: draft.now },
+        @first_period,
+        @settings,
+        each.period,
+        longest,
+      )
+    }
+
     proof history.settled_list_is_kept(
       settled,
       known,
@@ -457,7 +491,9 @@ pub fn Tracker.replay(edit self, reports: [Report], now: Int) -> ignorable List<
   }
 
   spec from = draft.oldest()
+  spec scores = draft.scores
   newly_settled = draft.advance_to(now)
+  proof history.scores_join(@scores, scores, draft.scores, settled, newly_settled)
   proof history.settled_lists_join(
     settled,
     newly_settled,
@@ -499,6 +535,12 @@ fn Tracker.advance_once(edit self) -> Settled? {
       and @tally.settled == old @tally.settled + oldest.count
   } else {
     @oldest() == (old self).oldest() and @tally.settled == old @tally.settled
+  }
+
+  claim if result is some(oldest) and oldest.count > 0 {
+    @has_forecasts_of([oldest]) and history.are_scored(@scores, old @scores, [oldest])
+  } else {
+    history.are_scored(@scores, old @scores, [])
   }
 
   // A period is only folded into the factors as its longest delay ends.
@@ -543,6 +585,20 @@ fn Tracker.advance_once(edit self) -> Settled? {
     }
 
     count = row.total()
+    prove count > 0 or row.forecasts.is_empty() by {
+      if count == 0 {
+        history.empty_has_no_forecasts(
+          row.forecasts,
+          @accepted,
+          @now,
+          @first_period,
+          @settings,
+          @oldest(),
+          @settings.longest_delay,
+        )
+      }
+    }
+
     scoring.record(edit @scores, row.forecasts, count)
     @tally.recent -= count
     @tally.settled += count
@@ -652,6 +708,15 @@ pub spec fn Tracker.keeps_counts_of(self, before: Tracker, settled: [Settled]) -
     and every period: Int {
       period < @now - @settings.longest_delay or @count_for(period) == before.count_for(period)
     }
+}
+
+// Whether each settled period has just the projections that were made for it at the time.
+pub spec fn Tracker.has_forecasts_of(self, settled: [Settled]) -> Bool {
+  every each in settled {
+    history.are_as_made(
+      each.forecasts, @accepted, @first_period, @settings, each.period, @settings.longest_delay,
+    )
+  }
 }
 
 // Whether an estimate has the exact count, and any projection is at least that and has evidence.

@@ -52,13 +52,54 @@ pub fn record(edit scores: List<Score>, forecasts: [Forecast], final: Count) {
   proved require every forecast in forecasts { forecast.delay < scores.size }
 
   claim scores.size == old scores.size
+  claim every delay, score in scores {
+    every sum: Sum {
+      score.get(sum) == (old scores)[delay].get(sum) + added_to(sum, delay, forecasts, final)
+    }
+  }
 
-  for forecast in forecasts {
+  for at, forecast in forecasts {
+    invariant scores.size == old scores.size
+    invariant every delay, score in scores {
+      every sum: Sum {
+        score.get(sum)
+          == (old scores)[delay].get(sum) + added_to(sum, delay, forecasts[..at], final)
+      }
+    }
+
     edit score = scores[forecast.delay]
     score.periods += 1
     score.observed += forecast.observed
     score.projected += forecast.projected
     score.final += final
     score.missed_by += (forecast.projected - final).abs()
+  }
+}
+
+// Names each of a score's fields, so that one claim can cover them all.
+pub type Sum = periods | observed | projected | final | missed_by
+
+pub spec fn Score.get(self, sum: Sum) -> Int {
+  match sum {
+    :periods => @periods
+    :observed => @observed
+    :projected => @projected
+    :final => @final
+    :missed_by => @missed_by
+  }
+}
+
+// What a settled period adds to one of the sums in a delay's score.
+pub spec fn added_to(sum: Sum, delay: Int, forecasts: [Forecast], final: Int) -> Int {
+  forecasts.sum(forecast => if forecast.delay == delay { forecast.worth(sum, final) } else { 0 })
+}
+
+spec fn Forecast.worth(self, sum: Sum, final: Int) -> Int {
+  match sum {
+    :periods => 1
+    :observed => @observed
+    :projected => @projected
+    :final => final
+    :missed_by => max(@projected - final, final - @projected)
   }
 }

@@ -103,3 +103,15 @@ pub proof fn one_more_forecast(
   prove projected_then(entries, first, settings, period, delay)
     == projection.final_at_end(delay, count, learned, settings.min_evidence)
 }
+
+pub proof fn scores_join(
+  first: [Score],
+  middle: [Score],
+  last: [Score],
+  older: [Settled],
+  newer: [Settled],
+) {
+  require are_scored(middle, first, older), are_scored(last, middle, newer)
+
+  claim are_scored(last, first, older + newer)
+}
