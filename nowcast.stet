@@ -107,7 +107,6 @@ pub fn Tracker.new(first_period: Int, settings: Settings) -> Tracker {
   claim every score in result.scores { score == Score {} }
   claim result.observed(first_period) == 0 and result.accepted == []
 
-  proof history.starts_without_forecasts([], first_period, settings, first_period)
   Tracker {
     settings,
     first_period,
@@ -437,7 +436,6 @@ pub fn Tracker.replay(edit self, reports: [Report], now: Int) -> ignorable List<
   var draft = copy self, settled = List<Settled>()
   in_order = in_order_made(reports)
   for at, report in in_order {
-    invariant draft.settings == @settings and draft.first_period == @first_period
     invariant draft.now == if at == 0 { @now } else { max(@now, in_order[at - 1].reported) }
     invariant draft.now <= last
     invariant every each in in_order[..at] { @allows(each, last) }
@@ -447,20 +445,7 @@ pub fn Tracker.replay(edit self, reports: [Report], now: Int) -> ignorable List<
     invariant draft.has_forecasts_of(settled)
     invariant history.are_scored(draft.scores, @scores, settled)
 
-    // A report from after `now` doesn't move the clock, so `add` refuses it.
-    spec from = draft.oldest()
-    spec scores = draft.scores
     newly_settled = draft.advance_to(min(report.reported, now))
-    proof history.scores_join(@scores, scores, draft.scores, settled, newly_settled)
-    proof history.settled_lists_join(
-      settled,
-      newly_settled,
-      draft.accepted,
-      @oldest(),
-      from,
-      draft.oldest(),
-      longest,
-    )
     settled.append(newly_settled)
     spec known = draft.accepted
     draft.add(report)
@@ -490,19 +475,7 @@ pub fn Tracker.replay(edit self, reports: [Report], now: Int) -> ignorable List<
     )
   }
 
-  spec from = draft.oldest()
-  spec scores = draft.scores
   newly_settled = draft.advance_to(now)
-  proof history.scores_join(@scores, scores, draft.scores, settled, newly_settled)
-  proof history.settled_lists_join(
-    settled,
-    newly_settled,
-    draft.accepted,
-    @oldest(),
-    from,
-    draft.oldest(),
-    longest,
-  )
   settled.append(newly_settled)
   prove every period: Int {
     draft.reported_for(period)
@@ -630,15 +603,6 @@ fn record_forecasts(edit rows: List<Row>, factors: [GrowthFactor], least: Eviden
 
   shares = projection.usual_shares(factors, least)
   for age in 1..rows.size {
-    invariant rows.size == old rows.size
-    invariant every at, row in rows {
-      if at < age {
-        has_noted(row, (old rows)[at], at, factors, least)
-      } else {
-        row == (old rows)[at]
-      }
-    }
-
     edit row = rows[age]
     outlook = projection.outlook(row, shares, least)
     proof projection.ended_delays_decide(outlook, age - 1, row.counts.sum(), factors, least)

@@ -53,16 +53,10 @@ pub fn usual_shares(factors: [GrowthFactor], least: Evidence) -> List<Share?> {
   shares[factors.size] = share
   for delay, factor in reverse factors {
     invariant share == share_by(factors, delay)
-    invariant every at, each in shares {
-      if each is some(known) { known == share_by(factors, at) }
-    }
 
     if factor.periods < least.periods or factor.earlier < least.count { break }
 
-    // Rounding down here keeps a projection that's exactly on a half from slipping below it.
-    spec next = share
     share = share.mul_div(factor.earlier, factor.later, :floor) else never
-    proof is_quotient(share, next * factor.earlier, factor.later)
     shares[delay] = share
   }
 
@@ -226,6 +220,5 @@ pub proof fn is_near_exact(
     and (scaled(count, share_by(factors, delay)) * earlier - count * later).abs() <= earlier
 
   share_is_near_exact(factors, least, delay)
-  mul_monotonic(factors.size - delay, factors.size, later)
   scaled_is_near_exact(count, share_by(factors, delay), earlier, later, factors.size, growth)
 }

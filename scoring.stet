@@ -58,14 +58,8 @@ pub fn record(edit scores: List<Score>, forecasts: [Forecast], final: Count) {
     }
   }
 
-  for at, forecast in forecasts {
+  for forecast in forecasts {
     invariant scores.size == old scores.size
-    invariant every delay, score in scores {
-      every sum: Sum {
-        score.get(sum)
-          == (old scores)[delay].get(sum) + added_to(sum, delay, forecasts[..at], final)
-      }
-    }
 
     edit score = scores[forecast.delay]
     score.periods += 1

@@ -24,15 +24,6 @@ pub proof fn has_no_hindsight(
     period + delays <= entry.added
 
   claim are_as_made(forecasts, entries + [entry], first, settings, period, delays)
-
-  prove every delay in 0..delays {
-    known_before(entries + [entry], period + delay + 1) == known_before(entries, period + delay + 1)
-      and projected_then(entries + [entry], first, settings, period, delay)
-        == projected_then(entries, first, settings, period, delay)
-  } by {
-    prove known_before(entries + [entry], period + delay + 1)
-      == known_before(entries, period + delay + 1)
-  }
 }
 
 // A period with no count was never projected.
@@ -52,13 +43,6 @@ pub proof fn empty_has_no_forecasts(
 
   prove every delay in 0..delays {
     projected_then(entries, first, settings, period, delay) is none
-  } by {
-    prove count_by(known_before(entries, period + delay + 1), period, delay)
-      <= count_by(entries, period, settings.longest_delay)
-  }
-
-  prove if forecasts.size > 0 and forecasts[0].delay < delays {
-    projected_then(entries, first, settings, period, forecasts[0].delay) is none
   }
 }
 
@@ -100,8 +84,6 @@ pub proof fn one_more_forecast(
   claim are_as_made(after, entries, first, settings, period, delay + 1)
 
   prove known_before(entries, period + delay + 1) == entries
-  prove projected_then(entries, first, settings, period, delay)
-    == projection.final_at_end(delay, count, learned, settings.min_evidence)
 }
 
 pub proof fn scores_join(

@@ -19,11 +19,6 @@ pub proof fn future_is_empty(entries: [Entry], now: Int) {
   }
 }
 
-proof fn count_grows(entries: [Entry], period: Int, delay: Int) {
-  claim count_by(entries, period, delay)
-    == count_by(entries, period, delay - 1) + count_at(entries, period, delay)
-}
-
 // A row's running total is what was reported by each delay.
 pub proof fn counts_add_up(entries: [Entry], now: Int, counts: [Int], period: Int, delay: Int) {
   require is_well_formed(entries, now), -1 <= delay < counts.size
@@ -32,10 +27,7 @@ pub proof fn counts_add_up(entries: [Entry], now: Int, counts: [Int], period: In
 
   claim counts[..delay + 1].sum() == count_by(entries, period, delay)
 
-  if delay >= 0 {
-    counts_add_up(entries, now, counts, period, delay - 1)
-    count_grows(entries, period, delay)
-  }
+  if delay >= 0 { counts_add_up(entries, now, counts, period, delay - 1) }
 }
 
 pub proof fn row_is_exact(entries: [Entry], rows: [Row], now: Int, age: Int, longest: Int) {
@@ -44,14 +36,11 @@ pub proof fn row_is_exact(entries: [Entry], rows: [Row], now: Int, age: Int, lon
 
   claim every delay in 0..=age {
     rows[age].counts[..delay + 1].sum() == count_by(entries, now - age, delay)
-  } by {
-    counts_add_up(entries, now, rows[age].counts, now - age, delay)
   }
 
   claim rows[age].counts.sum() == count_by(entries, now - age, longest)
 
   counts_add_up(entries, now, rows[age].counts, now - age, age)
-  prove count_by(entries, now - age, age) == count_by(entries, now - age, longest)
 }
 
 // Whether nothing was reported in time for the periods from `from` on.
@@ -77,9 +66,6 @@ pub proof fn one_more_period(entries: [Entry], from: Int, to: Int, delay: Int) {
     == total_by(entries, from, to, delay + 1) + count_by(entries, to, delay + 1)
   claim periods_by(entries, from, to + 1, delay)
     == periods_by(entries, from, to, delay) + (if count_by(entries, to, delay) > 0 { 1 } else { 0 })
-
-  total_splits(entries, from, to, to + 1, delay)
-  total_splits(entries, from, to, to + 1, delay + 1)
 }
 
 // A report that's too late, or for another period, changes nothing about those in `from..to`.
@@ -117,8 +103,6 @@ pub proof fn empty_periods_teach_nothing(
   } by {
     if from < to {
       empty_periods_teach_nothing(entries, first, from, to - 1, longest)
-      one_more_period(entries, first, to - 1, delay)
-      prove count_by(entries, to - 1, delay) == 0
     }
   }
 }
@@ -212,7 +196,4 @@ pub proof fn order_is_ignored(
 
   claim count_by(entries + as_if_live(in_order, now), period, delay)
     == count_by(entries, period, delay) + reports.sum(report => report.count_by(period, delay))
-
-  prove count_by(as_if_live(in_order, now), period, delay)
-    == in_order.sum(report => report.count_by(period, delay))
 }

@@ -34,15 +34,6 @@ proof fn same_reports_keep_counts(after: Tracker, before: Tracker, settled: [Set
   prove every each in settled { each.count == before.count_for(each.period) } by {
     count_is_exact(before, each.period)
   }
-
-  prove every period: Int {
-    period < after.now - longest or after.count_for(period) == before.count_for(period)
-  } by {
-    if period >= after.oldest() {
-      count_is_exact(before, period)
-      count_is_exact(after, period)
-    }
-  }
 }
 
 // The forecasts that are noted as a period begins are those that its history calls for.
@@ -89,7 +80,6 @@ proof fn forecasts_are_current(
   }
 
   history.learned_factors_are_unique(factors, entries, first, now)
-  history.starts_without_forecasts(entries, first, settings, now)
   prove every age in 1..rows.size {
     history.are_as_made(rows[age].forecasts, entries, first, settings, now - age, age)
   } by {

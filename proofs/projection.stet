@@ -1,12 +1,6 @@
 // Lemmas about the arithmetic of shares.
 part of projection
 
-proof fn is_quotient(quotient: Int, top: Int, bottom: Int) {
-  require top >= 0, bottom > 0, quotient * bottom <= top < (quotient + 1) * bottom
-
-  claim quotient == top / bottom
-}
-
 // A share is never over the exact one, and each factor takes at most one unit off it.
 proof fn share_is_near_exact(factors: [GrowthFactor], least: Evidence, delay: Int) {
   spec share = share_by(factors, delay)
@@ -41,10 +35,7 @@ proof fn one_more_factor(share: Int, earlier: Int, later: Int, lost: Int, factor
   claim whole * (factor.earlier * earlier) <= (next + lost + 1) * (factor.later * later)
 
   mul_monotonic(next * factor.later, share * factor.earlier, later)
-  mul_monotonic(share * later, whole * earlier, factor.earlier)
   mul_monotonic(whole * earlier, (share + lost) * later, factor.earlier)
-  mul_monotonic(factor.earlier, factor.later, lost)
-  mul_monotonic((share + lost) * factor.earlier, (next + lost + 1) * factor.later, later)
 }
 
 proof fn scaled_is_near_exact(
@@ -68,26 +59,15 @@ proof fn scaled_is_near_exact(
   mul_monotonic(later, growth * earlier, share + lost)
   prove whole <= (share + lost) * growth
   mul_monotonic(1, count * growth, growth * lost)
-  prove 2 * (count * growth * lost) * growth <= share * growth
   prove 2 * count * growth * lost <= share
   mul_monotonic(later, growth * earlier, 2 * count * lost)
-  mul_monotonic(2 * count * growth * lost, share, earlier)
   prove 2 * count * lost * later <= share * earlier
 
   // Rounding to a whole count moves it by at most another half.
   prove share > 0 and 2 * count * whole - share <= 2 * total * share <= 2 * count * whole + share
   mul_monotonic(2 * total * share, 2 * count * whole + share, earlier)
   mul_monotonic(whole * earlier, (share + lost) * later, count)
-  prove total * earlier * share <= (count * later + earlier) * share
   prove total * earlier <= count * later + earlier
-  mul_monotonic(2 * count * whole - share, 2 * total * share, earlier)
-  mul_monotonic(share * later, whole * earlier, count)
-  prove (count * later - earlier) * share <= total * earlier * share
-  prove count * later - earlier <= total * earlier
-
-  mul_monotonic(later, growth * earlier, count)
-  prove total <= count * growth + 1
-  mul_monotonic(1, growth * lost, count * growth)
 }
 
 // While the open delay has brought nothing, it's the delays that have ended that set a projection.
@@ -118,10 +98,4 @@ proof fn larger_share_scales_less(count: Int, share: Int, larger: Int) {
   require count > 0, 0 < share <= larger
 
   claim scaled(count, larger) <= scaled(count, share)
-
-  prove (2 * scaled(count, larger) - 1) * larger
-    <= 2 * count * whole
-    < (2 * scaled(count, share) + 1) * share
-
-  mul_monotonic(share, larger, 2 * scaled(count, share) + 1)
 }
