@@ -174,8 +174,8 @@ pub spec fn are_as_made(
 pub spec fn are_scored(scores: [Score], before: [Score], settled: [Settled]) -> Bool {
   scores.size == before.size and every delay, score in scores {
     every sum: scoring.Sum {
-      score.get(sum)
-        == before[delay].get(sum)
+      scoring.sum_in(score, sum)
+        == scoring.sum_in(before[delay], sum)
           + settled.sum(each => scoring.added_to(sum, delay, each.forecasts, each.count))
     }
   }

@@ -15,8 +15,6 @@ import ./projection
 import ./scoring
 import ./triangle { Row }
 
-pub type Sum = scoring.Sum
-
 pub type Count = triangle.Count
 pub type GrowthFactor = growth.GrowthFactor
 pub type Positive = projection.Positive
@@ -85,6 +83,7 @@ pub type Tracker {
   claim @tally.total() <= Int.max_value()
   claim @folded.size == @settings.longest_delay and @scores.size == @settings.longest_delay
   claim every factor in @folded { factor.later <= @tally.settled }
+  // All that it knows follows from the reports that it has accepted.
   claim history.is_well_formed(@accepted, @now)
   claim history.fills(@accepted, @rows, @now)
   claim every delay, factor in @folded {
@@ -144,15 +143,7 @@ pub fn Tracker.growth_factors(self) -> List<GrowthFactor> {
   claim every delay, factor in result {
     history.is_learned(factor, @accepted, @first_period, @now - delay - 1, delay)
   } by {
-    history.rows_complete_factor(
-      factor,
-      @folded[delay],
-      @accepted,
-      @rows,
-      @first_period,
-      @now,
-      delay,
-    )
+    rows_complete_factor(self, factor, delay)
   }
 
   growth.with_rows(@folded, @rows)
@@ -247,34 +238,7 @@ pub fn Tracker.add(edit self, report: Report) fails Refused {
   }
 
   if @refusal(report) is some(reason) { fail Refused { report, reason } }
-  proof history.keeps_settled(
-    @accepted,
-    Entry { report, added: @now },
-    @first_period,
-    @oldest(),
-    @settings.longest_delay,
-  )
-  prove every age, row in @rows {
-    history.are_as_made(
-      row.forecasts,
-      @accepted + [Entry { report, added: @now }],
-      @first_period,
-      @settings,
-      @now - age,
-      age,
-    )
-  } by {
-    history.has_no_hindsight(
-      row.forecasts,
-      @accepted,
-      Entry { report, added: @now },
-      @first_period,
-      @settings,
-      @now - age,
-      age,
-    )
-  }
-
+  proof adding_keeps_the_past(self, report)
   if @is_too_late(report) {
     @tally.too_late += report.count
   } else if report.happened < @first_period {
@@ -348,37 +312,7 @@ pub fn Tracker.advance_to(edit self, period: Int) -> ignorable List<Settled> {
 
     // Once the triangle is full and has only zeros, each further step would leave it the same.
     if @tally.recent == 0 and @rows.size > @settings.longest_delay {
-      proof history.stays_empty(@accepted, @now, @oldest(), @settings.longest_delay)
-      proof history.empty_periods_teach_nothing(
-        @accepted,
-        @first_period,
-        @oldest(),
-        period - @settings.longest_delay,
-        @settings.longest_delay,
-      )
-      prove every age, row in @rows {
-        history.are_as_made(row.forecasts, @accepted, @first_period, @settings, period - age, age)
-      } by {
-        history.empty_has_no_forecasts(
-          row.forecasts,
-          @accepted,
-          @now,
-          @first_period,
-          @settings,
-          @now - age,
-          age,
-        )
-        history.empty_has_no_forecasts(
-          row.forecasts,
-          @accepted,
-          @now,
-          @first_period,
-          @settings,
-          period - age,
-          age,
-        )
-      }
-
+      proof skipping_loses_nothing(self, period)
       @now = period
     } else {
       spec scores = @scores
@@ -445,38 +379,14 @@ pub fn Tracker.replay(edit self, reports: [Report], now: Int) -> ignorable List<
     invariant draft.has_forecasts_of(settled)
     invariant history.are_scored(draft.scores, @scores, settled)
 
-    newly_settled = draft.advance_to(min(report.reported, now))
-    settled.append(newly_settled)
-    spec known = draft.accepted
+    // A report from after `now` doesn't move the clock, so `add` refuses it.
+    settled.append(draft.advance_to(min(report.reported, now)))
+    spec before = draft
     draft.add(report)
-    prove every each in settled {
-      history.are_as_made(
-        each.forecasts, draft.accepted, @first_period, @settings, each.period, longest,
-      )
-    } by {
-      history.has_no_hindsight(
-        each.forecasts,
-        known,
-        Entry { report, added: draft.now },
-        @first_period,
-        @settings,
-        each.period,
-        longest,
-      )
-    }
-
-    proof history.settled_list_is_kept(
-      settled,
-      known,
-      Entry { report, added: draft.now },
-      @oldest(),
-      draft.oldest(),
-      longest,
-    )
+    proof adding_keeps_the_settled(before, report, settled, @oldest())
   }
 
-  newly_settled = draft.advance_to(now)
-  settled.append(newly_settled)
+  settled.append(draft.advance_to(now))
   prove every period: Int {
     draft.reported_for(period)
       == @reported_for(period) + reports.sum(report => report.count_by(period, longest))
@@ -499,7 +409,6 @@ fn Tracker.advance_once(edit self) -> Settled? {
   proved require @now < Int.max_value()
 
   claim @now == old @now + 1 and @accepted == old @accepted
-
   claim @settings == old @settings and @first_period == old @first_period
   claim if result is some(oldest) {
     oldest.period == (old self).oldest()
@@ -532,23 +441,7 @@ fn Tracker.advance_once(edit self) -> Settled? {
 
   proof history.future_is_empty(@accepted, @now)
   settled = if @rows.size > @settings.longest_delay {
-    proof history.row_is_exact(
-      @accepted, @rows, @now, @settings.longest_delay, @settings.longest_delay,
-    )
-    proof history.total_splits(
-      @accepted,
-      @first_period,
-      @oldest(),
-      @oldest() + 1,
-      @settings.longest_delay,
-    )
-    proof history.total_splits(
-      @accepted,
-      @oldest(),
-      @oldest() + 1,
-      @now + 1,
-      @settings.longest_delay,
-    )
+    proof oldest_is_complete(self)
     row = @rows.remove(@settings.longest_delay)
     growth.learn(edit @folded, row.counts)
     prove every delay, factor in @folded {
@@ -558,20 +451,6 @@ fn Tracker.advance_once(edit self) -> Settled? {
     }
 
     count = row.total()
-    prove count > 0 or row.forecasts.is_empty() by {
-      if count == 0 {
-        history.empty_has_no_forecasts(
-          row.forecasts,
-          @accepted,
-          @now,
-          @first_period,
-          @settings,
-          @oldest(),
-          @settings.longest_delay,
-        )
-      }
-    }
-
     scoring.record(edit @scores, row.forecasts, count)
     @tally.recent -= count
     @tally.settled += count

@@ -54,7 +54,8 @@ pub fn record(edit scores: List<Score>, forecasts: [Forecast], final: Count) {
   claim scores.size == old scores.size
   claim every delay, score in scores {
     every sum: Sum {
-      score.get(sum) == (old scores)[delay].get(sum) + added_to(sum, delay, forecasts, final)
+      sum_in(score, sum)
+        == sum_in((old scores)[delay], sum) + added_to(sum, delay, forecasts, final)
     }
   }
 
@@ -73,13 +74,13 @@ pub fn record(edit scores: List<Score>, forecasts: [Forecast], final: Count) {
 // Names each of a score's fields, so that one claim can cover them all.
 pub type Sum = periods | observed | projected | final | missed_by
 
-pub spec fn Score.get(self, sum: Sum) -> Int {
+pub spec fn sum_in(score: Score, sum: Sum) -> Int {
   match sum {
-    :periods => @periods
-    :observed => @observed
-    :projected => @projected
-    :final => @final
-    :missed_by => @missed_by
+    :periods => score.periods
+    :observed => score.observed
+    :projected => score.projected
+    :final => score.final
+    :missed_by => score.missed_by
   }
 }
 

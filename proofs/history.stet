@@ -20,7 +20,7 @@ pub proof fn future_is_empty(entries: [Entry], now: Int) {
 }
 
 // A row's running total is what was reported by each delay.
-pub proof fn counts_add_up(entries: [Entry], now: Int, counts: [Int], period: Int, delay: Int) {
+proof fn counts_add_up(entries: [Entry], now: Int, counts: [Int], period: Int, delay: Int) {
   require is_well_formed(entries, now), -1 <= delay < counts.size
   require every at, count in counts { count == count_at(entries, period, at) }
   decreases delay + 1
@@ -152,22 +152,6 @@ pub proof fn rows_complete_factor(
   claim is_learned(factor, entries, first, now - delay - 1, delay)
 
   rows_add_up(entries, rows, first, now, delay, rows.size)
-}
-
-pub proof fn settled_lists_join(
-  older: [Settled],
-  newer: [Settled],
-  entries: [Entry],
-  from: Int,
-  middle: Int,
-  to: Int,
-  longest: Int,
-) {
-  require from <= middle <= to
-  require lists_settled(older, entries, from, middle, longest),
-    lists_settled(newer, entries, middle, to, longest)
-
-  claim lists_settled(older + newer, entries, from, to, longest)
 }
 
 pub proof fn settled_list_is_kept(

@@ -96,3 +96,137 @@ proof fn forecasts_are_current(
     )
   }
 }
+
+proof fn rows_complete_factor(tracker: Tracker, factor: GrowthFactor, delay: Int) {
+  spec first = tracker.first_period
+  spec now = tracker.now
+
+  require 0 <= delay < tracker.folded.size
+  require growth.adds_rows(factor, tracker.folded[delay], tracker.rows, delay)
+
+  claim history.is_learned(factor, tracker.accepted, first, now - delay - 1, delay)
+
+  history.rows_complete_factor(
+    factor,
+    tracker.folded[delay],
+    tracker.accepted,
+    tracker.rows,
+    first,
+    now,
+    delay,
+  )
+}
+
+// A report that's allowed changes neither the folded factors nor the forecasts already made.
+proof fn adding_keeps_the_past(tracker: Tracker, report: Report) {
+  spec entry = Entry { report, added: tracker.now }
+  spec entries = tracker.accepted + [entry]
+  spec first = tracker.first_period
+  spec settings = tracker.settings
+
+  require tracker.allows(report, tracker.now)
+
+  claim every delay, factor in tracker.folded {
+    history.is_learned(factor, entries, first, tracker.oldest(), delay)
+  }
+
+  claim every age, row in tracker.rows {
+    history.are_as_made(row.forecasts, entries, first, settings, tracker.now - age, age)
+  } by {
+    history.has_no_hindsight(
+      row.forecasts,
+      tracker.accepted,
+      entry,
+      first,
+      settings,
+      tracker.now - age,
+      age,
+    )
+  }
+
+  history.keeps_settled(tracker.accepted, entry, first, tracker.oldest(), settings.longest_delay)
+}
+
+// Nor does it change the periods that have been returned as settled.
+proof fn adding_keeps_the_settled(tracker: Tracker, report: Report, settled: [Settled], from: Int) {
+  spec entry = Entry { report, added: tracker.now }
+  spec entries = tracker.accepted + [entry]
+  spec first = tracker.first_period
+  spec settings = tracker.settings
+  spec longest = settings.longest_delay
+
+  require tracker.allows(report, tracker.now), first <= from, tracker.has_forecasts_of(settled)
+  require history.lists_settled(settled, tracker.accepted, from, tracker.oldest(), longest)
+
+  claim history.lists_settled(settled, entries, from, tracker.oldest(), longest)
+  claim every each in settled {
+    history.are_as_made(each.forecasts, entries, first, settings, each.period, longest)
+  } by {
+    history.has_no_hindsight(
+      each.forecasts, tracker.accepted, entry, first, settings, each.period, longest,
+    )
+  }
+
+  history.settled_list_is_kept(settled, tracker.accepted, entry, from, tracker.oldest(), longest)
+}
+
+// A full triangle of zeros is still right at any later period, and so are the folded factors.
+proof fn skipping_loses_nothing(tracker: Tracker, period: Int) {
+  spec entries = tracker.accepted
+  spec first = tracker.first_period
+  spec now = tracker.now
+  spec settings = tracker.settings
+  spec longest = settings.longest_delay
+
+  require tracker.tally.recent == 0, tracker.rows.size > longest, now < period
+
+  claim history.is_empty_from(entries, tracker.oldest(), longest)
+  claim every delay, factor in tracker.folded {
+    history.is_learned(factor, entries, first, period - longest, delay)
+  }
+
+  claim every age, row in tracker.rows {
+    history.are_as_made(row.forecasts, entries, first, settings, period - age, age)
+  }
+
+  history.stays_empty(entries, now, tracker.oldest(), longest)
+  history.empty_periods_teach_nothing(entries, first, tracker.oldest(), period - longest, longest)
+  prove every age, row in tracker.rows {
+    history.are_as_made(row.forecasts, entries, first, settings, period - age, age)
+  } by {
+    history.empty_has_no_forecasts(row.forecasts, entries, now, first, settings, now - age, age)
+    history.empty_has_no_forecasts(row.forecasts, entries, now, first, settings, period - age, age)
+  }
+}
+
+// The last row of a full triangle has all that will ever be counted for its period.
+proof fn oldest_is_complete(tracker: Tracker) {
+  spec entries = tracker.accepted
+  spec first = tracker.first_period
+  spec now = tracker.now
+  spec oldest = tracker.oldest()
+  spec longest = tracker.settings.longest_delay
+  spec row = tracker.rows[longest]
+
+  require tracker.rows.size > longest
+
+  claim every delay in 0..=longest {
+    row.counts[..delay + 1].sum() == history.count_by(entries, oldest, delay)
+  }
+
+  claim row.counts.sum() == tracker.reported_for(oldest)
+  claim row.counts.sum() > 0 or row.forecasts.is_empty()
+  claim tracker.tally.settled + row.counts.sum()
+    == history.total_by(entries, first, oldest + 1, longest)
+  claim tracker.tally.recent - row.counts.sum()
+    == history.total_by(entries, oldest + 1, now + 1, longest)
+
+  history.row_is_exact(entries, tracker.rows, now, longest, longest)
+  history.total_splits(entries, first, oldest, oldest + 1, longest)
+  history.total_splits(entries, oldest, oldest + 1, now + 1, longest)
+  if row.counts.sum() == 0 {
+    history.empty_has_no_forecasts(
+      row.forecasts, entries, now, first, tracker.settings, oldest, longest,
+    )
+  }
+}
