@@ -68,14 +68,22 @@ fn Model.factors_from(self, delay: Int) -> List<GrowthFactor> {
   List.filled_by(@longest - delay, step => @factor(delay + step))
 }
 
+fn Model.has_history(self, delay: Int) -> Bool {
+  @factors_from(delay)
+    .all(factor => factor.periods >= @least.periods and factor.earlier >= @least.count)
+}
+
+fn Model.usual_completeness(self, delay: Int) -> F64? {
+  if not @has_history(delay) { return none }
+  var share = 1.0
+  for factor in @factors_from(delay) { share *= F64(factor.earlier) / F64(factor.later) }
+  share
+}
+
 fn Model.missing_evidence(self, period: Int) -> Reason? {
   if period == @now { return :in_progress }
   ended = @now - period - 1
-  factors = @factors_from(ended)
-  if factors.any(factor => factor.periods < @least.periods or factor.earlier < @least.count) {
-    return :too_little_history
-  }
-
+  if not @has_history(ended) { return :too_little_history }
   if @count_by(period, ended) < @least.observed { :too_few_reports } else { none }
 }
 
@@ -192,6 +200,12 @@ fn expect_same_counts(tracker: Tracker, model: Model) {
 fn expect_same(tracker: Tracker, model: Model, history: [Settled]) {
   expect_same_counts(tracker, model)
   expect tracker.scores == List.filled_by(model.longest, delay => score_of(history, delay))
+  for delay, share in tracker.usual_completeness() {
+    expected = model.usual_completeness(delay)
+    expect (share is none) == (expected is none)
+      and ((share else 0.0) - (expected else 0.0)).abs() < 1e-12
+  }
+
   for estimate in tracker.estimates() {
     expect agree(estimate.outlook, model.outlook(estimate.period))
   }
