@@ -54,12 +54,14 @@ fn Model.tally(self) -> Tally {
 }
 
 fn Model.factor(self, delay: Int) -> GrowthFactor {
-  old_enough =
-    List.filled_by(@now - @first, step => @first + step).filter(period => period + delay + 1 < @now)
+  old_enough = @entries
+    .map(entry => entry.report)
+    .filter(report => report.happened >= @first and report.happened + delay + 1 < @now)
+  earlier = old_enough.filter(report => delay_of(report) <= delay and report.count > 0)
   GrowthFactor {
-    earlier: old_enough.sum(period => @count_by(period, delay)),
-    later: old_enough.sum(period => @count_by(period, delay + 1)),
-    periods: old_enough.count(period => @count_by(period, delay) > 0),
+    earlier: earlier.sum(report => report.count),
+    later: old_enough.filter(report => delay_of(report) <= delay + 1).sum(report => report.count),
+    periods: Set.of(earlier.map(report => report.happened)).size,
   }
 }
 
