@@ -58,12 +58,24 @@ A period gets no projection until it has ended. By default, it also needs a coun
 Memory, and the time for `estimates` or for advancing one period, grow with the square of `longest_delay`, and not with the length of the history. `add` takes constant time. Replaying a million reports over ten years of days took about 0.4 s with a longest delay of 365. A tracker can't be saved, so keep your reports and `replay` them.
 
 ## What's proved
-- `add` raises its own period's observed count by exactly the report's count, under the right delay, and changes no other. Advancing changes no observed count, and a settled period is returned with the count that it had.
-- Each accepted count goes in exactly one tally. A report beyond the longest delay changes nothing but `too_late`.
-- A well-formed report made in the current period is accepted unless the total would overflow. A refused report or replay changes nothing.
-- `estimates` gives the exact observed count. A projection is that count plus what's still expected, so it's never below it.
-- A growth factor takes in only periods for which both of its delays have ended, whether they're in the triangle or being folded.
-- A period that has ended gets a projection exactly when it has the evidence that the settings ask for, unless it's withheld as too large.
+The proofs compare a tracker with a plain list of every report that it has accepted, which history.stet describes. So they hold after any series of calls. The lemmas are in proofs/.
+
+- **Counts.** A period's observed count is exactly the sum of the reports accepted for it in time, each under its own delay. Each accepted count is in exactly one tally. A report beyond the longest delay changes nothing but `too_late`.
+- **Refusals.** `add` and `replay` refuse in just the cases listed above, and then change nothing.
+- **Replay.** It accepts each of its reports once, as if it had been added in the period that it was made in, or at once if that period had ended.
+- **Settling.** `advance_to` and `replay` return each period that they settle with a count above 0, once, oldest first and with its exact count.
+- **Growth factors.** Each comes from all of the periods for which both of its delays have ended, and from no others, however far the tracker has advanced.
+- **Evidence.** A period that has ended gets a projection exactly when it has the evidence that the settings ask for and isn't too large. Otherwise it gets the right reason. Too large means that the projection wouldn't fit in an Int, or that its share rounds down to 0 at 18 places.
+- **Projections.** A projection is the observed count plus what's still expected, so it's never below it. Its size is the count scaled up by the factors still to come, rounded as NOTES.md says. Its completeness, like `usual_completeness()`, is from 0 to 1.
+- **Rounding.** If count × growth² × `longest_delay` is at most 10^17, scaling that count up never gives too large, and is within 1 of what exact fractions would give. Here growth is the product of the factors still to come, rounded up. That covers a count of a billion that will grow a hundredfold, with a longest delay of 10,000.
+- **No hindsight.** A settled period has a forecast for just the delays at whose end it could be projected, and each is what follows from the reports that had been added by then. The five fields of each score are the exact sums for those forecasts and their periods' final counts.
 - No index or sum goes out of range, apart from the counts and sums in `scores`, which are checked at run time and would take over 2^56 periods to fill.
 
-The size of a projection, its completeness, the scores, and which other reports are refused are only tested. So is that advancing, however far, keeps what has been learned. Those tests include a comparison with a slow model that keeps every report and uses exact fractions. That `replay` matches adding the reports live is only tested too.
+## What's only tested
+- The value of a completeness, beyond its being from 0 to 1, and the floats that `ratio()`, `error()`, `bias()` and `error_without_projecting()` work out from the proved sums.
+- Which reason a refusal gives, and which report a refused replay names.
+- How far a projection is from the exact one, beyond the sizes under Rounding.
+
+tests/model.tests compares the tracker with a slow model that keeps every report and uses exact fractions. It tries longest delays up to 12, first periods across nearly the whole range of an Int, and replays in batches, with counts up to 100,000. With counts of any size, it checks that a projection is off by no more than the rounding of its shares allows.
+
+Speed and memory were only measured by hand, and nothing here shows that the chain-ladder method suits your data. That's what `scores` is for.

@@ -23,10 +23,10 @@ pub data Projection {
 
 // Why a period has no projection.
 pub type Reason =
-  | in_progress  // The period itself hasn't ended.
+  | in_progress         // The period itself hasn't ended.
   | too_little_history  // A growth factor that it needs has too little evidence.
-  | too_few_reports  // Its own count is too small to scale up.
-  | too_large  // Its final count wouldn't fit in an Int, or would be over 10^18 times its count.
+  | too_few_reports     // Its own count is too small to scale up.
+  | too_large           // Its final count wouldn't fit in an Int, or its share is 0 to 18 places.
 
 pub type Outlook = projected(Projection) | withheld(Reason)
 
