@@ -60,8 +60,6 @@ pub fn record(edit scores: List<Score>, forecasts: [Forecast], final: Count) {
   }
 
   for forecast in forecasts {
-    invariant scores.size == old scores.size
-
     edit score = scores[forecast.delay]
     score.periods += 1
     score.observed += forecast.observed

@@ -50,13 +50,6 @@ pub spec fn is_empty_from(entries: [Entry], from: Int, longest: Int) -> Bool {
   }
 }
 
-// If a total is 0, so is each part of it.
-pub proof fn stays_empty(entries: [Entry], now: Int, from: Int, longest: Int) {
-  require is_well_formed(entries, now), total_by(entries, from, now + 1, longest) == 0
-
-  claim is_empty_from(entries, from, longest)
-}
-
 pub proof fn one_more_period(entries: [Entry], from: Int, to: Int, delay: Int) {
   require from <= to
 
@@ -152,20 +145,6 @@ pub proof fn rows_complete_factor(
   claim is_learned(factor, entries, first, now - delay - 1, delay)
 
   rows_add_up(entries, rows, first, now, delay, rows.size)
-}
-
-pub proof fn settled_list_is_kept(
-  settled: [Settled],
-  entries: [Entry],
-  entry: Entry,
-  from: Int,
-  to: Int,
-  longest: Int,
-) {
-  require lists_settled(settled, entries, from, to, longest)
-  require entry.report.delay() > longest or not (from <= entry.report.happened < to)
-
-  claim lists_settled(settled, entries + [entry], from, to, longest)
 }
 
 pub proof fn order_is_ignored(

@@ -166,8 +166,6 @@ proof fn adding_keeps_the_settled(tracker: Tracker, report: Report, settled: [Se
       each.forecasts, tracker.accepted, entry, first, settings, each.period, longest,
     )
   }
-
-  history.settled_list_is_kept(settled, tracker.accepted, entry, from, tracker.oldest(), longest)
 }
 
 // A full triangle of zeros is still right at any later period, and so are the folded factors.
@@ -189,7 +187,6 @@ proof fn skipping_loses_nothing(tracker: Tracker, period: Int) {
     history.are_as_made(row.forecasts, entries, first, settings, period - age, age)
   }
 
-  history.stays_empty(entries, now, tracker.oldest(), longest)
   history.empty_periods_teach_nothing(entries, first, tracker.oldest(), period - longest, longest)
   prove every age, row in tracker.rows {
     history.are_as_made(row.forecasts, entries, first, settings, period - age, age)
@@ -222,8 +219,6 @@ proof fn oldest_is_complete(tracker: Tracker) {
     == history.total_by(entries, oldest + 1, now + 1, longest)
 
   history.row_is_exact(entries, tracker.rows, now, longest, longest)
-  history.total_splits(entries, first, oldest, oldest + 1, longest)
-  history.total_splits(entries, oldest, oldest + 1, now + 1, longest)
   if row.counts.sum() == 0 {
     history.empty_has_no_forecasts(
       row.forecasts, entries, now, first, tracker.settings, oldest, longest,

@@ -57,17 +57,14 @@ proof fn scaled_is_near_exact(
 
   // The share is so large that what it lost adds under a half to the total.
   mul_monotonic(later, growth * earlier, share + lost)
-  prove whole <= (share + lost) * growth
   mul_monotonic(1, count * growth, growth * lost)
   prove 2 * count * growth * lost <= share
   mul_monotonic(later, growth * earlier, 2 * count * lost)
-  prove 2 * count * lost * later <= share * earlier
 
   // Rounding to a whole count moves it by at most another half.
   prove share > 0 and 2 * count * whole - share <= 2 * total * share <= 2 * count * whole + share
   mul_monotonic(2 * total * share, 2 * count * whole + share, earlier)
   mul_monotonic(whole * earlier, (share + lost) * later, count)
-  prove total * earlier <= count * later + earlier
 }
 
 // While the open delay has brought nothing, it's the delays that have ended that set a projection.
