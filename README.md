@@ -48,7 +48,7 @@ A *period* is a day, a week or any other unit that you number consecutively, as 
 | `tally` | Has the totals that are `recent`, `settled`, `too_late` (beyond the longest delay) and `before_start`. |
 | `growth_factors()`, `usual_completeness()` | Return what has been learned, by delay. |
 
-A report is refused if its count is negative, if it was reported before it happened or after `now`, or if the total of all counts would overflow an Int. One that's backdated is accepted, unless it would change a settled period's final count. To have that one tallied as too late, add it with `reported: tracker.now`.
+A report is refused if its count is negative, if it was reported before it happened or after `now`, or if the total of all counts would overflow an Int. One that's backdated is accepted, unless it's within the longest delay for a period that has settled, whose final count has been given. To have that one tallied as too late, add it with `reported: tracker.now`.
 
 ## How it projects
 It uses the chain-ladder method. A delay's growth factor is the total count by the end of the next delay over the total by the end of that one, for the periods that have finished both. A period's count is multiplied by each factor that's still to come. So it assumes that every period is reported at about the same pace, and it knows nothing of weekends or holidays. "Final" and "complete" leave out reports beyond the longest delay, so raise that setting if `tally.too_late` is large.
