@@ -257,6 +257,16 @@ test "scores hold projections that add up to more than an Int" {
   expect tracker.scores[0].projected > Int.max_value()
 }
 
+test "a small miss still shows in the scores of a count too large for a float" {
+  var tracker = trained([50, 0])
+  tracker.end_period_with((1 << 60) - 1)
+  tracker.add(report(4, 5, 1))
+  tracker.advance_to(6)
+  score = tracker.scores[0]
+  miss = 1.0 / F64(1 << 60)
+  expect [score.error(), score.bias(), score.error_without_projecting()] == [miss, -miss, miss]
+}
+
 test "replaying shuffled reports is the same as having added them as they came" (seed: u64) {
   var rng = random.new(seed), reports = List<Report>(), settled = List<Settled>()
   var live = Tracker.new(0, Settings { longest_delay: 3 })
