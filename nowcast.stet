@@ -24,6 +24,7 @@ pub type Projection = projection.Projection
 pub type Reason = projection.Reason
 pub type Forecast = scoring.Forecast
 pub type Score = scoring.Score
+pub type Total = scoring.Total
 
 pub data Settings {
   // Reports that take longer than this many periods are tallied separately.

@@ -21,30 +21,31 @@ pub spec fn is_noted(
     and last.projected == final
 }
 
-// How the projections that were made at one delay held up, over all settled periods. The sums are
-// i128s because projections, unlike counts, can add up to more than an Int holds.
+// Projections, unlike counts, can add up to more than an Int holds.
+pub type Total = i128 where it >= 0
+
+// How the projections that were made at one delay held up, over all settled periods.
 pub data Score {
-  periods: Size = 0,    // How many periods had a projection at this delay.
-  observed: i128 = 0,   // Their total count at the time.
-  projected: i128 = 0,  // The total that was projected for them.
-  final: i128 = 0,      // The total that they ended with.
-  missed_by: i128 = 0,  // The sum of the projections' errors, whether over or under.
+  periods: Size = 0,     // How many periods had a projection at this delay.
+  observed: Total = 0,   // Their total count at the time.
+  projected: Total = 0,  // The total that was projected for them.
+  final: Total = 0,      // The total that they ended with.
+  missed_by: Total = 0,  // The sum of the projections' errors, whether over or under.
 }
 
 // Returns how far off the projections were, as a share of the final counts. Like the next two, it's
 // none until a projection has been scored.
-pub fn Score.error(self) -> F64? { @share_of_final(F64(@missed_by)) }
+pub fn Score.error(self) -> F64? { @share_of_final(@missed_by) }
 
 // Like `error`, but projections that were too high (positive) cancel those that were too low.
-pub fn Score.bias(self) -> F64? { @share_of_final(F64(@projected) - F64(@final)) }
+pub fn Score.bias(self) -> F64? { @share_of_final(@projected - @final) }
 
 // Returns what `error` would have been if the observed counts had been taken as final.
-pub fn Score.error_without_projecting(self) -> F64? {
-  @share_of_final(F64(@final) - F64(@observed))
-}
+pub fn Score.error_without_projecting(self) -> F64? { @share_of_final(@final - @observed) }
 
-fn Score.share_of_final(self, amount: F64) -> F64? {
-  if @final == 0 { none } else { amount / F64(@final) }
+// `amount` is exact, since two large totals that differ can be the same as floats.
+fn Score.share_of_final(self, amount: i128) -> F64? {
+  if @final == 0 { none } else { F64(amount) / F64(@final) }
 }
 
 // Adds a settled period's forecasts to the scores, which are indexed by delay.
