@@ -11,6 +11,11 @@ pub data GrowthFactor {
 
 // Returns none if there's nothing at the earlier delay to compare with.
 pub fn GrowthFactor.ratio(self) -> F64? {
+  claim (result is none) == (@earlier == 0)
+  claim if result is some(ratio) {
+    (ratio * F64(@earlier) - F64(@later)).abs() <= 1e-14 * F64(@later)
+  }
+
   if @earlier == 0 { none } else { F64(@later) / F64(@earlier) }
 }
 

@@ -35,13 +35,25 @@ pub data Score {
 
 // Returns how far off the projections were, as a share of the final counts. Like the next two, it's
 // none until a projection has been scored.
-pub fn Score.error(self) -> F64? { @share_of_final(@missed_by) }
+pub fn Score.error(self) -> F64? {
+  claim (result is none) == (@final == 0)
+
+  @share_of_final(@missed_by)
+}
 
 // Like `error`, but projections that were too high (positive) cancel those that were too low.
-pub fn Score.bias(self) -> F64? { @share_of_final(@projected - @final) }
+pub fn Score.bias(self) -> F64? {
+  claim (result is none) == (@final == 0)
+
+  @share_of_final(@projected - @final)
+}
 
 // Returns what `error` would have been if the observed counts had been taken as final.
-pub fn Score.error_without_projecting(self) -> F64? { @share_of_final(@final - @observed) }
+pub fn Score.error_without_projecting(self) -> F64? {
+  claim (result is none) == (@final == 0)
+
+  @share_of_final(@final - @observed)
+}
 
 // `amount` is exact, since two large totals that differ can be the same as floats.
 fn Score.share_of_final(self, amount: i128) -> F64? {
