@@ -157,6 +157,24 @@ test "each kind of evidence is needed, and just enough of it will do" {
   expect tracker.outlook_at_age(1) == expected
 }
 
+test "by default, a factor needs a count of 10 and a period needs a count of 1" {
+  (periods, expected) = each((9, Outlook.withheld(:too_little_history)), (10, projected(2, 1, 0.5)))
+
+  var tracker = trained([1, 1], periods)
+  expect tracker.settings == Settings { longest_delay: 1 }
+  tracker.end_period_with(1)
+  expect tracker.outlook_at_age(1) == expected
+}
+
+test "today's reports aren't evidence until today has ended" {
+  var tracker = trained([50, 30, 20])
+  tracker.end_period_with(0)
+  tracker.add(report(5, 6, 400))
+  expect tracker.outlook_at_age(1) == :withheld(:too_few_reports)
+  tracker.advance_to(7)
+  expect tracker.outlook_at_age(2) == projected(500, 100, 0.8)
+}
+
 test "empty periods aren't evidence" {
   var tracker = trained([50, 50], periods: 2)
   tracker.advance_to(100)
