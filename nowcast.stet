@@ -202,6 +202,7 @@ pub fn Tracker.add(edit self, report: Report) fails Refused {
     == ((old self).allows(report, old @now)
       and (old @tally).total() + report.count <= Int.max_value())
   claim if fails { identical(self, old self) }
+  claim if fails Refused(refused) { (old self).is_reason_true(refused, [report], old @now) }
   claim if succeeds { @accepted == old @accepted + [Entry { report, added: @now }] }
 
   // A sound report for the period in progress is always accepted, while there's room for its count.
@@ -343,6 +344,7 @@ pub fn Tracker.replay(edit self, reports: [Report], now: Int) -> ignorable List<
   claim succeeds
     == ((every report in reports { (old self).allows(report, last) })
       and (old @tally).total() + reports.sum(report => report.count) <= Int.max_value())
+  claim if fails Refused(refused) { (old self).is_reason_true(refused, reports, last) }
 
   // Each report is accepted once, in the period that it was made in, unless that one had ended.
   claim if succeeds {
@@ -380,9 +382,10 @@ pub fn Tracker.replay(edit self, reports: [Report], now: Int) -> ignorable List<
     invariant draft.has_forecasts_of(settled)
     invariant history.are_scored(draft.scores, @scores, settled)
 
-    // A report from after `now` doesn't move the clock, so `add` refuses it.
+    // No report moves the clock past `now`, so `add` refuses one that's from the future.
     settled.append(draft.advance_to(min(report.reported, now)))
     spec before = draft
+    proof history.part_is_at_most_all(reports, in_order, at)
     draft.add(report)
     proof adding_keeps_the_settled(before, report, settled, @oldest())
   }
@@ -523,6 +526,19 @@ pub spec fn Tracker.allows(self, report: Report, latest: Int) -> Bool {
     and report.happened <= report.reported <= latest
     and (report.delay() > @settings.longest_delay
       or not (@first_period <= report.happened < @oldest()))
+}
+
+// Whether `refused` names one of the reports that were offered, and gives a reason that's true.
+pub spec fn Tracker.is_reason_true(self, refused: Refused, offered: [Report], latest: Int) -> Bool {
+  report = refused.report
+  offered.has(report) and match refused.reason {
+    :negative_count => report.count < 0
+    :reported_too_soon => report.delay() < 0
+    :in_the_future => report.reported > latest
+    :already_settled => 0 <= report.delay() <= @settings.longest_delay
+      and @first_period <= report.happened < @oldest()
+    :total_too_large => @tally.total() + offered.sum(each => max(each.count, 0)) > Int.max_value()
+  }
 }
 
 // What a report adds to one period by the end of a delay.
