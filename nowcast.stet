@@ -159,6 +159,12 @@ pub fn Tracker.usual_completeness(self) -> List<F64?> {
       and (if share is some(known) { 0.0 <= known <= 1.0 })
   }
 
+  claim every delay, share in result {
+    if share is some(known) {
+      projection.is_near(known, projection.share_by(@growth_factors(), delay))
+    }
+  }
+
   @usual_shares().map(share => share.map(known => projection.fraction(known)))
 }
 
@@ -590,6 +596,7 @@ pub spec fn Tracker.is_sound(self, estimate: Estimate) -> Bool {
       projected.final >= estimate.observed
         and projected.final == estimate.observed + projected.still_expected
         and 0.0 <= projected.completeness <= 1.0
+        and projection.is_completeness(projected.completeness, estimate.observed, projected.final)
     })
     and projection.is_outlook(
       estimate.outlook,

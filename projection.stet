@@ -35,7 +35,7 @@ const whole = 1_000_000_000_000_000_000
 pub type Share = Int where 0 <= it <= whole
 
 pub fn fraction(share: Share) -> F64 {
-  claim 0.0 <= result <= 1.0
+  claim 0.0 <= result <= 1.0 and is_near(result, share)
 
   F64(share) / F64(whole)
 }
@@ -76,6 +76,10 @@ pub fn outlook(row: Row, shares: [Share?], least: Evidence) -> Outlook {
   }
 
   claim if result is :projected(projection) { 0.0 <= projection.completeness <= 1.0 }
+  claim if result is :projected(projection) {
+    is_completeness(projection.completeness, row.counts.sum(), projection.final)
+  }
+
   claim if result is :projected(_) | :withheld(:too_large) {
     shares[open - 1] is some(ended_share)
       and shares[open] is some(open_share)
@@ -104,6 +108,7 @@ pub fn outlook(row: Row, shares: [Share?], least: Evidence) -> Outlook {
   from_observed = scale_up(observed, open_share) else return :withheld(:too_large)
   final = max(from_ended, from_observed)
   completeness = min(fraction(ended_share) * (F64(observed) / F64(ended)), fraction(open_share))
+  proof completeness_fits(ended, ended_share, from_ended, observed, open_share, from_observed)
   :projected(Projection { final, still_expected: final - observed, completeness })
 }
 
@@ -113,6 +118,16 @@ fn scale_up(count: Count, share: Share) -> Int? {
   claim (result is not none) == fits(count, share)
 
   count.mul_div(whole, share, :half_up)
+}
+
+// Whether a float is this share, in all but its last digits.
+pub spec fn is_near(part: F64, share: Share) -> Bool {
+  (part * 1e18 - F64(share)).abs() <= 1e-15 * F64(share)
+}
+
+// Whether `part` is `observed` over a final count that was then rounded, by up to a half.
+pub spec fn is_completeness(part: F64, observed: Count, final: Count) -> Bool {
+  (part * F64(final) - F64(observed)).abs() <= 0.5 + 1e-12 * F64(observed)
 }
 
 // Whether every factor from `delay` on has enough evidence.

@@ -96,3 +96,66 @@ proof fn larger_share_scales_less(count: Int, share: Int, larger: Int) {
 
   claim scaled(count, larger) <= scaled(count, share)
 }
+
+// Each of the two ways to project a period has its own completeness, and the smaller of those goes
+// with the larger final count.
+proof fn completeness_fits(
+  ended: Positive,
+  ended_share: Share,
+  from_ended: Count,
+  observed: Positive,
+  open_share: Share,
+  from_observed: Count,
+) {
+  spec ended_part = fraction(ended_share) * (F64(observed) / F64(ended))
+  spec open_part = fraction(open_share)
+
+  require fits(ended, ended_share), from_ended == scaled(ended, ended_share)
+  require fits(observed, open_share), from_observed == scaled(observed, open_share)
+  require ended <= from_ended, ended <= observed <= from_observed
+
+  claim is_completeness(min(ended_part, open_part), observed, max(from_ended, from_observed)) by {
+    cases from_ended <= from_observed
+  }
+
+  share_undoes_scaling(ended, ended_share, from_ended, fraction(ended_share))
+  share_undoes_scaling(observed, open_share, from_observed, open_part)
+  part_grows_with_count(F64(ended), F64(observed), F64(from_ended), fraction(ended_share))
+  if from_ended <= from_observed {
+    smaller_part_fits(F64(observed), F64(from_ended), ended_part, F64(from_observed), open_part)
+  } else {
+    smaller_part_fits(F64(observed), F64(from_observed), open_part, F64(from_ended), ended_part)
+  }
+}
+
+// Whether `part` is `count` over a total that was then rounded. `slack` allows for floats.
+spec fn is_part(part: F64, count: F64, total: F64, slack: F64) -> Bool {
+  1.0 <= count <= 1e19
+    and 1.0 <= total <= 1e19
+    and 1e-20 <= part <= 1e20
+    and (part * total - count).abs() <= 0.5 * part + slack * count
+}
+
+proof fn share_undoes_scaling(count: Positive, share: Share, total: Count, part: F64) {
+  require share > 0, total == scaled(count, share), count <= total <= Int.max_value()
+  require 0.0 <= part <= 1.0, is_near(part, share)
+
+  claim part >= 1e-19 and is_part(part, F64(count), F64(total), 1e-14)
+
+  prove 2 * count * whole - share <= 2 * total * share <= 2 * count * whole + share
+}
+
+proof fn part_grows_with_count(count: F64, more: F64, total: F64, part: F64) {
+  require is_part(part, count, total, 1e-14), 1e-19 <= part <= 1.0, count <= more <= 1e19
+
+  claim is_part(part * (more / count), more, total, 1e-13)
+}
+
+proof fn smaller_part_fits(count: F64, low: F64, low_part: F64, high: F64, high_part: F64) {
+  spec part = min(low_part, high_part)
+
+  require is_part(low_part, count, low, 1e-13), is_part(high_part, count, high, 1e-13)
+  require low <= high, part <= 1.0
+
+  claim (part * high - count).abs() <= 0.5 + 1e-12 * count by { cases low_part <= high_part }
+}
