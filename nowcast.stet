@@ -385,6 +385,8 @@ pub fn Tracker.replay(edit self, reports: [Report], now: Int) -> ignorable List<
     invariant draft.accepted == @accepted + history.as_if_live(in_order[..at], @now)
     invariant draft.tally.total() == @tally.total() + in_order[..at].sum(each => each.count)
     invariant history.lists_settled(settled, draft.accepted, @oldest(), draft.oldest(), longest)
+
+    // Later reports don't change the forecasts of the periods that have already settled.
     invariant draft.has_forecasts_of(settled)
     invariant history.are_scored(draft.scores, @scores, settled)
 

@@ -168,5 +168,4 @@ pub proof fn part_is_at_most_all(reports: [Report], in_order: [Report], at: Int)
     <= reports.sum(each => max(each.count, 0))
 
   prove in_order[..at].sum(each => each.count) <= in_order[..at].sum(each => max(each.count, 0))
-  prove in_order.sum(each => max(each.count, 0)) == reports.sum(each => max(each.count, 0))
 }

@@ -57,7 +57,6 @@ proof fn scaled_is_near_exact(
 
   // The share is so large that what it lost adds under a half to the total.
   mul_monotonic(later, growth * earlier, share + lost)
-  mul_monotonic(1, count * growth, growth * lost)
   prove 2 * count * growth * lost <= share
   mul_monotonic(later, growth * earlier, 2 * count * lost)
 
