@@ -1,6 +1,9 @@
 # Notes
 
 ## Open questions
+- **Should a growth factor leave out periods that had nothing at its earlier delay?** Here their later reports are in it, so that it describes all reports. But only periods that already have a count are projected, so sparse data is projected too high. At about one fault a day, 30% of them reported at once, projections average twice the final count. With 100 reports a day that come a day late, and one more on time every 30th day, that day is projected at 3,001 and ends at 101. Leaving those periods out gives 17% too high and exactly 101, but then `usual_completeness()` says that 62% of the faults are reported at once.
+- **Should reports made in the period in progress count as evidence?** Here they don't, since their delay is only partly reported. So if yesterday had none of its own and has 500 today, it's `too_few_reports` until today ends, and if nothing is ever reported at once, yesterday is never projected. The alternative is to project as if today's reports were all in, which would start too low.
+- **Should a backdated report correct the forecasts that it missed?** Here it doesn't. So a caller who always advances first, and then adds yesterday's reports, can read exact estimates while `scores` says that they were 38% too low. The alternative is to score what would have been projected had each report been added when it was made, which a caller may never have seen.
 - **Can a count be negative,** as a refund or a withdrawn fault would be? It's refused for now, since a total that can fall has no use for "never below what has already arrived".
 - **How much evidence is too little?** The spec doesn't say, so the caller can set it. By default a growth factor needs 3 periods with a count of 10 between them, and a period needs a count of 1 to be projected.
 - **Does a final count include reports beyond the longest delay?** Here it doesn't. They're only in their own tally, so "complete" means complete up to that delay.
@@ -18,6 +21,7 @@
 ## Other rules
 - Reports made in the period in progress are observed at once. They raise a projection only if they pass what was expected of that whole period, and never lower it.
 - A projection is worked out from shares with 18 decimal places, and rounded once to a whole count, with a half going up. Its completeness comes from before the rounding, so it can be under 1 when nothing more is expected.
+- Very steep growth leaves a share with few digits, which makes a projection too high: by up to 1 part in 10^18 / (growth × `longest_delay`), roughly. A count of 1 that should grow to 6 × 10^17 is projected at 10^18.
 - A projection is withheld as `too_large` if it wouldn't fit in an Int, or if its share comes to 0. Shares are rounded down at each delay, so that's always so for growth of over 10^18 times, and can be for growth of over 10^18 / `longest_delay` times.
 - A period counts as evidence for a factor only if it had a count above 0 at the factor's earlier delay. Its later reports are in the factor either way.
 - The projection that's scored is the one at the moment a delay ends. A backdated report changes later projections and the final count, but not projections already made.

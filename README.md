@@ -40,7 +40,7 @@ A *period* is a day, a week or any other unit that you number consecutively, as 
 |-|-|
 | `Tracker.new(first_period, settings)` | Starts at the first period for which you have every report. |
 | `add(report)` | Counts a report, or fails with `Refused`. Counts add up, so send each one once. |
-| `advance_to(period)` | Ends reporting for the periods before this one. Returns those that settle with a count above 0, each with its final count and the projections that were made for it. |
+| `advance_to(period)` | Ends reporting for the periods before this one, so add their reports first. Returns those that settle with a count above 0, each with its final count and the projections that were made for it. |
 | `replay(reports, now: today)` | Adds a history in any order, as if it had come in live, so it's also a backtest. If one report is refused, nothing changes. |
 | `estimates()` | Returns each period in the triangle, with its observed count, and a projection or the reason that it has none. |
 | `observed(period)` | Returns one such period's count. |
@@ -48,32 +48,37 @@ A *period* is a day, a week or any other unit that you number consecutively, as 
 | `tally` | Has the totals that are `recent`, `settled`, `too_late` (beyond the longest delay) and `before_start`. |
 | `growth_factors()`, `usual_completeness()` | Return what has been learned, by delay. |
 
-A report is refused if its count is negative, if it was reported before it happened or after `now`, or if the total of all counts would overflow an Int. One that's backdated is accepted, unless it's within the longest delay for a period that has settled, whose final count has been given. To have that one tallied as too late, add it with `reported: tracker.now`.
+A report is refused if its count is negative, if it was reported before it happened or after `now`, or if the total of all counts would overflow an Int. For `replay`, `now` is the later of the tracker's and the one that you pass. A report that's backdated is accepted, unless it's within the longest delay for a period that has settled, whose final count has been given. To have that one tallied as too late, add it with `reported: tracker.now`.
 
 ## How it projects
 It uses the chain-ladder method. A delay's growth factor is the total count by the end of the next delay over the total by the end of that one, for the periods that have finished both. A period's count is multiplied by each factor that's still to come. So it assumes that every period is reported at about the same pace, and it knows nothing of weekends or holidays. "Final" and "complete" leave out reports beyond the longest delay, so raise that setting if `tally.too_late` is large.
 
-A period gets no projection until it has ended. By default, it also needs a count of 1, and each factor that it uses needs 3 periods with a count of 10 between them. So the first projections come after `longest_delay + 3` periods. To ask for more, set `min_evidence`, as in `Settings { longest_delay: 7, min_evidence: Evidence { periods: 14, count: 200, observed: 5 } }`.
+A period gets no projection until it has ended. By default, it also needs a count of 1 that was reported before `now`, and each factor that it uses needs 3 periods with a count of 10 between them. So the first projections come after `longest_delay + 3` periods. To ask for more, set `min_evidence`, as in `Settings { longest_delay: 7, min_evidence: Evidence { periods: 14, count: 200, observed: 5 } }`.
 
-Memory, and the time for `estimates` or for advancing one period, grow with the square of `longest_delay`, and not with the length of the history. `add` takes constant time. Replaying a million reports over ten years of days took about 0.4 s with a longest delay of 365. A tracker can't be saved, so keep your reports and `replay` them.
+If many periods start with no reports, as with rare faults, projections run high, and can be worse than the observed counts. That's because only the periods that started well are projected, so asking for a larger `observed` makes it worse. Check `scores[delay].bias()`, and use longer periods if it's large.
+
+Memory, and the time for `estimates` or for advancing one period, grow with the square of `longest_delay`, and not with the length of the history. `add` takes constant time. Replaying a million reports over ten years of days took about 0.6 s with a longest delay of 365, but a year of hours took 35 s with a longest delay of 2,160. So don't use a huge `longest_delay` to mean no limit: the program can run out of memory. A tracker can't be saved, so keep your reports and `replay` them.
 
 ## What's proved
 The proofs compare a tracker with a plain list of every report that it has accepted, which history.stet describes. So they hold after any series of calls. The lemmas are in proofs/.
 
 - **Counts.** A period's observed count is exactly the sum of the reports accepted for it in time, each under its own delay. Each accepted count is in exactly one tally. A report beyond the longest delay changes nothing but `too_late`.
-- **Refusals.** `add` and `replay` refuse in just the cases listed above, and then change nothing.
+- **Refusals.** `add` and `replay` refuse in just the cases listed above, and then change nothing. A refusal names a report that you gave, and its reason is true.
 - **Replay.** It accepts each of its reports once, as if it had been added in the period that it was made in, or at once if that period had ended.
 - **Settling.** `advance_to` and `replay` return each period that they settle with a count above 0, once, oldest first and with its exact count.
 - **Growth factors.** Each comes from all of the periods for which both of its delays have ended, and from no others, however far the tracker has advanced.
 - **Evidence.** A period that has ended gets a projection exactly when it has the evidence that the settings ask for and isn't too large. Otherwise it gets the right reason. Too large means that the projection wouldn't fit in an Int, or that its share rounds down to 0 at 18 places.
-- **Projections.** A projection is the observed count plus what's still expected, so it's never below it. Its size is the count scaled up by the factors still to come, rounded as NOTES.md says. Its completeness, like `usual_completeness()`, is from 0 to 1.
+- **Projections.** A projection is the observed count plus what's still expected, so it's never below it. Its size is the count scaled up by the factors still to come, rounded as NOTES.md says.
+- **Completeness.** It's from 0 to 1, and a projection's completeness times its final count is within a half of its observed count. `usual_completeness()` gives the 18-place shares that projections use, and `ratio()` gives a factor's later total over its earlier one. Each allows for a float's rounding, of at most 1 part in 10^12.
 - **Rounding.** If count × growth² × `longest_delay` is at most 10^17, scaling that count up never gives too large, and is within 1 of what exact fractions would give. Here growth is the product of the factors still to come, rounded up. That covers a count of a billion that will grow a hundredfold, with a longest delay of 10,000.
 - **No hindsight.** A settled period has a forecast for just the delays at whose end it could be projected, and each is what follows from the reports that had been added by then. The five fields of each score are the exact sums for those forecasts and their periods' final counts.
 - No index or sum goes out of range, apart from the counts and sums in `scores`, which are checked at run time and would take over 2^56 periods to fill.
 
 ## What's only tested
-- The value of a completeness, beyond its being from 0 to 1, and the floats that `ratio()`, `error()`, `bias()` and `error_without_projecting()` work out from the proved sums.
-- Which reason a refusal gives, and which report a refused replay names.
+- A projection's completeness, more closely than that half, which leaves it loose for small counts.
+- The floats that `error()`, `bias()` and `error_without_projecting()` work out from the proved sums.
+- Which reason and report a refusal names, when several would do.
+- The default evidence.
 - How far a projection is from the exact one, beyond the sizes under Rounding.
 
 tests/model.tests compares the tracker with a slow model that keeps every report and uses exact fractions. It tries longest delays up to 12, first periods across nearly the whole range of an Int, and replays in batches, with counts up to 100,000. With counts of any size, it checks that a projection is off by no more than the rounding of its shares allows.
