@@ -209,6 +209,13 @@ test "a count too large for a float keeps all of its digits" {
   expect tracker.outlook_at_age(1) == projected((1 << 61) + 2, (1 << 60) + 1, 0.5)
 }
 
+test "steep growth is projected exactly" {
+  growth = each(3_000_000_000, 600_000_000_000_000_000)
+  var tracker = trained([1, growth - 1], periods: 10)
+  tracker.end_period_with(1)
+  expect tracker.outlook_at_age(1) is :projected(made) and made.final == growth
+}
+
 test "a projection that's too large is withheld" {
   var tracker = trained([50, 50])
   tracker.end_period_with(1 << 62)

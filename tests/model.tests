@@ -259,13 +259,8 @@ test "it agrees for longer delays and larger counts" (
 }
 
 // Batches overlap, so some reports are backdated, and some batches end before the tracker's `now`.
-test "replaying batches agrees with the model" (
-  seed: u64,
-  first: First,
-  longest: Longest,
-  least: [Least; 3],
-) {
-  var model = Model.new(first, longest, least), history = List<Settled>()
+fn compare_batches(take start: Model, seed: u64) {
+  var model = start, history = List<Settled>()
   var tracker = model.new_tracker(), rng = random.new(seed)
   for _ in 0..8 {
     now = model.now + rng.between(-1, 6)
@@ -298,6 +293,19 @@ test "replaying batches agrees with the model" (
 
     expect_same(tracker, model, history)
   }
+}
+
+test "replaying batches agrees with the model" (
+  seed: u64,
+  first: First,
+  longest: Longest,
+  least: [Least; 3],
+) {
+  compare_batches(Model.new(first, longest, least), seed)
+}
+
+test "it agrees when a count of 389,152 is expected to grow 57 million times" {
+  compare_batches(Model.new(0, 4, [1, 1, 1]), 17991369389924824863)
 }
 
 // Shares have 18 places, and each factor can take up to one unit off the last. Returns the most
