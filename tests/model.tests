@@ -308,42 +308,8 @@ test "it agrees when a count of 389,152 is expected to grow 57 million times" {
   compare_batches(Model.new(0, 4, [1, 1, 1]), 17991369389924824863)
 }
 
-// Shares have 18 places, and each factor can take up to one unit off the last. Returns the most
-// that this can raise a period's projection to, or none if it may then be too large to give.
-fn Model.highest_final(self, period: Int) -> Int? {
-  var highest = 0
-  for delay in @now - period - 1..=@now - period {
-    factors = @factors_from(delay)
-    var earlier = Integer.from_int(1), later = Integer.from_int(1)
-    for factor in factors {
-      earlier = earlier.mul_int(factor.earlier)
-      later = later.mul_int(factor.later)
-    }
-
-    whole = Int(10).pow(18)
-    lowest_share = earlier.mul_int(whole).sub(later.mul_int(factors.size))
-    if lowest_share.sign() <= 0 { return none }
-    scaled = later.mul_int(whole).mul_int(@count_by(period, delay))
-    highest = max(highest, try scaled.div_rounded(lowest_share, :half_up)?.to_int())
-  }
-
-  highest
-}
-
-fn Model.allows(self, estimate: Estimate) -> Bool {
-  match (estimate.outlook, @outlook(estimate.period)) {
-    (:projected(actual), :projected(exact)) => exact.final
-        <= actual.final
-        <= (@highest_final(estimate.period) else Int.max_value())
-      and actual.still_expected == actual.final - estimate.observed
-      and 0.0 <= actual.completeness <= 1.0
-    (:withheld(:too_large), :projected(_)) => @highest_final(estimate.period) is none
-    (actual, exact) => actual == exact
-  }
-}
-
 // These reach steep growth, projections that don't fit and a total that would overflow.
-test "with counts of any size, a projection is off by no more than its shares' rounding" (
+test "its projections are exact with counts of any size" (
   seed: u64,
   first: First,
   longest: Longest,
@@ -362,6 +328,8 @@ test "with counts of any size, a projection is off by no more than its shares' r
     }
 
     expect_same_counts(tracker, model)
-    for estimate in tracker.estimates() { expect model.allows(estimate) }
+    for estimate in tracker.estimates() {
+      expect agree(estimate.outlook, model.outlook(estimate.period))
+    }
   }
 }
