@@ -20,9 +20,7 @@
 
 ## Other rules
 - Reports made in the period in progress are observed at once. They raise a projection only if they pass what was expected of that whole period, and never lower it.
-- A projection is worked out from shares with 18 decimal places, and rounded once to a whole count, with a half going up. Its completeness comes from before the rounding, so it can be under 1 when nothing more is expected.
-- Very steep growth leaves a share with few digits, which makes a projection too high: by up to 1 part in 10^18 / (growth × `longest_delay`), roughly. A count of 1 that should grow to 6 × 10^17 is projected at 10^18.
-- A projection is withheld as `too_large` if it wouldn't fit in an Int, or if its share comes to 0. Shares are rounded down at each delay, so that's always so for growth of over 10^18 times, and can be for growth of over 10^18 / `longest_delay` times.
+- A projection is worked out with exact fractions, and rounded once to a whole count, with a half going up. Its completeness comes from before the rounding, so it can be under 1 when nothing more is expected.
 - A period counts as evidence for a factor only if it had a count above 0 at the factor's earlier delay. Its later reports are in the factor either way.
 - The projection that's scored is the one at the moment a delay ends. A backdated report changes later projections and the final count, but not projections already made.
 - A report that's both beyond the longest delay and from before the first period is tallied as too late.

@@ -57,7 +57,7 @@ A period gets no projection until it has ended. By default, it also needs a coun
 
 If many periods start with no reports, as with rare faults, projections run high, and can be worse than the observed counts. That's because only the periods that started well are projected, so asking for a larger `observed` makes it worse. Check `scores[delay].bias()`, and use longer periods if it's large.
 
-Memory, and the time for `estimates` or for advancing one period, grow with the square of `longest_delay`, and not with the length of the history. `add` takes constant time. Replaying a million reports over ten years of days took about 0.6 s with a longest delay of 365, but a year of hours took 35 s with a longest delay of 2,160. So don't use a huge `longest_delay` to mean no limit: the program can run out of memory. A tracker can't be saved, so keep your reports and `replay` them.
+Memory, and the time for `estimates` or for advancing one period, grow with the square of `longest_delay`, and not with the length of the history. `add` takes constant time. Replaying a million reports over ten years of days took about 1.2 s with a longest delay of 365, but a year of hours took 80 s with a longest delay of 2,160. So don't use a huge `longest_delay` to mean no limit: the program can run out of memory. A tracker can't be saved, so keep your reports and `replay` them.
 
 ## What's proved
 The proofs compare a tracker with a plain list of every report that it has accepted, which history.stet describes. So they hold after any series of calls. The lemmas are in proofs/.
@@ -67,10 +67,9 @@ The proofs compare a tracker with a plain list of every report that it has accep
 - **Replay.** It accepts each of its reports once, as if it had been added in the period that it was made in, or at once if that period had ended.
 - **Settling.** `advance_to` and `replay` return each period that they settle with a count above 0, once, oldest first and with its exact count.
 - **Growth factors.** Each comes from all of the periods for which both of its delays have ended, and from no others, however far the tracker has advanced.
-- **Evidence.** A period that has ended gets a projection exactly when it has the evidence that the settings ask for and isn't too large. Otherwise it gets the right reason. Too large means that the projection wouldn't fit in an Int, or that its share rounds down to 0 at 18 places.
-- **Projections.** A projection is the observed count plus what's still expected, so it's never below it. Its size is the count scaled up by the factors still to come, rounded as NOTES.md says.
-- **Completeness.** It's from 0 to 1, and a projection's completeness times its final count is within a half of its observed count. `usual_completeness()` gives the 18-place shares that projections use, and `ratio()` gives a factor's later total over its earlier one. Each allows for a float's rounding, of at most 1 part in 10^12.
-- **Rounding.** If count × growth² × `longest_delay` is at most 10^17, scaling that count up never gives too large, and is within 1 of what exact fractions would give. Here growth is the product of the factors still to come, rounded up. That covers a count of a billion that will grow a hundredfold, with a longest delay of 10,000.
+- **Evidence.** A period that has ended gets a projection exactly when it has the evidence that the settings ask for and isn't too large. Otherwise it gets the right reason. Too large means that the projection wouldn't fit in an Int.
+- **Projections.** A projection is the observed count plus what's still expected, so it's never below it. At any size, it's the nearest whole number to the count from before `now` times the factors still to come. If reports made in `now` have already passed what was expected of it, the observed count is scaled up instead.
+- **Completeness.** It's from 0 to 1, and a projection's completeness times its final count is within a half of its observed count. `usual_completeness()` gives the shares that projections use, to 18 places, and `ratio()` gives a factor's later total over its earlier one. Each allows for a float's rounding, of at most 1 part in 10^12.
 - **No hindsight.** A settled period has a forecast for just the delays at whose end it could be projected, and each is what follows from the reports that had been added by then. The five fields of each score are the exact sums for those forecasts and their periods' final counts.
 - No index or sum goes out of range, apart from the counts and sums in `scores`, which are checked at run time and would take over 2^56 periods to fill.
 
@@ -79,8 +78,7 @@ The proofs compare a tracker with a plain list of every report that it has accep
 - The floats that `error()`, `bias()` and `error_without_projecting()` work out from the proved sums.
 - Which reason and report a refusal names, when several would do.
 - The default evidence.
-- How far a projection is from the exact one, beyond the sizes under Rounding.
 
-tests/model.tests compares the tracker with a slow model that keeps every report and uses exact fractions. It tries longest delays up to 12, first periods across nearly the whole range of an Int, and replays in batches, with counts up to 100,000. With counts of any size, it checks that a projection is off by no more than the rounding of its shares allows.
+tests/model.tests compares the tracker with a slow model that keeps every report and uses exact fractions. It tries longest delays up to 12, first periods across nearly the whole range of an Int, and replays in batches, with counts up to 100,000. With counts of any size, it compares the counts, factors and projections.
 
 Speed and memory were only measured by hand, and nothing here shows that the chain-ladder method suits your data. That's what `scores` is for.

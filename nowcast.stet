@@ -165,7 +165,7 @@ pub fn Tracker.usual_completeness(self) -> List<F64?> {
     }
   }
 
-  @usual_shares().map(share => share.map(known => projection.fraction(known)))
+  @usual_shares().map(share => share.map(known => known.to_float()))
 }
 
 fn Tracker.usual_shares(self) -> List<projection.Share?> {

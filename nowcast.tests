@@ -228,10 +228,12 @@ test "a projection that's too large is withheld" {
 
   var steep = trained([1, 1 << 62], periods: 1, min_evidence: Evidence { periods: 1, count: 1 })
   steep.end_period_with(1)
+  expect steep.outlook_at_age(1) is :projected(made) and made.final == (1 << 62) + 1
+  steep.add(report(2, 2, 1))
   expect steep.outlook_at_age(1) == :withheld(:too_large)
 }
 
-test "the steepest growth and the largest count that fit are still projected" {
+test "very steep growth and the largest count that fits are still projected" {
   least = Evidence { periods: 1, count: 1 }
   growth = Int(10).pow(18)
   var steep = trained([1, growth - 1], periods: 1, min_evidence: least)

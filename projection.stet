@@ -3,6 +3,8 @@
 
 part proofs/projection
 
+import big { Integer }
+import ./amount { Amount, one }
 import ./growth { GrowthFactor }
 import ./triangle { Count, Row }
 
@@ -26,37 +28,42 @@ pub type Reason =
   | in_progress         // The period itself hasn't ended.
   | too_little_history  // A growth factor that it needs has too little evidence.
   | too_few_reports     // Its own count is too small to scale up.
-  | too_large           // Its final count wouldn't fit in an Int, or its share is 0 to 18 places.
+  | too_large           // Its final count wouldn't fit in an Int.
 
 pub type Outlook = projected(Projection) | withheld(Reason)
 
-// A share of a final count, to 18 places. Floats would drop the low digits of a large count.
-const whole = 1_000_000_000_000_000_000
-pub type Share = Int where 0 <= it <= whole
+// A share of a final count, as an exact fraction. Any rounding would be scaled up with the count.
+pub type Share { earlier: Integer, later: Integer }
+  claim 0 < @earlier.value() <= @later.value()
 
-pub fn fraction(share: Share) -> F64 {
-  claim 0.0 <= result <= 1.0 and is_near(result, share)
+pub fn Share.to_float(self) -> F64 {
+  claim is_near(result, @value())
 
-  F64(share) / F64(whole)
+  Amount.quotient(@earlier, @later)?.to_float() else never
 }
 
 // Returns the share of a final count that has usually arrived by the end of each delay, up to and
 // including the longest. It's none if a factor from that delay on has too little evidence.
 pub fn usual_shares(factors: [GrowthFactor], least: Evidence) -> List<Share?> {
-  claim result.size == factors.size + 1 and result[factors.size] == whole
+  claim result.size == factors.size + 1
   claim every delay, share in result { (share is not none) == has_history(factors, delay, least) }
   claim every delay, share in result {
-    if share is some(known) { known == share_by(factors, delay) }
+    if share is some(known) { known.value() == share_by(factors, delay) }
   }
 
-  var shares = List<Share?>.filled(factors.size + 1, none), share: Share = whole
+  var shares = List<Share?>.filled(factors.size + 1, none)
+  var share = Share { earlier: Integer.from_int(1), later: Integer.from_int(1) }
   shares[factors.size] = share
   for delay, factor in reverse factors {
-    invariant share == share_by(factors, delay)
+    invariant share.value() == share_by(factors, delay)
 
     if factor.periods < least.periods or factor.earlier < least.count { break }
 
-    share = share.mul_div(factor.earlier, factor.later, :floor) else never
+    share = Share {
+      earlier: share.earlier.mul_int(factor.earlier),
+      later: share.later.mul_int(factor.later),
+    }
+
     shares[delay] = share
   }
 
@@ -83,7 +90,13 @@ pub fn outlook(row: Row, shares: [Share?], least: Evidence) -> Outlook {
   claim if result is :projected(_) | :withheld(:too_large) {
     shares[open - 1] is some(ended_share)
       and shares[open] is some(open_share)
-      and is_scaled(result, row.counts[..open].sum(), ended_share, row.counts.sum(), open_share)
+      and is_scaled(
+        result,
+        row.counts[..open].sum(),
+        ended_share.value(),
+        row.counts.sum(),
+        open_share.value(),
+      )
   }
 
   claim (result is :withheld(:in_progress)) == (open == 0)
@@ -106,23 +119,50 @@ pub fn outlook(row: Row, shares: [Share?], least: Evidence) -> Outlook {
   observed = ended + row.counts[age]
   from_ended = scale_up(ended, ended_share) else return :withheld(:too_large)
   from_observed = scale_up(observed, open_share) else return :withheld(:too_large)
-  final = max(from_ended, from_observed)
-  completeness = min(fraction(ended_share) * (F64(observed) / F64(ended)), fraction(open_share))
-  proof completeness_fits(ended, ended_share, from_ended, observed, open_share, from_observed)
+  total = if from_ended < from_observed { from_observed } else { from_ended }
+  final = total.rounded() else return :withheld(:too_large)
+  completeness = completeness_of(observed, total)
   :projected(Projection { final, still_expected: final - observed, completeness })
 }
 
 // Returns the total that `count` is that share of, or none if it's too large.
-fn scale_up(count: Count, share: Share) -> Int? {
-  claim if result is some(total) { total >= count and total == scaled(count, share) }
-  claim (result is not none) == fits(count, share)
+fn scale_up(count: Count, share: Share) -> Amount? {
+  claim if result is some(total) {
+    total.units >= count and (total.digits() + one / 2) / one == scaled(count, share.value())
+  } else {
+    not fits(count, share.value())
+  }
 
-  count.mul_div(whole, share, :half_up)
+  proof places_round_alike(count * share.later.value(), share.earlier.value())
+  Amount.quotient(share.later.mul_int(count), share.earlier)
 }
 
-// Whether a float is this share, in all but its last digits.
-pub spec fn is_near(part: F64, share: Share) -> Bool {
-  (part * 1e18 - F64(share)).abs() <= 1e-15 * F64(share)
+// `total` hasn't been rounded to a whole count, which would distort the share of a small one.
+fn completeness_of(observed: Positive, total: Amount) -> F64 {
+  proved require observed <= total.units
+
+  claim 0.0 <= result <= 1.0
+  claim if total.rounded() is some(final) { is_completeness(result, observed, final) } by {
+    if total.rounded() is some(final) {
+      amount.float_is_near_rounded(total, final)
+      part_fits_rounded_total(F64(observed), total.to_float(), F64(final))
+    }
+  }
+
+  prove 1.0 <= F64(observed) <= F64(total.units) <= total.to_float() <= 1e19
+  F64(observed) / total.to_float()
+}
+
+// A share as claims see it, which is `earlier` over `later`.
+pub spec data Fraction { earlier: Int, later: Int }
+
+pub spec fn Share.value(self) -> Fraction {
+  Fraction { earlier: @earlier.value(), later: @later.value() }
+}
+
+// Whether a float is this share to 18 places, apart from its own rounding.
+pub spec fn is_near(part: F64, share: Fraction) -> Bool {
+  share.later > 0 and amount.is_near(part, share.earlier * one / share.later)
 }
 
 // Whether `part` is `observed` over a final count that was then rounded, by up to a half.
@@ -137,31 +177,32 @@ pub spec fn has_history(factors: [GrowthFactor], delay: Int, least: Evidence) ->
   }
 }
 
-// The share of a final count that has usually arrived by the end of `delay`, to 18 places.
-pub spec fn share_by(factors: [GrowthFactor], delay: Int) -> Int {
+// The share of a final count that has usually arrived by the end of `delay`. It's 1 over the
+// product of the factors from there on.
+pub spec fn share_by(factors: [GrowthFactor], delay: Int) -> Fraction {
   decreases factors.size - delay
-  claim 0 <= result <= whole
+  claim 0 <= result.earlier <= result.later
 
-  factor = factors.get(delay) else return whole
-  if factor.later == 0 { 0 } else { share_by(factors, delay + 1) * factor.earlier / factor.later }
+  factor = factors.get(delay) else return Fraction { earlier: 1, later: 1 }
+  next = share_by(factors, delay + 1)
+  Fraction { earlier: next.earlier * factor.earlier, later: next.later * factor.later }
 }
 
 // The total that `count` is that share of, to the nearest whole number, with a half going up.
-pub spec fn scaled(count: Int, share: Int) -> Int {
-  if share <= 0 { 0 } else { (2 * count * whole + share) / (2 * share) }
+pub spec fn scaled(count: Int, share: Fraction) -> Int {
+  if share.earlier <= 0 { return 0 }
+  (2 * count * share.later + share.earlier) / (2 * share.earlier)
 }
 
-pub spec fn fits(count: Int, share: Int) -> Bool {
-  share > 0 and scaled(count, share) <= Int.max_value()
-}
+pub spec fn fits(count: Int, share: Fraction) -> Bool { scaled(count, share) <= Int.max_value() }
 
 // Whether an outlook is the larger of two counts scaled up, or is withheld because one doesn't fit.
 pub spec fn is_scaled(
   outlook: Outlook,
   ended: Int,
-  ended_share: Int,
+  ended_share: Fraction,
   observed: Int,
-  open_share: Int,
+  open_share: Fraction,
 ) -> Bool {
   if fits(ended, ended_share) and fits(observed, open_share) {
     outlook is :projected(made)
@@ -195,45 +236,4 @@ pub spec fn final_at_end(delay: Int, count: Int, factors: [GrowthFactor], least:
   } else {
     none
   }
-}
-
-// The chain-ladder growth from the end of `delay` on is exactly `later_product / earlier_product`.
-pub spec fn earlier_product(factors: [GrowthFactor], delay: Int) -> Int {
-  decreases factors.size - delay
-  claim result >= 0
-
-  factor = factors.get(delay) else return 1
-  factor.earlier * earlier_product(factors, delay + 1)
-}
-
-pub spec fn later_product(factors: [GrowthFactor], delay: Int) -> Int {
-  decreases factors.size - delay
-  claim result >= 0
-
-  factor = factors.get(delay) else return 1
-  factor.later * later_product(factors, delay + 1)
-}
-
-// Rounding the shares does no harm at everyday sizes. A count that's expected to grow at most
-// `growth` times isn't too large, and is scaled up to within 1 of what exact fractions would give.
-pub proof fn is_near_exact(
-  factors: [GrowthFactor],
-  least: Evidence,
-  delay: Size,
-  count: Positive,
-  growth: Positive,
-) {
-  spec earlier = earlier_product(factors, delay)
-  spec later = later_product(factors, delay)
-
-  require delay <= factors.size, factors.size > 0, has_history(factors, delay, least)
-  require later <= growth * earlier,
-    count * growth * growth * factors.size <= 100_000_000_000_000_000
-
-  claim fits(count, share_by(factors, delay))
-  claim earlier > 0
-    and (scaled(count, share_by(factors, delay)) * earlier - count * later).abs() <= earlier
-
-  share_is_near_exact(factors, least, delay)
-  scaled_is_near_exact(count, share_by(factors, delay), earlier, later, factors.size, growth)
 }
