@@ -43,11 +43,7 @@ pub spec fn is_near(part: F64, digits: Int) -> Bool {
 }
 
 pub proof fn float_is_near_rounded(number: Amount, rounded: Count) {
-  spec rest = F64(number.places) / F64(one)
-
   require number.rounded() == rounded, number.units >= 1
 
   claim (number.to_float() - F64(rounded)).abs() <= 0.5 + 1e-14 * F64(rounded)
-
-  if rounded == number.units { prove 0.0 <= rest <= 0.5 } else { prove 0.5 <= rest <= 1.0 }
 }

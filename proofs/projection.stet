@@ -25,18 +25,8 @@ pub proof fn ended_delays_decide(
   }
 
   if has_history(factors, delay, least) and count > 0 {
-    share_is_above_zero(factors, delay + 1, least)
     one_more_factor_scales_more(count, share_by(factors, delay + 1), factors[delay])
   }
-}
-
-proof fn share_is_above_zero(factors: [GrowthFactor], delay: Int, least: Evidence) {
-  require 0 <= delay <= factors.size, has_history(factors, delay, least)
-  decreases factors.size - delay
-
-  claim share_by(factors, delay).earlier > 0
-
-  if delay < factors.size { share_is_above_zero(factors, delay + 1, least) }
 }
 
 proof fn one_more_factor_scales_more(count: Int, share: Fraction, factor: GrowthFactor) {
@@ -50,9 +40,6 @@ proof fn one_more_factor_scales_more(count: Int, share: Fraction, factor: Growth
   require count > 0, 0 < share.earlier <= share.later, factor.earlier > 0
 
   claim total <= scaled(count, smaller)
-
-  mul_monotonic((2 * total - 1) * share.earlier, 2 * count * share.later, factor.earlier)
-  mul_monotonic(factor.earlier, factor.later, 2 * count * share.later)
 }
 
 proof fn part_fits_rounded_total(count: F64, total: F64, rounded: F64) {
