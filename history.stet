@@ -75,6 +75,22 @@ pub spec fn is_learned(
     and factor.periods == periods_by(entries, from, to, delay)
 }
 
+// Whether one of the periods in `from..to` really grew at least as steeply as this factor, from a
+// count above 0 at this delay. A factor that's empty shows no growth.
+pub spec fn is_no_steeper(
+  factor: GrowthFactor,
+  entries: [Entry],
+  from: Int,
+  to: Int,
+  delay: Int,
+) -> Bool {
+  factor.later == 0 or any period in from..to {
+    count_by(entries, period, delay) > 0
+      and factor.later * count_by(entries, period, delay)
+        <= factor.earlier * count_by(entries, period, delay + 1)
+  }
+}
+
 // Whether `settled` has each period in `from..to` whose count is above 0, once and in order.
 pub spec fn lists_settled(
   settled: [Settled],

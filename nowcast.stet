@@ -147,6 +147,11 @@ pub fn Tracker.growth_factors(self) -> List<GrowthFactor> {
     rows_complete_factor(self, factor, delay)
   }
 
+  // It never promises more growth than one of its own periods has shown.
+  claim every delay, factor in result {
+    history.is_no_steeper(factor, @accepted, @first_period, @now - delay - 1, delay)
+  }
+
   growth.with_rows(@folded, @rows)
 }
 

@@ -1,5 +1,6 @@
 // Histories in which many periods start with nothing, as rare counts do.
 import nowcast { Forecast, GrowthFactor, Report, Settings, Settled, Tracker }
+import random
 
 fn factor(earlier: Size, later: Size, periods: Size) -> GrowthFactor {
   GrowthFactor { earlier, later, periods }
@@ -121,4 +122,33 @@ test "a large count that comes late is projected, and isn't in the factor before
   expect tracker.advance_to(10) == [Settled { period: 7, count: 6, forecasts }]
   expect tracker.growth_factors() == [factor(18, 24, 4), factor(44, 60, 6)]
   expect projected(tracker, 8) == (500, 182, 682)
+}
+
+type Multiple = Int where 1 <= it <= 5
+
+// Each day starts at a delay of its own, or never does. From then on, its count is multiplied at
+// each delay by the same amount as any other day's.
+test "days that grow alike are projected exactly, however late they start" (
+  seed: u64,
+  multiples: [Multiple; 4],
+) {
+  var rng = random.new(seed), reports = List<Report>()
+  for day in 0..100 {
+    start = rng.below(multiples.size + 2)
+    if start > multiples.size { continue }
+    var so_far = rng.between(1, 20)
+    reports.push(Report { happened: day, reported: day + start, count: so_far })
+    for delay in start..multiples.size {
+      count = so_far * (multiples[delay] - 1)
+      reports.push(Report { happened: day, reported: day + delay + 1, count })
+      so_far += count
+    }
+  }
+
+  var tracker = Tracker.new(0, Settings { longest_delay: multiples.size })
+  for settled in tracker.replay(reports, now: 100 + multiples.size) {
+    for forecast in settled.forecasts { expect forecast.projected == settled.count }
+  }
+
+  expect tracker.scores.any(score => score.periods > 0)
 }
