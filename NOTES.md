@@ -1,7 +1,6 @@
 # Notes
 
 ## Open questions
-- **Should a growth factor leave out periods that had nothing at its earlier delay?** Here their later reports are in it, so that it describes all reports. But only periods that already have a count are projected, so sparse data is projected too high. At about one fault a day, 30% of them reported at once, projections average twice the final count. With 100 reports a day that come a day late, and one more on time every 30th day, that day is projected at 3,001 and ends at 101. Leaving those periods out gives 17% too high and exactly 101, but then `usual_completeness()` says that 62% of the faults are reported at once.
 - **Should reports made in the period in progress count as evidence?** Here they don't, since their delay is only partly reported. So if yesterday had none of its own and has 500 today, it's `too_few_reports` until today ends, and if nothing is ever reported at once, yesterday is never projected. The alternative is to project as if today's reports were all in, which would start too low.
 - **Should a backdated report correct the forecasts that it missed?** Here it doesn't. So a caller who always advances first, and then adds yesterday's reports, can read exact estimates while `scores` says that they were 38% too low. The alternative is to score what would have been projected had each report been added when it was made, which a caller may never have seen.
 - **Can a count be negative,** as a refund or a withdrawn fault would be? It's refused for now, since a total that can fall has no use for "never below what has already arrived".
@@ -17,11 +16,13 @@
 5. A growth factor uses only periods that are old enough to have shown both of its delays in full.
 6. A period with too little evidence gets no projection.
 7. A projection is scored as it was made at the time, with no hindsight.
+8. No growth factor is steeper than the steepest growth that one of its own periods really showed between those two delays.
+9. `usual_completeness()` describes all reports, including those of periods that started with nothing.
 
 ## Other rules
 - Reports made in the period in progress are observed at once. They raise a projection only if they pass what was expected of that whole period, and never lower it.
 - A projection is worked out with exact fractions, and rounded once to a whole count, with a half going up. Its completeness comes from before the rounding, so it can be under 1 when nothing more is expected.
-- A period counts as evidence for a factor only if it had a count above 0 at the factor's earlier delay. Its later reports are in the factor either way.
+- A report with a count of 0 doesn't give a period a count. If a backdated report gives a period an earlier count, the period joins the earlier factors too.
 - The projection that's scored is the one at the moment a delay ends. A backdated report changes later projections and the final count, but not projections already made.
 - A report that's both beyond the longest delay and from before the first period is tallied as too late.
 - Advancing to a period that has already been reached does nothing.

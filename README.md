@@ -46,16 +46,19 @@ A *period* is a day, a week or any other unit that you number consecutively, as 
 | `observed(period)` | Returns one such period's count. |
 | `scores[delay]` | Says how the projections made at that delay held up. Compare its `error()` and `bias()` with `error_without_projecting()`. |
 | `tally` | Has the totals that are `recent`, `settled`, `too_late` (beyond the longest delay) and `before_start`. |
-| `growth_factors()`, `usual_completeness()` | Return what has been learned, by delay. |
+| `growth_factors()` | Returns the factors that projections use, by delay. |
+| `usual_completeness()` | Returns the share of all reports that has usually arrived by the end of each delay. |
 
 A report is refused if its count is negative, if it was reported before it happened or after `now`, or if the total of all counts would overflow an Int. For `replay`, `now` is the later of the tracker's and the one that you pass. A report that's backdated is accepted, unless it's within the longest delay for a period that has settled, whose final count has been given. To have that one tallied as too late, add it with `reported: tracker.now`.
 
 ## How it projects
-It uses the chain-ladder method. A delay's growth factor is the total count by the end of the next delay over the total by the end of that one, for the periods that have finished both. A period's count is multiplied by each factor that's still to come. So it assumes that every period is reported at about the same pace, and it knows nothing of weekends or holidays. "Final" and "complete" leave out reports beyond the longest delay, so raise that setting if `tally.too_late` is large.
+It uses the chain-ladder method. A delay's growth factor is the total count by the end of the next delay over the total by the end of that one, for the periods that have finished both and had a count above 0 by the end of the earlier one. So a period that starts late is in the factors from its first count on. A period's count is multiplied by each factor that's still to come. This assumes that periods grow at about the same pace once they have a count, and it knows nothing of weekends or holidays. "Final" and "complete" leave out reports beyond the longest delay, so raise that setting if `tally.too_late` is large.
 
 A period gets no projection until it has ended. By default, it also needs a count of 1 that was reported before `now`, and each factor that it uses needs 3 periods with a count of 10 between them. So the first projections come after `longest_delay + 3` periods. To ask for more, set `min_evidence`, as in `Settings { longest_delay: 7, min_evidence: Evidence { periods: 14, count: 200, observed: 5 } }`.
 
-If many periods start with no reports, as with rare faults, projections run high, and can be worse than the observed counts. That's because only the periods that started well are projected, so asking for a larger `observed` makes it worse. Check `scores[delay].bias()`, and use longer periods if it's large.
+`usual_completeness()` can be lower than a projection's completeness. It says how soon your reports arrive, so it takes in the periods that started with nothing. A projection is only made for a period that has a count, and is learned from others that had one. If each day has 100 reports that come a day late, and every 30th also has 1 on time, then 1 in 3,001 usually arrives at once, but a day that has that 1 is 1/101 complete.
+
+With counts as small as rare faults, projections are rough, and may be no closer than the observed counts. Rounding to a whole count matters then, since a 1 that should grow to 1.6 is always projected at 2. In simulations with 30% of faults reported at once, yesterday's projections averaged about 17% too high at one fault a day, 17% too low at one in three days, and 2% too high at ten a day. Asking for a larger `observed` can push them higher, since then only the periods that started well are projected. Check `scores[delay].bias()`, and use longer periods if it's large.
 
 Memory, and the time for `estimates` or for advancing one period, grow with the square of `longest_delay`, and not with the length of the history. `add` takes constant time. Replaying a million reports over ten years of days took about 1.2 s with a longest delay of 365, but a year of hours took 80 s with a longest delay of 2,160. So don't use a huge `longest_delay` to mean no limit: the program can run out of memory. A tracker can't be saved, so keep your reports and `replay` them.
 
@@ -66,10 +69,10 @@ The proofs compare a tracker with a plain list of every report that it has accep
 - **Refusals.** `add` and `replay` refuse in just the cases listed above, and then change nothing. A refusal names a report that you gave, and its reason is true.
 - **Replay.** It accepts each of its reports once, as if it had been added in the period that it was made in, or at once if that period had ended.
 - **Settling.** `advance_to` and `replay` return each period that they settle with a count above 0, once, oldest first and with its exact count.
-- **Growth factors.** Each comes from all of the periods for which both of its delays have ended, and from no others, however far the tracker has advanced.
+- **Growth factors.** Each comes from all of the periods that have finished both of its delays and had a count above 0 by the end of the earlier one, and from no others, however far the tracker has advanced. None is steeper than the steepest growth that one of those periods showed between the two delays.
 - **Evidence.** A period that has ended gets a projection exactly when it has the evidence that the settings ask for and isn't too large. Otherwise it gets the right reason. Too large means that the projection wouldn't fit in an Int.
 - **Projections.** A projection is the observed count plus what's still expected, so it's never below it. At any size, it's the nearest whole number to the count from before `now` times the factors still to come. If reports made in `now` have already passed what was expected of it, the observed count is scaled up instead.
-- **Completeness.** It's from 0 to 1, and a projection's completeness times its final count is within a half of its observed count. `usual_completeness()` gives the shares that projections use, to 18 places, and `ratio()` gives a factor's later total over its earlier one. Each allows for a float's rounding, of at most 1 part in 10^12.
+- **Completeness.** It's from 0 to 1, and a projection's completeness times its final count is within a half of its observed count. `usual_completeness()` gives, to 18 places, the shares that would follow from the factors if the periods that had no count yet were left in. It's none just where a factor that it needs has too little evidence. `ratio()` gives a factor's later total over its earlier one. Each of these allows for a float's rounding, of at most 1 part in 10^12.
 - **No hindsight.** A settled period has a forecast for just the delays at whose end it could be projected, and each is what follows from the reports that had been added by then. The five fields of each score are the exact sums for those forecasts and their periods' final counts.
 - No index or sum goes out of range, apart from the counts and sums in `scores`, which are checked at run time and would take over 2^56 periods to fill.
 
@@ -79,6 +82,6 @@ The proofs compare a tracker with a plain list of every report that it has accep
 - Which reason and report a refusal names, when several would do.
 - The default evidence.
 
-tests/model.tests compares the tracker with a slow model that keeps every report and uses exact fractions. It tries longest delays up to 12, first periods across nearly the whole range of an Int, and replays in batches, with counts up to 100,000. With counts of any size, it compares the counts, factors and projections.
+tests/model.tests compares the tracker with a slow model that keeps every report and uses exact fractions. It tries longest delays up to 12, first periods across nearly the whole range of an Int, and replays in batches, with counts up to 100,000. With counts of any size, it compares the counts, factors and projections. tests/late_starts.tests checks that periods which grow alike are projected exactly, however late they start.
 
-Speed and memory were only measured by hand, and nothing here shows that the chain-ladder method suits your data. That's what `scores` is for.
+Speed, memory and the figures for rare faults were only measured by hand, and nothing here shows that the chain-ladder method suits your data. That's what `scores` is for.

@@ -19,24 +19,33 @@ pub fn GrowthFactor.ratio(self) -> F64? {
   if @earlier == 0 { none } else { F64(@later) / F64(@earlier) }
 }
 
+// Which periods a factor compares, of those that have finished both of its delays.
+pub type Basis =
+  | started       // Those that had a count above 0 by the earlier one, as any projected period has.
+  | every_period  // Also those that had nothing by then, and so add only to `later`.
+
 // Adds one period to the factors, which are indexed by their earlier delay. `counts` has just the
 // delays that have ended, and a factor is left alone unless both of its delays are among them.
-pub fn learn(edit factors: List<GrowthFactor>, counts: [Count]) {
+pub fn learn(edit factors: List<GrowthFactor>, counts: [Count], basis: Basis) {
   proved require counts.size <= factors.size + 1
   proved require every factor in factors { factor.later + counts.sum() <= Int.max_value() }
 
   claim factors.size == old factors.size
-  claim every delay, factor in factors { is_sum(factor, (old factors)[delay], counts, delay) }
+  claim every delay, factor in factors {
+    is_sum(factor, (old factors)[delay], counts, delay, basis)
+  }
 
   var so_far = counts.first() else return
   for next in 1..counts.size {
     invariant factors.size == old factors.size and so_far == counts[..next].sum()
 
-    factor = factors[next - 1]
-    factors[next - 1] = GrowthFactor {
-      earlier: factor.earlier + so_far,
-      later: factor.later + so_far + counts[next],
-      periods: factor.periods + (if so_far > 0 { 1 } else { 0 }),
+    if so_far > 0 or basis is :every_period {
+      factor = factors[next - 1]
+      factors[next - 1] = GrowthFactor {
+        earlier: factor.earlier + so_far,
+        later: factor.later + so_far + counts[next],
+        periods: factor.periods + (if so_far > 0 { 1 } else { 0 }),
+      }
     }
 
     so_far += counts[next]
@@ -44,14 +53,14 @@ pub fn learn(edit factors: List<GrowthFactor>, counts: [Count]) {
 }
 
 // Returns the factors that come from the settled periods and the triangle together.
-pub fn with_rows(settled: [GrowthFactor], rows: [Row]) -> List<GrowthFactor> {
+pub fn with_rows(settled: [GrowthFactor], rows: [Row], basis: Basis) -> List<GrowthFactor> {
   proved require triangle.is_triangle(rows), rows.size <= settled.size + 1
   proved require every factor in settled {
     factor.later + rows.sum(row => row.counts.sum()) <= Int.max_value()
   }
 
   claim result.size == settled.size
-  claim every delay, factor in result { adds_rows(factor, settled[delay], rows, delay) }
+  claim every delay, factor in result { adds_rows(factor, settled[delay], rows, delay, basis) }
 
   var factors = copy settled
   for age, row in rows {
@@ -60,24 +69,26 @@ pub fn with_rows(settled: [GrowthFactor], rows: [Row]) -> List<GrowthFactor> {
     }
 
     invariant every delay, factor in factors {
-      adds_rows(factor, settled[delay], rows[..age], delay)
+      adds_rows(factor, settled[delay], rows[..age], delay, basis)
     }
 
     // The last delay is only partly reported, and would make growth look smaller than it is.
-    learn(edit factors, row.counts[..age])
+    learn(edit factors, row.counts[..age], basis)
   }
 
   factors
 }
 
-// Whether `factor` is `before` plus one period, if that period has shown both delays.
+// Whether `factor` is `before` plus one period, if that period has shown both delays and is in
+// the basis.
 pub spec fn is_sum(
   factor: GrowthFactor,
   before: GrowthFactor,
   counts: [Count],
   delay: Int,
+  basis: Basis,
 ) -> Bool {
-  if 0 <= delay and delay + 2 <= counts.size {
+  if 0 <= delay and delay + 2 <= counts.size and basis.includes(counts[..delay + 1].sum()) {
     factor.earlier == before.earlier + counts[..delay + 1].sum()
       and factor.later == before.later + counts[..delay + 2].sum()
       and factor.periods == before.periods + (if counts[..delay + 1].sum() > 0 { 1 } else { 0 })
@@ -86,11 +97,25 @@ pub spec fn is_sum(
   }
 }
 
-// Whether `factor` is `before` plus just those rows for which `delay + 1` has ended.
-pub spec fn adds_rows(factor: GrowthFactor, before: GrowthFactor, rows: [Row], delay: Int) -> Bool {
+// Whether `factor` is `before` plus just those rows of the basis for which `delay + 1` has ended.
+pub spec fn adds_rows(
+  factor: GrowthFactor,
+  before: GrowthFactor,
+  rows: [Row],
+  delay: Int,
+  basis: Basis,
+) -> Bool {
   factor.earlier == before.earlier + rows.sum(row => shown(row, delay, delay + 1))
-    and factor.later == before.later + rows.sum(row => shown(row, delay + 1, delay + 1))
+    and factor.later == before.later + rows.sum(row => shown_later(row, delay, basis))
     and factor.periods == before.periods + rows.count(row => shown(row, delay, delay + 1) > 0)
+}
+
+// Whether a period with this count at a factor's earlier delay is in the basis.
+spec fn Basis.includes(self, earlier: Int) -> Bool { self is :every_period or earlier > 0 }
+
+// What a row adds to the later total of the factor for `delay`.
+pub spec fn shown_later(row: Row, delay: Int, basis: Basis) -> Int {
+  if basis.includes(shown(row, delay, delay + 1)) { shown(row, delay + 1, delay + 1) } else { 0 }
 }
 
 // A row's count by the end of `delay`, or 0 if it's too young for the delay `needed` to have ended.

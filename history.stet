@@ -3,7 +3,7 @@
 
 part proofs/history, proofs/forecasts
 
-import ./growth { GrowthFactor }
+import ./growth { Basis, GrowthFactor }
 import ./nowcast { Report, Settings, Settled }
 import ./projection
 import ./scoring { Forecast, Score }
@@ -62,16 +62,31 @@ pub spec fn periods_by(entries: [Entry], from: Int, to: Int, delay: Int) -> Int 
   range_list(from, to).count(period => count_by(entries, period, delay) > 0)
 }
 
-// Whether the factor for a delay comes from all of the periods in `from..to`, and from no others.
+// What the periods of a basis in `from..to` had by the end of the delay after this one.
+pub spec fn later_by(entries: [Entry], from: Int, to: Int, delay: Int, basis: Basis) -> Int {
+  match basis {
+    :started => range_list(from, to).sum(period => grown_to(entries, period, delay))
+    :every_period => total_by(entries, from, to, delay + 1)
+  }
+}
+
+// What a period's count at this delay had grown to by the end of the next, or 0 if it had none.
+spec fn grown_to(entries: [Entry], period: Int, delay: Int) -> Int {
+  if count_by(entries, period, delay) > 0 { count_by(entries, period, delay + 1) } else { 0 }
+}
+
+// Whether the factor for a delay comes from all of the periods of a basis in `from..to`, and from
+// no others. Those that hadn't started add nothing to `earlier` or `periods` on either basis.
 pub spec fn is_learned(
   factor: GrowthFactor,
   entries: [Entry],
   from: Int,
   to: Int,
   delay: Int,
+  basis: Basis,
 ) -> Bool {
   factor.earlier == total_by(entries, from, to, delay)
-    and factor.later == total_by(entries, from, to, delay + 1)
+    and factor.later == later_by(entries, from, to, delay, basis)
     and factor.periods == periods_by(entries, from, to, delay)
 }
 
@@ -116,13 +131,25 @@ pub spec fn as_if_live(reports: [Report], now: Int) -> [Entry] {
 }
 
 // The growth factors while `now` is in progress.
-pub spec fn factors(entries: [Entry], first: Int, now: Int, longest: Int) -> [GrowthFactor] {
-  range_list(0, longest).map(delay => factor_from(entries, first, now - delay - 1, delay))
+pub spec fn factors(
+  entries: [Entry],
+  first: Int,
+  now: Int,
+  longest: Int,
+  basis: Basis,
+) -> [GrowthFactor] {
+  range_list(0, longest).map(delay => factor_from(entries, first, now - delay - 1, delay, basis))
 }
 
-spec fn factor_from(entries: [Entry], from: Int, to: Int, delay: Int) -> GrowthFactor {
+spec fn factor_from(
+  entries: [Entry],
+  from: Int,
+  to: Int,
+  delay: Int,
+  basis: Basis,
+) -> GrowthFactor {
   earlier = total_by(entries, from, to, delay)
-  later = total_by(entries, from, to, delay + 1)
+  later = later_by(entries, from, to, delay, basis)
   periods = periods_by(entries, from, to, delay)
 
   // A tracker's sums always fit, but those of just any list might not.
@@ -154,7 +181,7 @@ pub spec fn projected_then(
   projection.final_at_end(
     delay,
     count_by(known, period, delay),
-    factors(known, first, then, settings.longest_delay),
+    factors(known, first, then, settings.longest_delay, :started),
     settings.min_evidence,
   )
 }

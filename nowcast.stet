@@ -9,7 +9,7 @@ must only panic explicitly
 
 part proofs/nowcast
 
-import ./growth
+import ./growth { Basis }
 import ./history { Entry }
 import ./projection
 import ./scoring
@@ -74,6 +74,8 @@ pub type Tracker {
   rows: List<Row>,
   // The growth factors of the settled periods alone.
   folded: List<GrowthFactor>,
+  // The same, but with the periods that started late left in, for `usual_completeness`.
+  folded_all: List<GrowthFactor>,
   // Every report that was accepted, in order. Only proofs have this, so it takes no time or memory.
   accepted: ProofOnly<List<Entry>>,
 }
@@ -83,12 +85,17 @@ pub type Tracker {
   claim @tally.recent == @rows.sum(row => row.counts.sum())
   claim @tally.total() <= Int.max_value()
   claim @folded.size == @settings.longest_delay and @scores.size == @settings.longest_delay
+  claim @folded_all.size == @settings.longest_delay
   claim every factor in @folded { factor.later <= @tally.settled }
+  claim every factor in @folded_all { factor.later <= @tally.settled }
   // All that it knows follows from the reports that it has accepted.
   claim history.is_well_formed(@accepted, @now)
   claim history.fills(@accepted, @rows, @now)
   claim every delay, factor in @folded {
-    history.is_learned(factor, @accepted, @first_period, @oldest(), delay)
+    history.is_learned(factor, @accepted, @first_period, @oldest(), delay, :started)
+  }
+  claim every delay, factor in @folded_all {
+    history.is_learned(factor, @accepted, @first_period, @oldest(), delay, :every_period)
   }
   claim every age, row in @rows {
     history.are_as_made(row.forecasts, @accepted, @first_period, @settings, @now - age, age)
@@ -115,6 +122,7 @@ pub fn Tracker.new(first_period: Int, settings: Settings) -> Tracker {
     scores: List.filled(settings.longest_delay, Score {}),
     rows: [Row {}],
     folded: List.filled(settings.longest_delay, GrowthFactor {}),
+    folded_all: List.filled(settings.longest_delay, GrowthFactor {}),
     accepted: proof_only([]),
   }
 }
@@ -135,29 +143,39 @@ pub fn Tracker.observed(self, period: Int) -> Count? {
   row.total()
 }
 
-// Returns a factor for each delay below the longest, which compares it with the next delay.
+// Returns a factor for each delay below the longest, which compares it with the next delay. It
+// leaves out the periods that had no count yet, since those aren't projected.
 pub fn Tracker.growth_factors(self) -> List<GrowthFactor> {
   claim result.size == @settings.longest_delay
-  claim every delay, factor in result { growth.adds_rows(factor, @folded[delay], @rows, delay) }
+  claim every delay, factor in result {
+    growth.adds_rows(factor, @folded[delay], @rows, delay, :started)
+  }
 
   // A period is used from when its delay `delay + 1` has ended, whether or not it's been folded.
   claim every delay, factor in result {
-    history.is_learned(factor, @accepted, @first_period, @now - delay - 1, delay)
+    history.is_learned(factor, @accepted, @first_period, @now - delay - 1, delay, :started)
   } by {
-    rows_complete_factor(self, factor, delay)
+    rows_complete_factor(self, factor, @folded[delay], delay, :started)
   }
 
   // It never promises more growth than one of its own periods has shown.
   claim every delay, factor in result {
     history.is_no_steeper(factor, @accepted, @first_period, @now - delay - 1, delay)
+  } by {
+    rows_complete_factor(self, factor, @folded[delay], delay, :started)
+    history.some_period_is_as_steep(factor, @accepted, @now, @first_period, @now - delay - 1, delay)
   }
 
-  growth.with_rows(@folded, @rows)
+  growth.with_rows(@folded, @rows, :started)
 }
 
 // Returns the share of a final count that has usually arrived by the end of each delay, from 0 to
-// the longest, or none where there's too little evidence.
+// the longest, or none where there's too little evidence. It describes all reports, even those of
+// periods that started with nothing, so it can be lower than a projection's completeness.
 pub fn Tracker.usual_completeness(self) -> List<F64?> {
+  spec of_every_period =
+    history.factors(@accepted, @first_period, @now, @settings.longest_delay, :every_period)
+
   claim result.size == @settings.longest_delay + 1
   claim every delay, share in result {
     (share is not none) == projection.has_history(@growth_factors(), delay, @settings.min_evidence)
@@ -166,14 +184,23 @@ pub fn Tracker.usual_completeness(self) -> List<F64?> {
 
   claim every delay, share in result {
     if share is some(known) {
-      projection.is_near(known, projection.share_by(@growth_factors(), delay))
+      projection.is_near(known, projection.share_by(of_every_period, delay))
     }
   }
 
-  @usual_shares().map(share => share.map(known => known.to_float()))
+  factors = growth.with_rows(@folded_all, @rows, :every_period)
+  prove every delay, factor in factors {
+    history.is_learned(factor, @accepted, @first_period, @now - delay - 1, delay, :every_period)
+  } by {
+    rows_complete_factor(self, factor, @folded_all[delay], delay, :every_period)
+  }
+
+  proof history.learned_factors_are_unique(factors, @accepted, @first_period, @now, :every_period)
+  shares = projection.usual_shares(factors, @settings.min_evidence)
+  shares.map(share => share.map(known => known.to_float()))
 }
 
-fn Tracker.usual_shares(self) -> List<projection.Share?> {
+fn Tracker.projection_shares(self) -> List<projection.Share?> {
   projection.usual_shares(@growth_factors(), @settings.min_evidence)
 }
 
@@ -186,13 +213,13 @@ pub fn Tracker.estimates(self) -> List<Estimate> {
     estimate.period == @now - (result.size - 1 - at) and @is_sound(estimate)
   }
 
-  shares = @usual_shares()
+  shares = @projection_shares()
   List.filled_by(@rows.size, at => @estimate(@rows.size - 1 - at, shares))
 }
 
 fn Tracker.estimate(self, age: Size, shares: [projection.Share?]) -> Estimate {
   proved require age < @rows.size and shares.size == @settings.longest_delay + 1
-  proved require shares == @usual_shares()
+  proved require shares == @projection_shares()
 
   claim result.period == @now - age and @is_sound(result)
 
@@ -452,6 +479,7 @@ fn Tracker.advance_once(edit self) -> Settled? {
         (old @folded)[delay],
         (old @rows)[@settings.longest_delay].counts,
         delay,
+        :started,
       )
     }
   }
@@ -460,11 +488,18 @@ fn Tracker.advance_once(edit self) -> Settled? {
   settled = if @rows.size > @settings.longest_delay {
     proof oldest_is_complete(self)
     row = @rows.remove(@settings.longest_delay)
-    growth.learn(edit @folded, row.counts)
+    growth.learn(edit @folded, row.counts, :started)
     prove every delay, factor in @folded {
-      history.is_learned(factor, @accepted, @first_period, @oldest() + 1, delay)
+      history.is_learned(factor, @accepted, @first_period, @oldest() + 1, delay, :started)
     } by {
-      history.one_more_period(@accepted, @first_period, @oldest(), delay)
+      history.one_more_period(@accepted, @first_period, @oldest(), delay, :started)
+    }
+
+    growth.learn(edit @folded_all, row.counts, :every_period)
+    prove every delay, factor in @folded_all {
+      history.is_learned(factor, @accepted, @first_period, @oldest() + 1, delay, :every_period)
+    } by {
+      history.one_more_period(@accepted, @first_period, @oldest(), delay, :every_period)
     }
 
     count = row.total()
@@ -479,7 +514,7 @@ fn Tracker.advance_once(edit self) -> Settled? {
   triangle.open_period(edit @rows)
   @now += 1
   spec opened = @rows
-  factors = growth.with_rows(@folded, @rows)
+  factors = growth.with_rows(@folded, @rows, :started)
   record_forecasts(edit @rows, factors, @settings.min_evidence)
   proof forecasts_are_current(
     @rows, opened, factors, @folded, @accepted, @first_period, @now, @settings,

@@ -6,9 +6,12 @@ fn report(happened: Int, reported: Int, count: Int) -> Report {
 
 // A Tracker has a field that's only for proofs, so it has no `==`. This returns all of the others,
 // and stops compiling if one is added.
-fn Tracker.state(self) -> (Settings, Int, Int, Tally, List<Score>, List<Row>, List<GrowthFactor>) {
-  Tracker { settings, first_period, now, tally, scores, rows, folded, accepted: _ } = self
-  (settings, first_period, now, tally, scores, rows, folded)
+fn Tracker.state(
+  self,
+) -> (Settings, Int, Int, Tally, List<Score>, List<Row>, List<GrowthFactor>, List<GrowthFactor>) {
+  Tracker { settings, first_period, now, tally, scores, rows, folded, folded_all, accepted: _ } =
+    self
+  (settings, first_period, now, tally, scores, rows, folded, folded_all)
 }
 
 test "a period's reports add up, in whatever order they come" {

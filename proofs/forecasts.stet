@@ -51,12 +51,13 @@ pub proof fn learned_factors_are_unique(
   entries: [Entry],
   first: Int,
   now: Int,
+  basis: Basis,
 ) {
   require every delay, factor in learned {
-    is_learned(factor, entries, first, now - delay - 1, delay)
+    is_learned(factor, entries, first, now - delay - 1, delay, basis)
   }
 
-  claim learned == factors(entries, first, now, learned.size)
+  claim learned == factors(entries, first, now, learned.size, basis)
 }
 
 pub proof fn one_more_forecast(
@@ -69,7 +70,7 @@ pub proof fn one_more_forecast(
   delay: Int,
 ) {
   spec count = count_by(entries, period, delay)
-  spec learned = factors(entries, first, period + delay + 1, settings.longest_delay)
+  spec learned = factors(entries, first, period + delay + 1, settings.longest_delay, :started)
 
   require delay >= 0, is_well_formed(entries, period + delay)
   require are_as_made(before, entries, first, settings, period, delay)

@@ -50,13 +50,17 @@ pub spec fn is_empty_from(entries: [Entry], from: Int, longest: Int) -> Bool {
   }
 }
 
-pub proof fn one_more_period(entries: [Entry], from: Int, to: Int, delay: Int) {
+pub proof fn one_more_period(entries: [Entry], from: Int, to: Int, delay: Int, basis: Basis) {
   require from <= to
 
   claim total_by(entries, from, to + 1, delay)
     == total_by(entries, from, to, delay) + count_by(entries, to, delay)
-  claim total_by(entries, from, to + 1, delay + 1)
-    == total_by(entries, from, to, delay + 1) + count_by(entries, to, delay + 1)
+  claim later_by(entries, from, to + 1, delay, basis)
+    == later_by(entries, from, to, delay, basis) + match basis {
+      :started => grown_to(entries, to, delay)
+      :every_period => count_by(entries, to, delay + 1)
+    }
+
   claim periods_by(entries, from, to + 1, delay)
     == periods_by(entries, from, to, delay) + (if count_by(entries, to, delay) > 0 { 1 } else { 0 })
 }
@@ -78,6 +82,17 @@ pub proof fn keeps_settled(entries: [Entry], entry: Entry, from: Int, to: Int, l
       period => count_by(entries, period, delay) > 0,
     )
   }
+
+  claim every delay in 0..longest {
+    later_by(entries + [entry], from, to, delay, :started)
+      == later_by(entries, from, to, delay, :started)
+  } by {
+    sum_same(
+      range_list(from, to),
+      period => grown_to(entries + [entry], period, delay),
+      period => grown_to(entries, period, delay),
+    )
+  }
 }
 
 pub proof fn empty_periods_teach_nothing(
@@ -93,6 +108,8 @@ pub proof fn empty_periods_teach_nothing(
   claim every delay in 0..=longest {
     total_by(entries, first, to, delay) == total_by(entries, first, from, delay)
       and periods_by(entries, first, to, delay) == periods_by(entries, first, from, delay)
+      and later_by(entries, first, to, delay, :started)
+        == later_by(entries, first, from, delay, :started)
   } by {
     if from < to {
       empty_periods_teach_nothing(entries, first, from, to - 1, longest)
@@ -102,7 +119,15 @@ pub proof fn empty_periods_teach_nothing(
 
 // The rows younger than `ages` that have shown both delays are the periods from the oldest of them
 // to the last one whose delay `delay + 1` has ended.
-proof fn rows_add_up(entries: [Entry], rows: [Row], first: Int, now: Int, delay: Int, ages: Int) {
+proof fn rows_add_up(
+  entries: [Entry],
+  rows: [Row],
+  first: Int,
+  now: Int,
+  delay: Int,
+  ages: Int,
+  basis: Basis,
+) {
   spec young = rows[..ages]
   spec to = now - delay - 1
   spec from = min(now - ages + 1, to)
@@ -113,15 +138,15 @@ proof fn rows_add_up(entries: [Entry], rows: [Row], first: Int, now: Int, delay:
 
   claim young.sum(row => growth.shown(row, delay, delay + 1))
     == total_by(entries, first, to, delay) - total_by(entries, first, from, delay)
-  claim young.sum(row => growth.shown(row, delay + 1, delay + 1))
-    == total_by(entries, first, to, delay + 1) - total_by(entries, first, from, delay + 1)
+  claim young.sum(row => growth.shown_later(row, delay, basis))
+    == later_by(entries, first, to, delay, basis) - later_by(entries, first, from, delay, basis)
   claim young.count(row => growth.shown(row, delay, delay + 1) > 0)
     == periods_by(entries, first, to, delay) - periods_by(entries, first, from, delay)
 
   if ages > 0 {
-    rows_add_up(entries, rows, first, now, delay, ages - 1)
+    rows_add_up(entries, rows, first, now, delay, ages - 1, basis)
     row_is_exact(entries, rows, now, ages - 1, ages - 1)
-    one_more_period(entries, first, now - ages + 1, delay)
+    one_more_period(entries, first, now - ages + 1, delay, basis)
   }
 }
 
@@ -134,17 +159,65 @@ pub proof fn rows_complete_factor(
   first: Int,
   now: Int,
   delay: Int,
+  basis: Basis,
 ) {
   spec oldest = now - rows.size + 1
 
   require is_well_formed(entries, now), triangle.is_triangle(rows), fills(entries, rows, now)
   require delay >= 0, first <= oldest, oldest == first or delay + 1 < rows.size
-  require is_learned(folded, entries, first, oldest, delay),
-    growth.adds_rows(factor, folded, rows, delay)
+  require is_learned(folded, entries, first, oldest, delay, basis),
+    growth.adds_rows(factor, folded, rows, delay, basis)
 
-  claim is_learned(factor, entries, first, now - delay - 1, delay)
+  claim is_learned(factor, entries, first, now - delay - 1, delay, basis)
 
-  rows_add_up(entries, rows, first, now, delay, rows.size)
+  rows_add_up(entries, rows, first, now, delay, rows.size, basis)
+}
+
+// If each period grew less steeply than `later` over `earlier`, then so did their total.
+proof fn total_is_less_steep(
+  entries: [Entry],
+  now: Int,
+  from: Int,
+  to: Int,
+  delay: Int,
+  earlier: Int,
+  later: Int,
+) {
+  spec before = total_by(entries, from, to, delay)
+  spec after = later_by(entries, from, to, delay, :started)
+
+  require is_well_formed(entries, now)
+  require every period in from..to {
+    count_by(entries, period, delay) <= 0
+      or earlier * count_by(entries, period, delay + 1) < later * count_by(entries, period, delay)
+  }
+
+  decreases to - from
+
+  claim (before == 0 and after == 0) or earlier * after < later * before
+
+  if from < to {
+    total_is_less_steep(entries, now, from, to - 1, delay, earlier, later)
+    one_more_period(entries, from, to - 1, delay, :started)
+  }
+}
+
+// A total can't grow more steeply than all of its periods, or it would be steeper than itself.
+pub proof fn some_period_is_as_steep(
+  factor: GrowthFactor,
+  entries: [Entry],
+  now: Int,
+  from: Int,
+  to: Int,
+  delay: Int,
+) {
+  require is_well_formed(entries, now), is_learned(factor, entries, from, to, delay, :started)
+
+  claim is_no_steeper(factor, entries, from, to, delay)
+
+  if not is_no_steeper(factor, entries, from, to, delay) {
+    total_is_less_steep(entries, now, from, to, delay, factor.earlier, factor.later)
+  }
 }
 
 pub proof fn order_is_ignored(

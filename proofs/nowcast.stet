@@ -56,10 +56,13 @@ proof fn forecasts_are_current(
     triangle.is_triangle(opened),
     history.fills(entries, opened, now)
   require every delay, factor in folded {
-    history.is_learned(factor, entries, first, max(first, now - longest), delay)
+    history.is_learned(factor, entries, first, max(first, now - longest), delay, :started)
   }
 
-  require every delay, factor in factors { growth.adds_rows(factor, folded[delay], opened, delay) }
+  require every delay, factor in factors {
+    growth.adds_rows(factor, folded[delay], opened, delay, :started)
+  }
+
   require opened[0].forecasts == []
   require every age in 1..opened.size {
     history.are_as_made(opened[age].forecasts, entries, first, settings, now - age, age - 1)
@@ -74,12 +77,21 @@ proof fn forecasts_are_current(
   }
 
   prove every delay, factor in factors {
-    history.is_learned(factor, entries, first, now - delay - 1, delay)
+    history.is_learned(factor, entries, first, now - delay - 1, delay, :started)
   } by {
-    history.rows_complete_factor(factor, folded[delay], entries, opened, first, now, delay)
+    history.rows_complete_factor(
+      factor,
+      folded[delay],
+      entries,
+      opened,
+      first,
+      now,
+      delay,
+      :started,
+    )
   }
 
-  history.learned_factors_are_unique(factors, entries, first, now)
+  history.learned_factors_are_unique(factors, entries, first, now, :started)
   prove every age in 1..rows.size {
     history.are_as_made(rows[age].forecasts, entries, first, settings, now - age, age)
   } by {
@@ -97,23 +109,24 @@ proof fn forecasts_are_current(
   }
 }
 
-proof fn rows_complete_factor(tracker: Tracker, factor: GrowthFactor, delay: Int) {
+proof fn rows_complete_factor(
+  tracker: Tracker,
+  factor: GrowthFactor,
+  folded: GrowthFactor,
+  delay: Int,
+  basis: Basis,
+) {
   spec first = tracker.first_period
   spec now = tracker.now
 
-  require 0 <= delay < tracker.folded.size
-  require growth.adds_rows(factor, tracker.folded[delay], tracker.rows, delay)
+  require 0 <= delay < tracker.settings.longest_delay
+  require history.is_learned(folded, tracker.accepted, first, tracker.oldest(), delay, basis)
+  require growth.adds_rows(factor, folded, tracker.rows, delay, basis)
 
-  claim history.is_learned(factor, tracker.accepted, first, now - delay - 1, delay)
+  claim history.is_learned(factor, tracker.accepted, first, now - delay - 1, delay, basis)
 
   history.rows_complete_factor(
-    factor,
-    tracker.folded[delay],
-    tracker.accepted,
-    tracker.rows,
-    first,
-    now,
-    delay,
+    factor, folded, tracker.accepted, tracker.rows, first, now, delay, basis,
   )
 }
 
@@ -127,7 +140,11 @@ proof fn adding_keeps_the_past(tracker: Tracker, report: Report) {
   require tracker.allows(report, tracker.now)
 
   claim every delay, factor in tracker.folded {
-    history.is_learned(factor, entries, first, tracker.oldest(), delay)
+    history.is_learned(factor, entries, first, tracker.oldest(), delay, :started)
+  }
+
+  claim every delay, factor in tracker.folded_all {
+    history.is_learned(factor, entries, first, tracker.oldest(), delay, :every_period)
   }
 
   claim every age, row in tracker.rows {
@@ -180,7 +197,11 @@ proof fn skipping_loses_nothing(tracker: Tracker, period: Int) {
 
   claim history.is_empty_from(entries, tracker.oldest(), longest)
   claim every delay, factor in tracker.folded {
-    history.is_learned(factor, entries, first, period - longest, delay)
+    history.is_learned(factor, entries, first, period - longest, delay, :started)
+  }
+
+  claim every delay, factor in tracker.folded_all {
+    history.is_learned(factor, entries, first, period - longest, delay, :every_period)
   }
 
   claim every age, row in tracker.rows {

@@ -53,15 +53,22 @@ fn Model.tally(self) -> Tally {
   }
 }
 
-fn Model.factor(self, delay: Int) -> GrowthFactor {
-  old_enough = @entries
+// What had been reported by the end of the next delay, for the periods that have finished it.
+fn Model.reports_to_next(self, delay: Int) -> List<Report> {
+  @entries
     .map(entry => entry.report)
     .filter(report => report.happened >= @first and report.happened + delay + 1 < @now)
-  earlier = old_enough.filter(report => delay_of(report) <= delay and report.count > 0)
+    .filter(report => delay_of(report) <= delay + 1)
+}
+
+fn Model.factor(self, delay: Int) -> GrowthFactor {
+  reports = @reports_to_next(delay)
+  earlier = reports.filter(report => delay_of(report) <= delay and report.count > 0)
+  started = Set.of(earlier.map(report => report.happened))
   GrowthFactor {
     earlier: earlier.sum(report => report.count),
-    later: old_enough.filter(report => delay_of(report) <= delay + 1).sum(report => report.count),
-    periods: Set.of(earlier.map(report => report.happened)).size,
+    later: reports.filter(report => started.has(report.happened)).sum(report => report.count),
+    periods: started.size,
   }
 }
 
@@ -75,10 +82,16 @@ fn Model.has_history(self, delay: Int) -> Bool {
     .all(factor => factor.periods >= @least.periods and factor.earlier >= @least.count)
 }
 
+// This is of every report, whenever its period started.
 fn Model.usual_completeness(self, delay: Int) -> F64? {
   if not @has_history(delay) { return none }
   var share = 1.0
-  for factor in @factors_from(delay) { share *= F64(factor.earlier) / F64(factor.later) }
+  for step in delay..@longest {
+    reports = @reports_to_next(step)
+    earlier = reports.filter(report => delay_of(report) <= step)
+    share *= F64(earlier.sum(report => report.count)) / F64(reports.sum(report => report.count))
+  }
+
   share
 }
 
