@@ -18,6 +18,7 @@
 7. A projection is scored as it was made at the time, with no hindsight.
 8. No growth factor is steeper than the steepest growth that one of its own periods really showed between those two delays.
 9. `usual_completeness()` describes all reports, including those of periods that started with nothing.
+10. While every period that has a count had some of it at delay 0, the growth factors leave nothing out.
 
 ## Other rules
 - Reports made in the period in progress are observed at once. They raise a projection only if they pass what was expected of that whole period, and never lower it.

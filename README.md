@@ -69,7 +69,7 @@ The proofs compare a tracker with a plain list of every report that it has accep
 - **Refusals.** `add` and `replay` refuse in just the cases listed above, and then change nothing. A refusal names a report that you gave, and its reason is true.
 - **Replay.** It accepts each of its reports once, as if it had been added in the period that it was made in, or at once if that period had ended.
 - **Settling.** `advance_to` and `replay` return each period that they settle with a count above 0, once, oldest first and with its exact count.
-- **Growth factors.** Each comes from all of the periods that have finished both of its delays and had a count above 0 by the end of the earlier one, and from no others, however far the tracker has advanced. None is steeper than the steepest growth that one of those periods showed between the two delays.
+- **Growth factors.** Each comes from all of the periods that have finished both of its delays and had a count above 0 by the end of the earlier one, and from no others, however far the tracker has advanced. None is steeper than the steepest growth that one of those periods showed between the two delays. While every period that has a count had some of it at delay 0, no count is left out for starting late.
 - **Evidence.** A period that has ended gets a projection exactly when it has the evidence that the settings ask for and isn't too large. Otherwise it gets the right reason. Too large means that the projection wouldn't fit in an Int.
 - **Projections.** A projection is the observed count plus what's still expected, so it's never below it. At any size, it's the nearest whole number to the count from before `now` times the factors still to come. If reports made in `now` have already passed what was expected of it, the observed count is scaled up instead.
 - **Completeness.** It's from 0 to 1, and a projection's completeness times its final count is within a half of its observed count. `usual_completeness()` gives, to 18 places, the shares that would follow from the factors if the periods that had no count yet were left in. It's none just where a factor that it needs has too little evidence. `ratio()` gives a factor's later total over its earlier one. Each of these allows for a float's rounding, of at most 1 part in 10^12.

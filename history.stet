@@ -106,6 +106,13 @@ pub spec fn is_no_steeper(
   }
 }
 
+// Whether each period in `from..to` that has a count had some of it at delay 0.
+pub spec fn start_at_once(entries: [Entry], from: Int, to: Int, longest: Int) -> Bool {
+  every period in from..to {
+    count_by(entries, period, longest) == 0 or count_by(entries, period, 0) > 0
+  }
+}
+
 // Whether `settled` has each period in `from..to` whose count is above 0, once and in order.
 pub spec fn lists_settled(
   settled: [Settled],

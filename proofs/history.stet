@@ -220,6 +220,28 @@ pub proof fn some_period_is_as_steep(
   }
 }
 
+pub proof fn none_is_left_out(
+  entries: [Entry],
+  now: Int,
+  from: Int,
+  to: Int,
+  delay: Int,
+  longest: Int,
+) {
+  require is_well_formed(entries, now),
+    0 <= delay < longest,
+    start_at_once(entries, from, to, longest)
+  decreases to - from
+
+  claim later_by(entries, from, to, delay, :started) == total_by(entries, from, to, delay + 1)
+
+  if from < to {
+    none_is_left_out(entries, now, from, to - 1, delay, longest)
+    one_more_period(entries, from, to - 1, delay, :started)
+    one_more_period(entries, from, to - 1, delay, :every_period)
+  }
+}
+
 pub proof fn order_is_ignored(
   entries: [Entry],
   reports: [Report],
