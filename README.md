@@ -51,6 +51,8 @@ A *period* is a day, a week or any other unit that you number consecutively, as 
 
 A report is refused if its count is negative, if it was reported before it happened or after `now`, or if the total of all counts would overflow an Int. For `replay`, `now` is the later of the tracker's and the one that you pass. A report that's backdated is accepted, unless it's within the longest delay for a period that has settled, whose final count has been given. To have that one tallied as too late, add it with `reported: tracker.now`.
 
+Add a period's reports before you advance past it. A backdated report doesn't correct the forecasts that were made without it, so if you advance first, `scores` makes the projections look too low, even when the estimates that you read afterward were right.
+
 ## How it projects
 It uses the chain-ladder method. A delay's growth factor is the total count by the end of the next delay over the total by the end of that one, for the periods that have finished both and had a count above 0 by the end of the earlier one. So a period that starts late is in the factors from its first count on. A period's count is multiplied by each factor that's still to come. This assumes that periods grow at about the same pace once they have a count, and it knows nothing of weekends or holidays. "Final" and "complete" leave out reports beyond the longest delay, so raise that setting if `tally.too_late` is large.
 
