@@ -155,6 +155,7 @@ pub fn Tracker.growth_factors(self) -> List<GrowthFactor> {
   claim every delay, factor in result {
     history.is_learned(factor, @accepted, @first_period, @now - delay - 1, delay, :started)
   } by {
+    // The rows add just the periods that come after the folded ones.
     rows_complete_factor(self, factor, @folded[delay], delay, :started)
   }
 
@@ -162,29 +163,23 @@ pub fn Tracker.growth_factors(self) -> List<GrowthFactor> {
   claim every delay, factor in result {
     history.is_no_steeper(factor, @accepted, @first_period, @now - delay - 1, delay)
   } by {
-    rows_complete_factor(self, factor, @folded[delay], delay, :started)
     history.some_period_is_as_steep(factor, @accepted, @now, @first_period, @now - delay - 1, delay)
   }
 
   // Nothing is left out if every period that has a count had some of it at delay 0.
-  claim if history.start_at_once(@accepted, @first_period, @now, @settings.longest_delay) {
-    every delay, factor in result {
-      factor.later == history.total_by(@accepted, @first_period, @now - delay - 1, delay + 1)
+  claim every delay, factor in result {
+    if history.start_at_once(@accepted, @first_period, @now, @settings.longest_delay) {
+      history.is_learned(factor, @accepted, @first_period, @now - delay - 1, delay, :every_period)
     }
   } by {
-    prove every delay, factor in result {
-      factor.later == history.total_by(@accepted, @first_period, @now - delay - 1, delay + 1)
-    } by {
-      rows_complete_factor(self, factor, @folded[delay], delay, :started)
-      history.none_is_left_out(
-        @accepted,
-        @now,
-        @first_period,
-        @now - delay - 1,
-        delay,
-        @settings.longest_delay,
-      )
-    }
+    history.none_is_left_out(
+      @accepted,
+      @now,
+      @first_period,
+      @now - delay - 1,
+      delay,
+      @settings.longest_delay,
+    )
   }
 
   growth.with_rows(@folded, @rows, :started)

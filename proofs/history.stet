@@ -220,6 +220,7 @@ pub proof fn some_period_is_as_steep(
   }
 }
 
+// The two bases agree on periods that start at once.
 pub proof fn none_is_left_out(
   entries: [Entry],
   now: Int,
@@ -228,12 +229,13 @@ pub proof fn none_is_left_out(
   delay: Int,
   longest: Int,
 ) {
-  require is_well_formed(entries, now),
-    0 <= delay < longest,
-    start_at_once(entries, from, to, longest)
+  require is_well_formed(entries, now), 0 <= delay < longest, to <= now
   decreases to - from
 
-  claim later_by(entries, from, to, delay, :started) == total_by(entries, from, to, delay + 1)
+  claim if start_at_once(entries, from, now, longest) {
+    later_by(entries, from, to, delay, :started)
+      == later_by(entries, from, to, delay, :every_period)
+  }
 
   if from < to {
     none_is_left_out(entries, now, from, to - 1, delay, longest)
