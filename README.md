@@ -60,7 +60,7 @@ A period gets no projection until it has ended. By default, it also needs a coun
 
 `usual_completeness()` can be lower than a projection's completeness. It says how soon your reports arrive, so it takes in the periods that started with nothing. A projection is only made for a period that has a count, and is learned from others that had one. If each day has 100 reports that come a day late, and every 30th also has 1 on time, then 1 in 3,001 usually arrives at once, but a day that has that 1 is 1/101 complete.
 
-With counts as small as rare faults, projections are rough, and may be no closer than the observed counts. Rounding to a whole count matters then, since a 1 that should grow to 1.6 is always projected at 2. In simulations with 30% of faults reported at once, yesterday's projections averaged about 17% too high at one fault a day, 17% too low at one in three days, and 2% too high at ten a day. Asking for a larger `observed` can push them higher, since then only the periods that started well are projected. Check `scores[delay].bias()`, and use longer periods if it's large.
+With counts as small as rare faults, projections are rough, and may be no closer than the observed counts. Rounding to a whole count matters then, since a 1 that should grow to 1.6 is always projected at 2. In simulations with 30% of faults reported at once, yesterday's projections averaged about 17% too high at one fault a day, 17% too low at one in three days, and 2% too high at ten a day. Projections also run high if a period's reports trickle in over many delays, since periods that start late and small then steepen the later factors. In one simulation, with about 100 reports a period over 2,160 delays, those made at delay 0 were 42% too high. Asking for a larger `observed` can push them higher, since then only the periods that started well are projected. Check `scores[delay].bias()`, and use longer periods if it's large.
 
 Memory, and the time for `estimates` or for advancing one period, grow with the square of `longest_delay`, and not with the length of the history. `add` takes constant time. Replaying a million reports over ten years of days took about 1.2 s with a longest delay of 365, but a year of hours took 80 s with a longest delay of 2,160. So don't use a huge `longest_delay` to mean no limit: the program can run out of memory. A tracker can't be saved, so keep your reports and `replay` them.
 
