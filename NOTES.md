@@ -14,8 +14,17 @@ None.
 8. No growth factor is steeper than the steepest growth that one of its own periods really showed between those two delays.
 9. `usual_completeness()` describes all reports, including those of periods that started with nothing.
 10. While every period that has a count had some of it at delay 0, the growth factors leave nothing out.
+11. A projection that borrows nothing depends only on reports for periods of its own place.
+12. The places' factors add up exactly to the overall factors, field by field, and their scores to the overall scores.
+13. A cycle changes no count, tally, refusal, overall factor or overall usual completeness, nor which periods are withheld and why, apart from those that are too large. With a cycle of 1, projections use the overall factors, and nothing is borrowed.
+
+Rules 3, 5, 8, 9 and 10 also hold for each place, of its own periods.
 
 ## Other rules
+- Two periods have the same place when they're a whole number of cycles apart. A report goes by the period that it happened in.
+- For each delay still to come, a period uses its place's factor if that has enough evidence, and otherwise borrows the overall one for that delay alone. A place's usual completeness never borrows.
+- Borrowed factors are counted from the period's last ended delay on, even when reports in the period in progress have raised the projection.
+- A place's scores have all of its periods' forecasts, whether or not they borrowed. A forecast doesn't change when its place later gains evidence.
 - Reports made in the period in progress are observed at once, but aren't evidence until it ends. They raise a projection only if they pass what was expected of that whole period, and never lower it.
 - A projection is worked out with exact fractions, and rounded once to a whole count, with a half going up. Its completeness comes from before the rounding, so it can be under 1 when nothing more is expected.
 - A report with a count of 0 doesn't give a period a count. If a backdated report gives a period an earlier count, the period joins the earlier factors too.
