@@ -9,6 +9,7 @@ must only panic explicitly
 
 part proofs/nowcast
 
+import ./cycles { Place }
 import ./growth { Basis }
 import ./history { Entry }
 import ./projection
@@ -16,6 +17,7 @@ import ./scoring
 import ./triangle { Row }
 
 pub type Count = triangle.Count
+pub type Cycle = cycles.Cycle
 pub type GrowthFactor = growth.GrowthFactor
 pub type Positive = projection.Positive
 pub type Evidence = projection.Evidence
@@ -30,6 +32,9 @@ pub data Settings {
   // Reports that take longer than this many periods are tallied separately.
   longest_delay: Size,
   min_evidence: Evidence = Evidence {},
+  // How many periods it takes for the pattern of reporting to repeat, such as 7 for days. Periods
+  // that are a whole number of cycles apart have the same place, and each place learns by itself.
+  cycle: Cycle = 1,
 }
 
 // Says that `count` things happened in one period, and were reported in the same or a later one.
@@ -76,6 +81,8 @@ pub type Tracker {
   folded: List<GrowthFactor>,
   // The same, but with the periods that started late left in, for `usual_completeness`.
   folded_all: List<GrowthFactor>,
+  // Indexed by `cycles.place_of`.
+  places: List<Place>,
   // Every report that was accepted, in order. Only proofs have this, so it takes no time or memory.
   accepted: ProofOnly<List<Entry>>,
 }
@@ -85,7 +92,7 @@ pub type Tracker {
   claim @tally.recent == @rows.sum(row => row.counts.sum())
   claim @tally.total() <= Int.max_value()
   claim @folded.size == @settings.longest_delay and @scores.size == @settings.longest_delay
-  claim @folded_all.size == @settings.longest_delay
+  claim @folded_all.size == @settings.longest_delay and @places.size == @settings.cycle
   claim every factor in @folded { factor.later <= @tally.settled }
   claim every factor in @folded_all { factor.later <= @tally.settled }
   // All that it knows follows from the reports that it has accepted.
@@ -123,6 +130,7 @@ pub fn Tracker.new(first_period: Int, settings: Settings) -> Tracker {
     rows: [Row {}],
     folded: List.filled(settings.longest_delay, GrowthFactor {}),
     folded_all: List.filled(settings.longest_delay, GrowthFactor {}),
+    places: List.filled(settings.cycle, Place.new(settings.longest_delay)),
     accepted: proof_only([]),
   }
 }
@@ -212,8 +220,20 @@ pub fn Tracker.usual_completeness(self) -> List<F64?> {
   }
 
   proof history.learned_factors_are_unique(factors, @accepted, @first_period, @now, :every_period)
-  shares = projection.usual_shares(factors, @settings.min_evidence)
-  shares.map(share => share.map(known => known.to_float()))
+  projection.usual_completeness(factors, @settings.min_evidence)
+}
+
+// Like `growth_factors`, but from just the periods that have the same place as `period`, which can
+// be any period, past or future. They're as learned, with or without enough evidence.
+pub fn Tracker.place_growth_factors(self, period: Int) -> List<GrowthFactor> {
+  cycles.own_factors(@places, @rows, @now, period, :started)
+}
+
+// Like `usual_completeness`, but from just the periods that have the same place as `period`. It
+// never borrows, so it's none where the place has too little evidence.
+pub fn Tracker.place_usual_completeness(self, period: Int) -> List<F64?> {
+  factors = cycles.own_factors(@places, @rows, @now, period, :every_period)
+  projection.usual_completeness(factors, @settings.min_evidence)
 }
 
 fn Tracker.projection_shares(self) -> List<projection.Share?> {
@@ -518,11 +538,13 @@ fn Tracker.advance_once(edit self) -> Settled? {
       history.one_more_period(@accepted, @first_period, @oldest(), delay, :every_period)
     }
 
+    period = @now - @settings.longest_delay
+    @places[cycles.place_of(period, @settings.cycle)].settle(row)
     count = row.total()
     scoring.record(edit @scores, row.forecasts, count)
     @tally.recent -= count
     @tally.settled += count
-    some(Settled { period: @now - @settings.longest_delay, count, forecasts: row.forecasts })
+    some(Settled { period, count, forecasts: row.forecasts })
   } else {
     none
   }

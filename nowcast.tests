@@ -6,12 +6,21 @@ fn report(happened: Int, reported: Int, count: Int) -> Report {
 
 // A Tracker has a field that's only for proofs, so it has no `==`. This returns all of the others,
 // and stops compiling if one is added.
-fn Tracker.state(
-  self,
-) -> (Settings, Int, Int, Tally, List<Score>, List<Row>, List<GrowthFactor>, List<GrowthFactor>) {
-  Tracker { settings, first_period, now, tally, scores, rows, folded, folded_all, accepted: _ } =
-    self
-  (settings, first_period, now, tally, scores, rows, folded, folded_all)
+fn Tracker.state(self) -> (Settings, Int, Int, Tally, List<Score>, List<Row>, Place, List<Place>) {
+  Tracker {
+    settings,
+    first_period,
+    now,
+    tally,
+    scores,
+    rows,
+    folded,
+    folded_all,
+    places,
+    accepted: _,
+  } = self
+
+  (settings, first_period, now, tally, scores, rows, Place { folded, folded_all }, places)
 }
 
 test "a period's reports add up, in whatever order they come" {

@@ -70,6 +70,11 @@ pub fn usual_shares(factors: [GrowthFactor], least: Evidence) -> List<Share?> {
   shares
 }
 
+// Returns those shares as floats.
+pub fn usual_completeness(factors: [GrowthFactor], least: Evidence) -> List<F64?> {
+  usual_shares(factors, least).map(share => share.map(known => known.to_float()))
+}
+
 // `shares` comes from `usual_shares`.
 pub fn outlook(row: Row, shares: [Share?], least: Evidence) -> Outlook {
   spec open = row.counts.size - 1

@@ -2,15 +2,22 @@
 // and projects with exact fractions.
 import big { Integer }
 import nowcast {
-  Estimate, Evidence, Forecast, GrowthFactor, Outlook, Projection, Reason, Refusal, Refused, Report,
-  Score, Settings, Settled, Tally, Tracker,
+  Cycle, Estimate, Evidence, Forecast, GrowthFactor, Outlook, Projection, Reason, Refusal, Refused,
+  Report, Score, Settings, Settled, Tally, Tracker,
 }
 import random
 
 // `added` is the period that was in progress when the report was added.
 data Entry { report: Report, added: Int }
 
-data Model { first: Int, longest: Int, least: Evidence, now: Int, entries: List<Entry> = [] }
+data Model {
+  first: Int,
+  longest: Int,
+  least: Evidence,
+  cycle: Cycle,
+  now: Int,
+  entries: List<Entry> = [],
+}
 
 fn delay_of(report: Report) -> Int { report.reported - report.happened }
 
@@ -51,6 +58,13 @@ fn Model.tally(self) -> Tally {
     too_late: @total(report => delay_of(report) > @longest),
     before_start: in_time.total(report => report.happened < @first),
   }
+}
+
+fn Model.is_same_place(self, a: Int, b: Int) -> Bool { (i128(a) - b) % @cycle == 0 }
+
+// The model with only the reports for periods that have the same place as this one.
+fn Model.place(self, period: Int) -> Model {
+  Model { ..self, entries: @entries.filter(entry => @is_same_place(entry.report.happened, period)) }
 }
 
 // What had been reported by the end of the next delay, for the periods that have finished it.
@@ -170,13 +184,13 @@ fn agree(actual: Outlook, expected: Outlook) -> Bool {
   }
 }
 
-fn Model.new(first: Int, longest: Int, least: [Least; 3]) -> Model {
+fn Model.new(first: Int, longest: Int, least: [Least; 3], cycle: Cycle = 1) -> Model {
   evidence = Evidence { periods: least[0], count: least[1] * least[1], observed: least[2] }
-  Model { first, longest, least: evidence, now: first }
+  Model { first, longest, least: evidence, cycle, now: first }
 }
 
 fn Model.new_tracker(self) -> Tracker {
-  Tracker.new(@first, Settings { longest_delay: @longest, min_evidence: @least })
+  Tracker.new(@first, Settings { longest_delay: @longest, min_evidence: @least, cycle: @cycle })
 }
 
 // Most are for today. The rest are backdated, or have something wrong with them.
@@ -212,17 +226,27 @@ fn expect_same_counts(tracker: Tracker, model: Model) {
   }
 }
 
-fn expect_same(tracker: Tracker, model: Model, history: [Settled]) {
-  expect_same_counts(tracker, model)
-  expect tracker.scores == List.filled_by(model.longest, delay => score_of(history, delay))
-  for delay, share in tracker.usual_completeness() {
+fn expect_same_completeness(shares: [F64?], model: Model) {
+  expect shares.size == model.longest + 1
+  for delay, share in shares {
     expected = model.usual_completeness(delay)
     expect (share is none) == (expected is none)
       and ((share else 0.0) - (expected else 0.0)).abs() < 1e-12
   }
+}
 
+fn expect_same(tracker: Tracker, model: Model, history: [Settled]) {
+  expect_same_counts(tracker, model)
+  expect tracker.scores == List.filled_by(model.longest, delay => score_of(history, delay))
+  expect_same_completeness(tracker.usual_completeness(), model)
   for estimate in tracker.estimates() {
     expect agree(estimate.outlook, model.outlook(estimate.period))
+  }
+
+  for period in 0..model.cycle {
+    place = model.place(period)
+    expect tracker.place_growth_factors(period) == place.factors_from(0)
+    expect_same_completeness(tracker.place_usual_completeness(period), place)
   }
 }
 
@@ -271,6 +295,21 @@ test "it agrees for longer delays and larger counts" (
   compare_steps(Model.new(first, longest, least), seed, steps: 150, largest_count: 100_000)
 }
 
+// These are shorter than some triangles, and longer than others.
+type ShortCycle = Int where 2 <= it <= 7
+type AnyDelay = Int where 0 <= it <= 7
+
+test "it agrees with a cycle" (
+  seed: u64,
+  first: First,
+  longest: AnyDelay,
+  least: [Least; 3],
+  cycle: ShortCycle,
+) {
+  set_time_limit(120s)
+  compare_steps(Model.new(first, longest, least, cycle), seed, steps: 200, largest_count: 10)
+}
+
 // Batches overlap, so some reports are backdated, and some batches end before the tracker's `now`.
 fn compare_batches(take start: Model, seed: u64) {
   var model = start, history = List<Settled>()
@@ -315,6 +354,16 @@ test "replaying batches agrees with the model" (
   least: [Least; 3],
 ) {
   compare_batches(Model.new(first, longest, least), seed)
+}
+
+test "replaying batches agrees with a cycle" (
+  seed: u64,
+  first: First,
+  longest: Longest,
+  least: [Least; 3],
+  cycle: ShortCycle,
+) {
+  compare_batches(Model.new(first, longest, least, cycle), seed)
 }
 
 test "it agrees when a count of 389,152 is expected to grow 57 million times" {

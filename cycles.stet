@@ -1,0 +1,51 @@
+// The places in a fixed cycle of periods, such as the days of a week.
+
+import ./growth { Basis, GrowthFactor }
+import ./triangle { Row }
+
+// A cycle's length, in periods.
+pub type Cycle = Size where it >= 1
+
+// Numbers the places from 0, which is that of period 0.
+pub fn place_of(period: Int, cycle: Cycle) -> Size { period.floor_mod(cycle) }
+
+// What's kept of one place's settled periods. A tracker keeps the same of all of them together.
+pub data Place { folded: List<GrowthFactor>, folded_all: List<GrowthFactor> }
+
+pub fn Place.new(longest_delay: Size) -> Place {
+  Place {
+    folded: List.filled(longest_delay, GrowthFactor {}),
+    folded_all: List.filled(longest_delay, GrowthFactor {}),
+  }
+}
+
+// Takes in one of the place's periods as it leaves the triangle.
+pub fn Place.settle(edit self, row: Row) {
+  growth.learn(edit @folded, row.counts, :started)
+  growth.learn(edit @folded_all, row.counts, :every_period)
+}
+
+// Returns the factors of a period's place, from its settled periods and its rows together.
+pub fn own_factors(
+  places: [Place],
+  rows: [Row],
+  now: Int,
+  period: Int,
+  basis: Basis,
+) -> List<GrowthFactor> {
+  proved require places.size >= 1
+
+  place = place_of(period, places.size)
+  var factors = match basis {
+    :started => places[place].folded
+    :every_period => places[place].folded_all
+  }
+
+  for age, row in rows {
+    if place_of(now - age, places.size) == place {
+      growth.learn(edit factors, row.counts[..age], basis)
+    }
+  }
+
+  factors
+}
