@@ -1,6 +1,7 @@
 // The places in a fixed cycle of periods, such as the days of a week.
 
 import ./growth { Basis, GrowthFactor }
+import ./projection { Evidence, Outlook }
 import ./triangle { Row }
 
 // A cycle's length, in periods.
@@ -48,4 +49,35 @@ pub fn own_factors(
   }
 
   factors
+}
+
+// Returns each row's outlook, by age. `overall` has the factors that a place can borrow.
+pub fn outlooks(
+  places: [Place],
+  rows: [Row],
+  now: Int,
+  overall: [GrowthFactor],
+  least: Evidence,
+) -> List<Outlook> {
+  proved require places.size >= 1
+
+  cycle = places.size
+  var by_age = List.filled(rows.size, Outlook.withheld(:in_progress))
+
+  // Exact shares are large and slow to work out, so all of a place's rows are done together.
+  for youngest in 1..min(rows.size, cycle + 1) {
+    shares = if cycle == 1 {
+      // The only place has the overall factors, so the triangle needn't be read again.
+      projection.usual_shares(overall, overall, least)
+    } else {
+      own = own_factors(places, rows, now, now - youngest, :started)
+      projection.usual_shares(own, overall, least)
+    }
+
+    for age in youngest..rows.size by cycle {
+      by_age[age] = projection.outlook(rows[age], shares, least)
+    }
+  }
+
+  by_age
 }

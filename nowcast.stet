@@ -236,10 +236,6 @@ pub fn Tracker.place_usual_completeness(self, period: Int) -> List<F64?> {
   projection.usual_completeness(factors, @settings.min_evidence)
 }
 
-fn Tracker.projection_shares(self) -> List<projection.Share?> {
-  projection.usual_shares(@growth_factors(), @settings.min_evidence)
-}
-
 pub data Estimate { period: Int, observed: Count, outlook: Outlook }
 
 // Returns an estimate for each period in the triangle, oldest first, so the last is for `now`.
@@ -249,20 +245,17 @@ pub fn Tracker.estimates(self) -> List<Estimate> {
     estimate.period == @now - (result.size - 1 - at) and @is_sound(estimate)
   }
 
-  shares = @projection_shares()
-  List.filled_by(@rows.size, at => @estimate(@rows.size - 1 - at, shares))
+  outlooks = cycles.outlooks(@places, @rows, @now, @growth_factors(), @settings.min_evidence)
+  List.filled_by(@rows.size, at => @estimate(@rows.size - 1 - at, outlooks))
 }
 
-fn Tracker.estimate(self, age: Size, shares: [projection.Share?]) -> Estimate {
-  proved require age < @rows.size and shares.size == @settings.longest_delay + 1
-  proved require shares == @projection_shares()
+fn Tracker.estimate(self, age: Size, outlooks: [Outlook]) -> Estimate {
+  proved require age < @rows.size and outlooks.size == @rows.size
 
   claim result.period == @now - age and @is_sound(result)
 
   proof history.row_is_exact(@accepted, @rows, @now, age, @settings.longest_delay)
-  row = @rows[age]
-  outlook = projection.outlook(row, shares, @settings.min_evidence)
-  Estimate { period: @now - age, observed: row.total(), outlook }
+  Estimate { period: @now - age, observed: @rows[age].total(), outlook: outlooks[age] }
 }
 
 // Counts a report. Reports add up, so one that's added twice is counted twice.
@@ -553,46 +546,35 @@ fn Tracker.advance_once(edit self) -> Settled? {
   @now += 1
   spec opened = @rows
   factors = growth.with_rows(@folded, @rows, :started)
-  record_forecasts(edit @rows, factors, @settings.min_evidence)
+  outlooks = cycles.outlooks(@places, @rows, @now, factors, @settings.min_evidence)
+  record_forecasts(edit @rows, outlooks)
   proof forecasts_are_current(
-    @rows, opened, factors, @folded, @accepted, @first_period, @now, @settings,
+    @rows, opened, outlooks, factors, @folded, @accepted, @first_period, @now, @settings,
   )
   settled
 }
 
 // Notes each projection as it stands at the start of a period, so that it can be scored later.
-fn record_forecasts(edit rows: List<Row>, factors: [GrowthFactor], least: Evidence) {
-  proved require 1 <= rows.size <= factors.size + 1, triangle.is_triangle(rows)
-  proved require every age, row in rows {
-    row.counts[age] == 0 and row.counts.sum() <= Int.max_value()
-  }
+fn record_forecasts(edit rows: List<Row>, outlooks: [Outlook]) {
+  proved require outlooks.size == rows.size, triangle.is_triangle(rows)
+  proved require every row in rows { row.counts.sum() <= Int.max_value() }
 
   claim rows.size == old rows.size and triangle.is_triangle(rows)
-  claim every age, row in rows { has_noted(row, (old rows)[age], age, factors, least) }
+  claim every age, row in rows { has_noted(row, (old rows)[age], age, outlooks[age]) }
 
-  shares = projection.usual_shares(factors, least)
   for age in 1..rows.size {
-    edit row = rows[age]
-    outlook = projection.outlook(row, shares, least)
-    proof projection.ended_delays_decide(outlook, age - 1, row.counts.sum(), factors, least)
-    if outlook is :projected(made) {
+    if outlooks[age] is :projected(made) {
+      edit row = rows[age]
       row.forecasts.push(Forecast { delay: age - 1, observed: row.total(), projected: made.final })
     }
   }
 }
 
-// Whether `row` is `before` with any projection that can be made as its last delay opens.
-spec fn has_noted(
-  row: Row,
-  before: Row,
-  age: Int,
-  factors: [GrowthFactor],
-  least: Evidence,
-) -> Bool {
-  count = before.counts.sum()
-  projected = if age == 0 { none } else { projection.final_at_end(age - 1, count, factors, least) }
+// Whether `row` is `before` with any projection that was made as its last delay opened.
+spec fn has_noted(row: Row, before: Row, age: Int, outlook: Outlook) -> Bool {
+  projected: Int? = if age > 0 and outlook is :projected(made) { made.final } else { none }
   row.counts == before.counts
-    and scoring.is_noted(row.forecasts, before.forecasts, age - 1, count, projected)
+    and scoring.is_noted(row.forecasts, before.forecasts, age - 1, before.counts.sum(), projected)
 }
 
 pub spec fn Report.delay(self) -> Int { @reported - @happened }

@@ -17,10 +17,15 @@ pub data Evidence {
   observed: Positive = 1,  // The period itself needs this count, from delays that have ended.
 }
 
+fn Evidence.is_met_by(self, factor: GrowthFactor) -> Bool {
+  factor.periods >= @periods and factor.earlier >= @count
+}
+
 pub data Projection {
   final: Count,           // The observed count plus `still_expected`.
   still_expected: Count,  // This is rounded to the nearest whole count.
   completeness: F64,      // The share that has likely arrived, from 0 to 1, before that rounding.
+  borrowed: Size = 0,     // How many of its factors are overall ones, as its place lacks evidence.
 }
 
 // Why a period has no projection.
@@ -33,7 +38,8 @@ pub type Reason =
 pub type Outlook = projected(Projection) | withheld(Reason)
 
 // A share of a final count, as an exact fraction. Any rounding would be scaled up with the count.
-pub type Share { earlier: Integer, later: Integer }
+// `borrowed` counts the overall factors that went into it.
+pub type Share { earlier: Integer, later: Integer, borrowed: Size = 0 }
   claim 0 < @earlier.value() <= @later.value()
 
 pub fn Share.to_float(self) -> F64 {
@@ -43,25 +49,33 @@ pub fn Share.to_float(self) -> F64 {
 }
 
 // Returns the share of a final count that has usually arrived by the end of each delay, up to and
-// including the longest. It's none if a factor from that delay on has too little evidence.
-pub fn usual_shares(factors: [GrowthFactor], least: Evidence) -> List<Share?> {
+// including the longest. It borrows an overall factor wherever a place's own has too little
+// evidence, and is none if both have too little at some delay from that one on.
+pub fn usual_shares(own: [GrowthFactor], overall: [GrowthFactor], least: Evidence) -> List<Share?> {
+  spec factors = chosen(own, overall, least)
+
+  proved require own.size == overall.size
+
   claim result.size == factors.size + 1
   claim every delay, share in result { (share is not none) == has_history(factors, delay, least) }
   claim every delay, share in result {
     if share is some(known) { known.value() == share_by(factors, delay) }
   }
 
-  var shares = List<Share?>.filled(factors.size + 1, none)
+  var shares = List<Share?>.filled(own.size + 1, none)
   var share = Share { earlier: Integer.from_int(1), later: Integer.from_int(1) }
-  shares[factors.size] = share
-  for delay, factor in reverse factors {
+  shares[own.size] = share
+  for delay in reverse 0..own.size {
     invariant share.value() == share_by(factors, delay)
 
-    if factor.periods < least.periods or factor.earlier < least.count { break }
+    borrows = not least.is_met_by(own[delay])
+    factor = if borrows { overall[delay] } else { own[delay] }
+    if not least.is_met_by(factor) { break }
 
     share = Share {
       earlier: share.earlier.mul_int(factor.earlier),
       later: share.later.mul_int(factor.later),
+      borrowed: share.borrowed + (if borrows { 1 } else { 0 }),
     }
 
     shares[delay] = share
@@ -70,9 +84,9 @@ pub fn usual_shares(factors: [GrowthFactor], least: Evidence) -> List<Share?> {
   shares
 }
 
-// Returns those shares as floats.
+// Returns those shares as floats, with nothing else to borrow from.
 pub fn usual_completeness(factors: [GrowthFactor], least: Evidence) -> List<F64?> {
-  usual_shares(factors, least).map(share => share.map(known => known.to_float()))
+  usual_shares(factors, factors, least).map(share => share.map(known => known.to_float()))
 }
 
 // `shares` comes from `usual_shares`.
@@ -127,7 +141,8 @@ pub fn outlook(row: Row, shares: [Share?], least: Evidence) -> Outlook {
   total = if from_ended < from_observed { from_observed } else { from_ended }
   final = total.rounded() else return :withheld(:too_large)
   completeness = completeness_of(observed, total)
-  :projected(Projection { final, still_expected: final - observed, completeness })
+  borrowed = ended_share.borrowed
+  :projected(Projection { final, still_expected: final - observed, completeness, borrowed })
 }
 
 // Returns the total that `count` is that share of, or none if it's too large.
@@ -175,11 +190,27 @@ pub spec fn is_completeness(part: F64, observed: Count, final: Count) -> Bool {
   (part * F64(final) - F64(observed)).abs() <= 0.5 + 1e-12 * F64(observed)
 }
 
+pub spec fn has_evidence(factor: GrowthFactor, least: Evidence) -> Bool {
+  factor.periods >= least.periods and factor.earlier >= least.count
+}
+
+// The factors that a place projects with, which are its own wherever they have enough evidence.
+pub spec fn chosen(
+  own: [GrowthFactor],
+  overall: [GrowthFactor],
+  least: Evidence,
+) -> [GrowthFactor] {
+  range_list(0, own.size)
+    .map(delay => if own.get(delay) is some(factor) and has_evidence(factor, least) {
+      factor
+    } else {
+      overall.get(delay) else GrowthFactor {}
+    })
+}
+
 // Whether every factor from `delay` on has enough evidence.
 pub spec fn has_history(factors: [GrowthFactor], delay: Int, least: Evidence) -> Bool {
-  every at, factor in factors {
-    at < delay or (factor.periods >= least.periods and factor.earlier >= least.count)
-  }
+  every at, factor in factors { at < delay or has_evidence(factor, least) }
 }
 
 // The share of a final count that has usually arrived by the end of `delay`. It's 1 over the

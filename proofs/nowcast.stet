@@ -40,6 +40,7 @@ proof fn same_reports_keep_counts(after: Tracker, before: Tracker, settled: [Set
 proof fn forecasts_are_current(
   rows: [Row],
   opened: [Row],
+  outlooks: [Outlook],
   factors: [GrowthFactor],
   folded: [GrowthFactor],
   entries: [Entry],
@@ -50,7 +51,7 @@ proof fn forecasts_are_current(
   spec longest = settings.longest_delay
 
   require first <= now,
-    rows.size == opened.size == min(now - first, longest) + 1,
+    rows.size == opened.size == outlooks.size == min(now - first, longest) + 1,
     factors.size == folded.size == longest
   require history.is_well_formed(entries, now - 1),
     triangle.is_triangle(opened),
@@ -68,9 +69,7 @@ proof fn forecasts_are_current(
     history.are_as_made(opened[age].forecasts, entries, first, settings, now - age, age - 1)
   }
 
-  require every age, row in rows {
-    has_noted(row, opened[age], age, factors, settings.min_evidence)
-  }
+  require every age, row in rows { has_noted(row, opened[age], age, outlooks[age]) }
 
   claim every age, row in rows {
     history.are_as_made(row.forecasts, entries, first, settings, now - age, age)

@@ -1,5 +1,6 @@
 // Histories whose periods grow differently at each place in a cycle.
-import nowcast { GrowthFactor, Report, Settings, Tracker }
+import nowcast { Cycle, Forecast, GrowthFactor, Outlook, Report, Settings, Settled, Tracker }
+import random
 
 fn factor(earlier: Size, later: Size, periods: Size) -> GrowthFactor {
   GrowthFactor { earlier, later, periods }
@@ -19,7 +20,7 @@ fn replayed(first: Int, settings: Settings, reports: [Report], now: Int) -> Trac
 }
 
 // Day 0 is a Monday, and the fourth Saturday has just ended.
-fn quiet_weekends(cycle: nowcast.Cycle) -> Tracker {
+fn quiet_weekends(cycle: Cycle) -> Tracker {
   weekends = [5, 6, 12, 13, 19, 20]
   weekdays = List.filled_by(26, day => day).filter(day => not weekends.has(day))
   reports = reports_of(weekends, [10, 90]) + reports_of(weekdays, [80, 20]) + reports_of([26], [10])
@@ -66,4 +67,102 @@ test "the first and last Ints share a place only if they're whole cycles apart" 
   tracker = replayed(first, Settings { longest_delay: 1, cycle }, reports_of([first], [1, 2]), last)
   expect tracker.place_growth_factors(first) == [factor(1, 3, 1)]
   expect tracker.place_growth_factors(last) == [expected]
+}
+
+fn outlook(tracker: Tracker, period: Int) -> Outlook? {
+  tracker.estimates().first_where(each => each.period == period)?.outlook
+}
+
+fn final_and_borrowed(tracker: Tracker, period: Int) -> (Int, Int)? {
+  :projected(made) = (try outlook(tracker, period)) else return none
+  (made.final, made.borrowed)
+}
+
+fn expect_completeness(tracker: Tracker, period: Int, expected: F64) {
+  expect outlook(tracker, period) is some(:projected(made))
+    and (made.completeness - expected).abs() < 1e-15
+}
+
+test "a Saturday is projected from the other Saturdays" {
+  expect final_and_borrowed(quiet_weekends(7), 26) == (100, 0)
+  expect_completeness(quiet_weekends(7), 26, 0.1)
+  expect final_and_borrowed(quiet_weekends(1), 26) == (16, 0)
+}
+
+test "its forecast is that projection, and its place outlasts a long empty stretch" {
+  var tracker = quiet_weekends(7)
+  tracker.add(Report { happened: 26, reported: 27, count: 90 })
+  forecast = Forecast { delay: 0, observed: 10, projected: 100 }
+  expect tracker.advance_to(28) == [Settled { period: 26, count: 100, forecasts: [forecast] }]
+
+  saturday = 7_000_000_000_005
+  tracker.advance_to(saturday)
+  tracker.add(Report { happened: saturday, reported: saturday, count: 12 })
+  tracker.advance_to(saturday + 1)
+  expect final_and_borrowed(tracker, saturday) == (120, 0)
+}
+
+test "a place with no evidence borrows the overall factor" {
+  expect final_and_borrowed(quiet_weekends(30), 26) == (16, 1)
+}
+
+test "a period borrows for just the delays where its place lacks evidence" {
+  tracker = odd_and_even()
+  expect final_and_borrowed(tracker, 1) == (23, 1) and final_and_borrowed(tracker, 0) == (21, 1)
+  expect_completeness(tracker, 1, 5.0 / 19.0)
+}
+
+test "a factor still counts as borrowed when today's reports have passed it" {
+  var tracker = odd_and_even()
+  tracker.add(Report { happened: 1, reported: 2, count: 14 })
+  expect tracker.observed(1) == 20 and final_and_borrowed(tracker, 1) == (40, 1)
+}
+
+test "a place stops borrowing when it gains evidence, but its forecasts stay as they were" {
+  reports = reports_of([0, 2], [4, 4])
+    + reports_of([1, 3, 5], [10])
+    + reports_of([4, 6], [0, 8])
+    + reports_of([8], [5])
+  var tracker = replayed(0, Settings { longest_delay: 3, cycle: 2 }, reports, now: 9)
+  expect outlook(tracker, 7) == :withheld(:too_few_reports)
+  expect final_and_borrowed(tracker, 8) == (6, 1)
+  expect tracker.place_growth_factors(8)[0] == factor(8, 16, 2)
+
+  tracker.add(Report { happened: 6, reported: 6, count: 2 })
+  expect tracker.place_growth_factors(8)[0] == factor(10, 26, 3)
+  expect final_and_borrowed(tracker, 8) == (13, 0)
+
+  settled = tracker.advance_to(12)
+  expect settled.last() is some(last)
+    and last.period == 8
+    and last.count == 5
+    and last.forecasts[0] == Forecast { delay: 0, observed: 5, projected: 6 }
+}
+
+type ShortCycle = Int where 2 <= it <= 5
+
+// Reports for periods 0 to 59 that have been made by period 60.
+fn drawn_reports(edit rng: random.Rng) -> List<Report> {
+  List.filled_by(600, _ => {
+    happened = rng.below(60)
+    Report { happened, reported: min(happened + rng.below(5), 60), count: rng.below(50) }
+  })
+}
+
+test "other places' reports don't change a projection that borrows nothing" (
+  seed: u64,
+  cycle: ShortCycle,
+) {
+  var rng = random.new(seed)
+  settings = Settings { longest_delay: 3, cycle }
+  reports = drawn_reports(edit rng)
+  tracker = replayed(0, settings, reports, now: 60)
+  for estimate in tracker.estimates() {
+    if estimate.outlook is :projected(made) and made.borrowed == 0 {
+      period = estimate.period
+      own = reports.filter(report => (report.happened - period) % cycle == 0)
+      others = drawn_reports(edit rng).filter(report => (report.happened - period) % cycle != 0)
+      expect outlook(replayed(0, settings, own + others, now: 60), period) == estimate.outlook
+    }
+  }
 }

@@ -91,9 +91,25 @@ fn Model.factors_from(self, delay: Int) -> List<GrowthFactor> {
   List.filled_by(@longest - delay, step => @factor(delay + step))
 }
 
+fn Model.is_enough(self, factor: GrowthFactor) -> Bool {
+  factor.periods >= @least.periods and factor.earlier >= @least.count
+}
+
 fn Model.has_history(self, delay: Int) -> Bool {
-  @factors_from(delay)
-    .all(factor => factor.periods >= @least.periods and factor.earlier >= @least.count)
+  @factors_from(delay).all(factor => @is_enough(factor))
+}
+
+data Choice { factor: GrowthFactor, is_borrowed: Bool }
+
+// The factor that a period uses for each delay that's still to come.
+fn Model.choices(self, period: Int) -> List<Choice> {
+  ended = @now - period - 1
+  place = @place(period)
+  List.filled_by(@longest - ended, step => {
+    own = place.factor(ended + step)
+    is_borrowed = not @is_enough(own)
+    Choice { factor: if is_borrowed { @factor(ended + step) } else { own }, is_borrowed }
+  })
 }
 
 // This is of every report, whenever its period started.
@@ -112,7 +128,7 @@ fn Model.usual_completeness(self, delay: Int) -> F64? {
 fn Model.missing_evidence(self, period: Int) -> Reason? {
   if period == @now { return :in_progress }
   ended = @now - period - 1
-  if not @has_history(ended) { return :too_little_history }
+  if @choices(period).any(choice => not @is_enough(choice.factor)) { return :too_little_history }
   if @count_by(period, ended) < @least.observed { :too_few_reports } else { none }
 }
 
@@ -122,7 +138,7 @@ fn Model.exact_final(self, period: Int) -> (Integer, Integer) {
   ended = @now - period - 1
   observed = @count_by(period, @longest)
   var top = Integer.from_int(@count_by(period, ended)), bottom = Integer.from_int(1)
-  for factor in @factors_from(ended) {
+  for factor in @choices(period).map(choice => choice.factor) {
     top = top.mul_int(factor.later)
     bottom = bottom.mul_int(factor.earlier)
     if top.compare(bottom.mul_int(observed)) < 0 { top = bottom.mul_int(observed) }
@@ -137,7 +153,8 @@ fn Model.outlook(self, period: Int) -> Outlook {
   (top, bottom) = @exact_final(period)
   final = top.div_rounded(bottom, :half_up)?.to_int() else return :withheld(:too_large)
   completeness = bottom.mul_int(observed).divide_to_float(top) else panic("top is above 0")
-  :projected(Projection { final, still_expected: final - observed, completeness })
+  borrowed = @choices(period).count(choice => choice.is_borrowed)
+  :projected(Projection { final, still_expected: final - observed, completeness, borrowed })
 }
 
 // The model as it was at the start of an earlier period.
@@ -177,6 +194,7 @@ fn agree(actual: Outlook, expected: Outlook) -> Bool {
   if actual is :projected(a) and expected is :projected(b) {
     a.final == b.final
       and a.still_expected == b.still_expected
+      and a.borrowed == b.borrowed
       and (a.completeness - b.completeness).abs() < 1e-12
       and 0.0 <= a.completeness <= 1.0
   } else {
@@ -371,13 +389,8 @@ test "it agrees when a count of 389,152 is expected to grow 57 million times" {
 }
 
 // These reach steep growth, projections that don't fit and a total that would overflow.
-test "its projections are exact with counts of any size" (
-  seed: u64,
-  first: First,
-  longest: Longest,
-  least: [Least; 3],
-) {
-  var model = Model.new(first, longest, least)
+fn compare_any_counts(take start: Model, seed: u64) {
+  var model = start
   var tracker = model.new_tracker(), rng = random.new(seed)
   most_bits = rng.between(20, 63)
   for _ in 0..100 {
@@ -394,4 +407,15 @@ test "its projections are exact with counts of any size" (
       expect agree(estimate.outlook, model.outlook(estimate.period))
     }
   }
+}
+
+test "its projections are exact with counts of any size" (
+  seed: u64,
+  first: First,
+  longest: Longest,
+  least: [Least; 3],
+  cycle: ShortCycle,
+) {
+  compare_any_counts(Model.new(first, longest, least), seed)
+  compare_any_counts(Model.new(first, longest, least, cycle), seed)
 }
