@@ -2,6 +2,7 @@
 
 import ./growth { Basis, GrowthFactor }
 import ./projection { Evidence, Outlook }
+import ./scoring { Score }
 import ./triangle { Row }
 
 // A cycle's length, in periods.
@@ -11,12 +12,13 @@ pub type Cycle = Size where it >= 1
 pub fn place_of(period: Int, cycle: Cycle) -> Size { period.floor_mod(cycle) }
 
 // What's kept of one place's settled periods. A tracker keeps the same of all of them together.
-pub data Place { folded: List<GrowthFactor>, folded_all: List<GrowthFactor> }
+pub data Place { folded: List<GrowthFactor>, folded_all: List<GrowthFactor>, scores: List<Score> }
 
 pub fn Place.new(longest_delay: Size) -> Place {
   Place {
     folded: List.filled(longest_delay, GrowthFactor {}),
     folded_all: List.filled(longest_delay, GrowthFactor {}),
+    scores: List.filled(longest_delay, Score {}),
   }
 }
 
@@ -24,6 +26,7 @@ pub fn Place.new(longest_delay: Size) -> Place {
 pub fn Place.settle(edit self, row: Row) {
   growth.learn(edit @folded, row.counts, :started)
   growth.learn(edit @folded_all, row.counts, :every_period)
+  scoring.record(edit @scores, row.forecasts, row.total())
 }
 
 // Returns the factors of a period's place, from its settled periods and its rows together.

@@ -236,6 +236,12 @@ pub fn Tracker.place_usual_completeness(self, period: Int) -> List<F64?> {
   projection.usual_completeness(factors, @settings.min_evidence)
 }
 
+// Like `scores`, but for just the periods that have the same place as `period`, whether or not
+// their forecasts borrowed.
+pub fn Tracker.place_scores(self, period: Int) -> List<Score> {
+  @places[cycles.place_of(period, @settings.cycle)].scores
+}
+
 pub data Estimate { period: Int, observed: Count, outlook: Outlook }
 
 // Returns an estimate for each period in the triangle, oldest first, so the last is for `now`.

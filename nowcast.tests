@@ -6,7 +6,7 @@ fn report(happened: Int, reported: Int, count: Int) -> Report {
 
 // A Tracker has a field that's only for proofs, so it has no `==`. This returns all of the others,
 // and stops compiling if one is added.
-fn Tracker.state(self) -> (Settings, Int, Int, Tally, List<Score>, List<Row>, Place, List<Place>) {
+fn Tracker.state(self) -> (Settings, Int, Int, Tally, List<Row>, Place, List<Place>) {
   Tracker {
     settings,
     first_period,
@@ -20,7 +20,7 @@ fn Tracker.state(self) -> (Settings, Int, Int, Tally, List<Score>, List<Row>, Pl
     accepted: _,
   } = self
 
-  (settings, first_period, now, tally, scores, rows, Place { folded, folded_all }, places)
+  (settings, first_period, now, tally, rows, Place { folded, folded_all, scores }, places)
 }
 
 test "a period's reports add up, in whatever order they come" {

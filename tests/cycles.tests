@@ -1,5 +1,5 @@
 // Histories whose periods grow differently at each place in a cycle.
-import nowcast { Cycle, Forecast, GrowthFactor, Outlook, Report, Settings, Settled, Tracker }
+import nowcast { Cycle, Forecast, GrowthFactor, Outlook, Report, Score, Settings, Settled, Tracker }
 import random
 
 fn factor(earlier: Size, later: Size, periods: Size) -> GrowthFactor {
@@ -20,11 +20,14 @@ fn replayed(first: Int, settings: Settings, reports: [Report], now: Int) -> Trac
 }
 
 // Day 0 is a Monday, and the fourth Saturday has just ended.
-fn quiet_weekends(cycle: Cycle) -> Tracker {
+fn weekly_sales() -> List<Report> {
   weekends = [5, 6, 12, 13, 19, 20]
   weekdays = List.filled_by(26, day => day).filter(day => not weekends.has(day))
-  reports = reports_of(weekends, [10, 90]) + reports_of(weekdays, [80, 20]) + reports_of([26], [10])
-  replayed(0, Settings { longest_delay: 1, cycle }, reports, now: 27)
+  reports_of(weekends, [10, 90]) + reports_of(weekdays, [80, 20]) + reports_of([26], [10])
+}
+
+fn quiet_weekends(cycle: Cycle) -> Tracker {
+  replayed(0, Settings { longest_delay: 1, cycle }, weekly_sales(), now: 27)
 }
 
 // Each place has enough evidence for just one of its two factors.
@@ -100,6 +103,19 @@ test "its forecast is that projection, and its place outlasts a long empty stret
   tracker.add(Report { happened: saturday, reported: saturday, count: 12 })
   tracker.advance_to(saturday + 1)
   expect final_and_borrowed(tracker, saturday) == (120, 0)
+}
+
+test "a place's scores have its own forecasts, even those that borrowed" {
+  var tracker = Tracker.new(0, Settings { longest_delay: 1, cycle: 7 })
+  saturdays = tracker.replay(weekly_sales(), now: 27).filter(settled => settled.period % 7 == 5)
+  expect saturdays.map(settled => settled.forecasts[0].projected) == [13, 15, 15]
+
+  tracker.add(Report { happened: 26, reported: 27, count: 90 })
+  tracker.advance_to(28)
+  expect tracker.place_scores(26)
+    == [Score { periods: 4, observed: 40, projected: 143, final: 400, missed_by: 257 }]
+  expect tracker.scores
+    == [Score { periods: 24, observed: 1430, projected: 2156, final: 2400, missed_by: 776 }]
 }
 
 test "a place with no evidence borrows the overall factor" {

@@ -265,6 +265,9 @@ fn expect_same(tracker: Tracker, model: Model, history: [Settled]) {
     place = model.place(period)
     expect tracker.place_growth_factors(period) == place.factors_from(0)
     expect_same_completeness(tracker.place_usual_completeness(period), place)
+    own = history.filter(settled => model.is_same_place(settled.period, period))
+    expect tracker.place_scores(period)
+      == List.filled_by(model.longest, delay => score_of(own, delay))
   }
 }
 
