@@ -1,5 +1,7 @@
 // The places in a fixed cycle of periods, such as the days of a week.
 
+part proofs/cycles
+
 import ./growth { Basis, GrowthFactor }
 import ./projection { Evidence, Outlook }
 import ./scoring { Score }
@@ -9,7 +11,11 @@ import ./triangle { Row }
 pub type Cycle = Size where it >= 1
 
 // Numbers the places from 0, which is that of period 0.
-pub fn place_of(period: Int, cycle: Cycle) -> Size { period.floor_mod(cycle) }
+pub fn place_of(period: Int, cycle: Cycle) -> Size {
+  claim result == place_in(period, cycle)
+
+  period.floor_mod(cycle)
+}
 
 // What's kept of one place's settled periods. A tracker keeps the same of all of them together.
 pub data Place { folded: List<GrowthFactor>, folded_all: List<GrowthFactor>, scores: List<Score> }
@@ -22,31 +28,54 @@ pub fn Place.new(longest_delay: Size) -> Place {
   }
 }
 
-// Takes in one of the place's periods as it leaves the triangle.
-pub fn Place.settle(edit self, row: Row) {
-  growth.learn(edit @folded, row.counts, :started)
-  growth.learn(edit @folded_all, row.counts, :every_period)
-  scoring.record(edit @scores, row.forecasts, row.total())
+// Adds a period that's leaving the triangle to its place.
+pub fn settle(edit places: List<Place>, period: Int, row: Row) {
+  spec longest = row.counts.size - 1
+
+  proved require row.counts.sum() <= Int.max_value()
+  proved require are_within(places, longest, Int.max_value() - row.counts.sum())
+  proved require every forecast in row.forecasts { forecast.delay < longest }
+
+  claim has_settled(places, old places, period, row)
+
+  edit place = places[place_of(period, places.size)]
+  growth.learn(edit place.folded, row.counts, :started)
+  growth.learn(edit place.folded_all, row.counts, :every_period)
+  scoring.record(edit place.scores, row.forecasts, row.total())
 }
 
-// Returns the factors of a period's place, from its settled periods and its rows together.
+// Returns a place's factors, from its settled periods and its rows together.
 pub fn own_factors(
   places: [Place],
   rows: [Row],
   now: Int,
-  period: Int,
+  place: Size,
   basis: Basis,
 ) -> List<GrowthFactor> {
-  proved require places.size >= 1
+  proved require place < places.size, can_add_rows(places, rows, now, places[place].folded.size)
 
-  place = place_of(period, places.size)
+  claim result.size == places[place].folded.size
+  claim adds_own_rows(result, places, rows, now, place, basis)
+
   var factors = match basis {
     :started => places[place].folded
     :every_period => places[place].folded_all
   }
 
+  spec settled = places[place].folded_on(basis)
+  spec own_rows = rows_of(rows, now, place, places.size)
   for age, row in rows {
+    invariant factors.size == settled.size
+    invariant every delay, factor in factors {
+      factor.later <= settled[delay].later + rows[..age].sum(each => each.counts.sum())
+    }
+
+    invariant every delay, factor in factors {
+      growth.adds_rows(factor, settled[delay], own_rows[..age], delay, basis)
+    }
+
     if place_of(now - age, places.size) == place {
+      prove own_rows[age] == row
       growth.learn(edit factors, row.counts[..age], basis)
     }
   }
@@ -62,25 +91,188 @@ pub fn outlooks(
   overall: [GrowthFactor],
   least: Evidence,
 ) -> List<Outlook> {
-  proved require places.size >= 1
+  proved require can_add_rows(places, rows, now, overall.size)
+  proved require places.size > 1 or overall == own_factors(places, rows, now, 0, :started)
+
+  claim result.size == rows.size
+  claim every age, row in rows {
+    projection.is_outlook_of(
+      result[age],
+      row,
+      own_factors(places, rows, now, place_in(now - age, places.size), :started),
+      overall,
+      least,
+    )
+  }
 
   cycle = places.size
   var by_age = List.filled(rows.size, Outlook.withheld(:in_progress))
 
   // Exact shares are large and slow to work out, so all of a place's rows are done together.
   for youngest in 1..min(rows.size, cycle + 1) {
+    invariant by_age.size == rows.size
+    invariant every age, row in rows {
+      if age == 0 or youngest_at(age, cycle) < youngest {
+        projection.is_outlook_of(
+          by_age[age],
+          row,
+          own_factors(places, rows, now, place_in(now - age, cycle), :started),
+          overall,
+          least,
+        )
+      }
+    }
+
     shares = if cycle == 1 {
       // The only place has the overall factors, so the triangle needn't be read again.
       projection.usual_shares(overall, overall, least)
     } else {
-      own = own_factors(places, rows, now, now - youngest, :started)
+      own = own_factors(places, rows, now, place_of(now - youngest, cycle), :started)
       projection.usual_shares(own, overall, least)
     }
 
-    for age in youngest..rows.size by cycle {
+    spec learned = own_factors(places, rows, now, place_in(now - youngest, cycle), :started)
+    prove projection.are_shares(shares, learned, overall, least)
+    var age = youngest
+    proof first_cycle_is_youngest(youngest, cycle)
+    while age < rows.size {
+      invariant by_age.size == rows.size and age >= 1 and youngest_at(age, cycle) == youngest
+      invariant every done, row in rows {
+        if done == 0
+            or youngest_at(done, cycle) < youngest
+            or (youngest_at(done, cycle) == youngest and done < age) {
+          projection.is_outlook_of(
+            by_age[done],
+            row,
+            own_factors(places, rows, now, place_in(now - done, cycle), :started),
+            overall,
+            least,
+          )
+        }
+      }
+
+      decreases rows.size - age
+
       by_age[age] = projection.outlook(rows[age], shares, least)
+      proof projection.shares_give_outlook(by_age[age], rows[age], shares, learned, overall, least)
+      proof next_is_a_cycle_older(now, age, cycle)
+      age += cycle
     }
   }
 
   by_age
+}
+
+// A period's place. `places_repeat` says which periods share one.
+pub spec fn place_in(period: Int, cycle: Int) -> Int {
+  opaque
+
+  claim 0 <= result < max(cycle, 1)
+
+  if cycle < 1 { 0 } else { period.floor_mod(cycle) }
+}
+
+// The age of the youngest row that has ended, of those with the same place as the row of this age.
+spec fn youngest_at(age: Int, cycle: Int) -> Int {
+  opaque
+
+  claim if age >= 1 and cycle >= 1 { 1 <= result <= min(age, cycle) }
+
+  if cycle < 1 { 0 } else { (age - 1).floor_mod(cycle) + 1 }
+}
+
+pub spec fn Place.folded_on(self, basis: Basis) -> [GrowthFactor] {
+  if basis is :started { @folded } else { @folded_all }
+}
+
+pub spec fn Place.has_delays(self, longest: Int) -> Bool {
+  @folded.size == longest and @folded_all.size == longest and @scores.size == longest
+}
+
+// Whether there are places, each with this many delays and no total above `most`.
+pub spec fn are_within(places: [Place], longest: Int, most: Int) -> Bool {
+  places.size >= 1 and every place in places {
+    place.has_delays(longest)
+      and (every factor in place.folded { factor.later <= most })
+      and every factor in place.folded_all { factor.later <= most }
+  }
+}
+
+// Whether the rows can be added to any place, with no index or sum out of range.
+pub spec fn can_add_rows(places: [Place], rows: [Row], now: Int, longest: Int) -> Bool {
+  room = Int.max_value() - rows.sum(row => row.counts.sum())
+  triangle.is_triangle(rows)
+    and 1 <= rows.size <= longest + 1
+    and now - rows.size + 1 >= Int.min_value()
+    and room >= 0
+    and are_within(places, longest, room)
+}
+
+// The triangle as one place sees it, with only zeros in the other places' rows.
+pub spec fn rows_of(rows: [Row], now: Int, place: Int, cycle: Int) -> [Row] {
+  opaque
+
+  claim result.size == rows.size
+  claim every age, row in rows {
+    result[age] == if place_in(now - age, cycle) == place { row } else { emptied(row) }
+  }
+
+  last = rows.last() else return []
+  age = rows.size - 1
+  rows_of(rows[..age], now, place, cycle)
+    + [if place_in(now - age, cycle) == place { last } else { emptied(last) }]
+}
+
+pub spec fn emptied(row: Row) -> Row {
+  opaque
+
+  claim result.counts.size == row.counts.size and result.forecasts.is_empty()
+  claim every count in result.counts { count == 0 }
+
+  Row { counts: row.counts.map(_ => 0) }
+}
+
+// Whether `factors` are a place's folded ones, plus just its own rows.
+pub spec fn adds_own_rows(
+  factors: [GrowthFactor],
+  places: [Place],
+  rows: [Row],
+  now: Int,
+  place: Int,
+  basis: Basis,
+) -> Bool {
+  0 <= place < places.size
+    and factors.size == places[place].folded_on(basis).size
+    and every delay, factor in factors {
+      growth.adds_rows(
+        factor,
+        places[place].folded_on(basis)[delay],
+        rows_of(rows, now, place, places.size),
+        delay,
+        basis,
+      )
+    }
+}
+
+// Whether a period's row has been added to its own place, and to no other.
+pub spec fn has_settled(after: [Place], before: [Place], period: Int, row: Row) -> Bool {
+  opaque
+
+  own = place_in(period, before.size)
+  own < after.size
+    and own < before.size
+    and after == before.with_item_at(own, after[own])
+    and after[own].has_added(before[own], row)
+}
+
+pub spec fn Place.has_added(self, before: Place, row: Row) -> Bool {
+  @has_delays(row.counts.size - 1)
+    and before.has_delays(row.counts.size - 1)
+    and (every delay, factor in @folded {
+      growth.is_sum(factor, before.folded[delay], row.counts, delay, :started)
+    })
+    and (every delay, factor in @folded_all {
+      growth.is_sum(factor, before.folded_all[delay], row.counts, delay, :every_period)
+    })
+    and scoring.has_recorded(@scores, before.scores, row.forecasts, row.counts.sum())
 }

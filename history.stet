@@ -1,8 +1,9 @@
 // What a tracker should know, defined from a plain list of every report that it has accepted. This
 // is only for claims, and the list is never built.
 
-part proofs/history, proofs/forecasts
+part proofs/history, proofs/forecasts, proofs/places
 
+import ./cycles { Place, place_in }
 import ./growth { Basis, GrowthFactor }
 import ./nowcast { Report, Settings, Settled }
 import ./projection
@@ -167,6 +168,73 @@ spec fn factor_from(
   }
 }
 
+// The reports for the periods of one place. What a place learns is defined as for all periods, but
+// from just these.
+pub spec fn of_place(entries: [Entry], place: Int, cycle: Int) -> [Entry] {
+  opaque
+
+  entries.filter(entry => place_in(entry.report.happened, cycle) == place)
+}
+
+// Whether each place has folded its own periods in `from..to`, and no others.
+pub spec fn are_folded(places: [Place], entries: [Entry], from: Int, to: Int) -> Bool {
+  opaque
+
+  every at, place in places {
+    is_folded(place, of_place(entries, at, places.size), from, to)
+  }
+}
+
+spec fn is_folded(place: Place, own: [Entry], from: Int, to: Int) -> Bool {
+  every basis: Basis {
+    every delay, factor in place.folded_on(basis) {
+      is_learned(factor, own, from, to, delay, basis)
+    }
+  }
+}
+
+// The factors that a period is projected with while `now` is in progress.
+pub spec fn chosen_for(
+  entries: [Entry],
+  first: Int,
+  now: Int,
+  settings: Settings,
+  period: Int,
+) -> [GrowthFactor] {
+  own = of_place(entries, place_in(period, settings.cycle), settings.cycle)
+  projection.chosen(
+    factors(own, first, now, settings.longest_delay, :started),
+    factors(entries, first, now, settings.longest_delay, :started),
+    settings.min_evidence,
+  )
+}
+
+// Whether each row's outlook follows from the reports of its place, and of all periods.
+pub spec fn are_outlooks(
+  outlooks: [projection.Outlook],
+  rows: [Row],
+  entries: [Entry],
+  first: Int,
+  now: Int,
+  settings: Settings,
+) -> Bool {
+  outlooks.size == rows.size and every age, row in rows {
+    projection.is_outlook_of(
+      outlooks[age],
+      row,
+      factors(
+        of_place(entries, place_in(now - age, settings.cycle), settings.cycle),
+        first,
+        now,
+        settings.longest_delay,
+        :started,
+      ),
+      factors(entries, first, now, settings.longest_delay, :started),
+      settings.min_evidence,
+    )
+  }
+}
+
 // The reports that had been added when `period` began. A backdated one counts from when it was
 // added.
 pub spec fn known_before(entries: [Entry], period: Int) -> [Entry] {
@@ -188,7 +256,7 @@ pub spec fn projected_then(
   projection.final_at_end(
     delay,
     count_by(known, period, delay),
-    factors(known, first, then, settings.longest_delay, :started),
+    chosen_for(known, first, then, settings, period),
     settings.min_evidence,
   )
 }
@@ -228,5 +296,18 @@ pub spec fn are_scored(scores: [Score], before: [Score], settled: [Settled]) -> 
         == scoring.sum_in(before[delay], sum)
           + settled.sum(each => scoring.added_to(sum, delay, each.forecasts, each.count))
     }
+  }
+}
+
+// The same of each place's scores, and its own periods in `settled`.
+pub spec fn are_places_scored(places: [Place], before: [Place], settled: [Settled]) -> Bool {
+  opaque
+
+  places.size == before.size and every at, place in places {
+    are_scored(
+      place.scores,
+      before[at].scores,
+      settled.filter(each => place_in(each.period, places.size) == at),
+    )
   }
 }

@@ -9,7 +9,7 @@ must only panic explicitly
 
 part proofs/nowcast
 
-import ./cycles { Place }
+import ./cycles { Place, place_in }
 import ./growth { Basis }
 import ./history { Entry }
 import ./projection
@@ -95,6 +95,7 @@ pub type Tracker {
   claim @folded_all.size == @settings.longest_delay and @places.size == @settings.cycle
   claim every factor in @folded { factor.later <= @tally.settled }
   claim every factor in @folded_all { factor.later <= @tally.settled }
+  claim cycles.are_within(@places, @settings.longest_delay, @tally.settled)
   // All that it knows follows from the reports that it has accepted.
   claim history.is_well_formed(@accepted, @now)
   claim history.fills(@accepted, @rows, @now)
@@ -104,6 +105,7 @@ pub type Tracker {
   claim every delay, factor in @folded_all {
     history.is_learned(factor, @accepted, @first_period, @oldest(), delay, :every_period)
   }
+  claim history.are_folded(@places, @accepted, @first_period, @oldest())
   claim every age, row in @rows {
     history.are_as_made(row.forecasts, @accepted, @first_period, @settings, @now - age, age)
   }
@@ -119,6 +121,7 @@ pub fn Tracker.new(first_period: Int, settings: Settings) -> Tracker {
   claim result.now == first_period and result.first_period == first_period
   claim result.settings == settings and result.tally == Tally {}
   claim every score in result.scores { score == Score {} }
+  claim every place in result.places { place.scores == result.scores }
   claim result.observed(first_period) == 0 and result.accepted == []
 
   Tracker {
@@ -226,19 +229,47 @@ pub fn Tracker.usual_completeness(self) -> List<F64?> {
 // Like `growth_factors`, but from just the periods that have the same place as `period`, which can
 // be any period, past or future. They're as learned, with or without enough evidence.
 pub fn Tracker.place_growth_factors(self, period: Int) -> List<GrowthFactor> {
-  cycles.own_factors(@places, @rows, @now, period, :started)
+  spec own = @accepted_at(period)
+
+  claim result == @learned_from(own, :started)
+  claim every delay, factor in result {
+    history.is_learned(factor, own, @first_period, @now - delay - 1, delay, :started)
+  }
+
+  @own_factors(period, :started)
 }
 
 // Like `usual_completeness`, but from just the periods that have the same place as `period`. It
 // never borrows, so it's none where the place has too little evidence.
 pub fn Tracker.place_usual_completeness(self, period: Int) -> List<F64?> {
-  factors = cycles.own_factors(@places, @rows, @now, period, :every_period)
-  projection.usual_completeness(factors, @settings.min_evidence)
+  spec of_every_period = @learned_from(@accepted_at(period), :every_period)
+
+  claim projection.is_usual(result, of_every_period, @settings.min_evidence)
+
+  projection.usual_completeness(@own_factors(period, :every_period), @settings.min_evidence)
+}
+
+fn Tracker.own_factors(self, period: Int, basis: Basis) -> List<GrowthFactor> {
+  spec own = @accepted_at(period)
+
+  claim result == @learned_from(own, basis)
+  claim every delay, factor in result {
+    history.is_learned(factor, own, @first_period, @now - delay - 1, delay, basis)
+  }
+
+  place = cycles.place_of(period, @settings.cycle)
+  factors = cycles.own_factors(@places, @rows, @now, place, basis)
+  proof history.own_factors_are_learned(
+    factors, @places, @accepted, @rows, @first_period, @now, place, basis,
+  )
+  factors
 }
 
 // Like `scores`, but for just the periods that have the same place as `period`, whether or not
 // their forecasts borrowed.
 pub fn Tracker.place_scores(self, period: Int) -> List<Score> {
+  claim result == @places[place_in(period, @settings.cycle)].scores
+
   @places[cycles.place_of(period, @settings.cycle)].scores
 }
 
@@ -251,12 +282,16 @@ pub fn Tracker.estimates(self) -> List<Estimate> {
     estimate.period == @now - (result.size - 1 - at) and @is_sound(estimate)
   }
 
-  outlooks = cycles.outlooks(@places, @rows, @now, @growth_factors(), @settings.min_evidence)
+  overall = @growth_factors()
+  proof history.learned_factors_are_unique(overall, @accepted, @first_period, @now, :started)
+  proof places_are_learned(@places, @rows, @accepted, @first_period, @now, @settings)
+  outlooks = cycles.outlooks(@places, @rows, @now, overall, @settings.min_evidence)
   List.filled_by(@rows.size, at => @estimate(@rows.size - 1 - at, outlooks))
 }
 
 fn Tracker.estimate(self, age: Size, outlooks: [Outlook]) -> Estimate {
   proved require age < @rows.size and outlooks.size == @rows.size
+  proved require history.are_outlooks(outlooks, @rows, @accepted, @first_period, @now, @settings)
 
   claim result.period == @now - age and @is_sound(result)
 
@@ -366,9 +401,11 @@ pub fn Tracker.advance_to(edit self, period: Int) -> ignorable List<Settled> {
     @settings.longest_delay,
   )
   claim @has_forecasts_of(result) and history.are_scored(@scores, old @scores, result)
+  claim history.are_places_scored(@places, old @places, result)
   claim terminates
 
   var settled = List<Settled>()
+  proof history.nothing_is_scored(@places)
   while @now < period {
     invariant old @now <= @now <= max(old @now, period)
     invariant @accepted == old @accepted
@@ -383,6 +420,7 @@ pub fn Tracker.advance_to(edit self, period: Int) -> ignorable List<Settled> {
     )
     invariant @has_forecasts_of(settled)
     invariant history.are_scored(@scores, old @scores, settled)
+    invariant history.are_places_scored(@places, old @places, settled)
     decreases period - @now
 
     // Once the triangle is full and has only zeros, each further step would leave it the same.
@@ -391,9 +429,13 @@ pub fn Tracker.advance_to(edit self, period: Int) -> ignorable List<Settled> {
       @now = period
     } else {
       spec scores = @scores
+      spec places = @places
       if @advance_once() is some(oldest) and oldest.count > 0 {
         proof history.scores_join(old @scores, scores, @scores, settled, [oldest])
+        proof history.place_scores_join(old @places, places, @places, settled, [oldest])
         settled.push(oldest)
+      } else {
+        proof history.place_scores_join(old @places, places, @places, settled, [])
       }
     }
   }
@@ -443,6 +485,9 @@ pub fn Tracker.replay(edit self, reports: [Report], now: Int) -> ignorable List<
     @has_forecasts_of(result) and history.are_scored(@scores, old @scores, result)
   }
 
+  claim if succeeds { history.are_places_scored(@places, old @places, result) }
+
+  proof history.nothing_is_scored(@places)
   var draft = copy self, settled = List<Settled>()
   in_order = in_order_made(reports)
   for at, report in in_order {
@@ -456,16 +501,23 @@ pub fn Tracker.replay(edit self, reports: [Report], now: Int) -> ignorable List<
     // Later reports don't change the forecasts of the periods that have already settled.
     invariant draft.has_forecasts_of(settled)
     invariant history.are_scored(draft.scores, @scores, settled)
+    invariant history.are_places_scored(draft.places, @places, settled)
 
     // No report moves the clock past `now`, so `add` refuses one that's from the future.
-    settled.append(draft.advance_to(min(report.reported, now)))
+    spec places = draft.places
+    newer = draft.advance_to(min(report.reported, now))
+    proof history.place_scores_join(@places, places, draft.places, settled, newer)
+    settled.append(newer)
     spec before = draft
     proof history.part_is_at_most_all(reports, in_order, at)
     draft.add(report)
     proof adding_keeps_the_settled(before, report, settled, @oldest())
   }
 
-  settled.append(draft.advance_to(now))
+  spec places = draft.places
+  newer = draft.advance_to(now)
+  proof history.place_scores_join(@places, places, draft.places, settled, newer)
+  settled.append(newer)
   prove every period: Int {
     draft.reported_for(period)
       == @reported_for(period) + reports.sum(report => report.count_by(period, longest))
@@ -499,9 +551,12 @@ fn Tracker.advance_once(edit self) -> Settled? {
   }
 
   claim if result is some(oldest) and oldest.count > 0 {
-    @has_forecasts_of([oldest]) and history.are_scored(@scores, old @scores, [oldest])
+    @has_forecasts_of([oldest])
+      and history.are_scored(@scores, old @scores, [oldest])
+      and history.are_places_scored(@places, old @places, [oldest])
   } else {
     history.are_scored(@scores, old @scores, [])
+      and history.are_places_scored(@places, old @places, [])
   }
 
   // A period is only folded into the factors as its longest delay ends.
@@ -538,13 +593,24 @@ fn Tracker.advance_once(edit self) -> Settled? {
     }
 
     period = @now - @settings.longest_delay
-    @places[cycles.place_of(period, @settings.cycle)].settle(row)
+    cycles.settle(edit @places, period, row)
+    proof cycles.settling_stays_within(@places, old @places, period, row, @tally.settled)
+    proof history.settling_keeps_places(@places, old @places, @accepted, @first_period, period, row)
+
     count = row.total()
     scoring.record(edit @scores, row.forecasts, count)
     @tally.recent -= count
     @tally.settled += count
-    some(Settled { period, count, forecasts: row.forecasts })
+    oldest = Settled { period, count, forecasts: row.forecasts }
+    proof history.settling_scores_its_place(
+      @places,
+      old @places,
+      (old @rows)[@settings.longest_delay],
+      oldest,
+    )
+    some(oldest)
   } else {
+    proof history.nothing_is_scored(@places)
     none
   }
 
@@ -552,11 +618,11 @@ fn Tracker.advance_once(edit self) -> Settled? {
   @now += 1
   spec opened = @rows
   factors = growth.with_rows(@folded, @rows, :started)
+  proof factors_are_current(factors, @folded, @rows, @accepted, @first_period, @now)
+  proof places_are_learned(@places, @rows, @accepted, @first_period, @now, @settings)
   outlooks = cycles.outlooks(@places, @rows, @now, factors, @settings.min_evidence)
   record_forecasts(edit @rows, outlooks)
-  proof forecasts_are_current(
-    @rows, opened, outlooks, factors, @folded, @accepted, @first_period, @now, @settings,
-  )
+  proof forecasts_are_current(@rows, opened, outlooks, @accepted, @first_period, @now, @settings)
   settled
 }
 
@@ -591,6 +657,16 @@ pub spec fn Tracker.oldest(self) -> Int { max(@first_period, @now - @settings.lo
 // The sum of the reports that were accepted for a period, apart from those that were too late.
 pub spec fn Tracker.reported_for(self, period: Int) -> Int {
   history.count_by(@accepted, period, @settings.longest_delay)
+}
+
+// The reports that were accepted for the periods with the same place as this one.
+spec fn Tracker.accepted_at(self, period: Int) -> [Entry] {
+  history.of_place(@accepted, place_in(period, @settings.cycle), @settings.cycle)
+}
+
+// The growth factors that follow, as of `now`, from just these reports.
+spec fn Tracker.learned_from(self, entries: [Entry], basis: Basis) -> [GrowthFactor] {
+  history.factors(entries, @first_period, @now, @settings.longest_delay, basis)
 }
 
 // Whether a report makes sense, has been made by `latest`, and leaves the settled periods as they
@@ -657,6 +733,8 @@ pub spec fn Tracker.has_forecasts_of(self, settled: [Settled]) -> Bool {
 pub spec fn Tracker.is_sound(self, estimate: Estimate) -> Bool {
   age = @now - estimate.period
   least = @settings.min_evidence
+  own = @learned_from(@accepted_at(estimate.period), :started)
+  chosen = projection.chosen(own, @learned_from(@accepted, :started), least)
   0 <= age < @rows.size
     and estimate.observed == @count_for(estimate.period)
     and estimate.observed == @reported_for(estimate.period)
@@ -665,17 +743,18 @@ pub spec fn Tracker.is_sound(self, estimate: Estimate) -> Bool {
         and projected.final == estimate.observed + projected.still_expected
         and 0.0 <= projected.completeness <= 1.0
         and projection.is_completeness(projected.completeness, estimate.observed, projected.final)
+        and projected.borrowed == projection.lacking(own, age - 1, least)
     })
     and projection.is_outlook(
       estimate.outlook,
       age,
       @rows[age].counts[..age].sum(),
       estimate.observed,
-      @growth_factors(),
+      chosen,
       least,
     )
     and (estimate.outlook is :projected(_) | :withheld(:too_large))
       == (age > 0
         and @rows[age].counts[..age].sum() >= least.observed
-        and projection.has_history(@growth_factors(), age - 1, least))
+        and projection.has_history(chosen, age - 1, least))
 }

@@ -56,20 +56,28 @@ pub fn usual_shares(own: [GrowthFactor], overall: [GrowthFactor], least: Evidenc
 
   proved require own.size == overall.size
 
-  claim result.size == factors.size + 1
-  claim every delay, share in result { (share is not none) == has_history(factors, delay, least) }
-  claim every delay, share in result {
-    if share is some(known) { known.value() == share_by(factors, delay) }
-  }
+  claim are_shares(result, own, overall, least)
 
   var shares = List<Share?>.filled(own.size + 1, none)
   var share = Share { earlier: Integer.from_int(1), later: Integer.from_int(1) }
   shares[own.size] = share
   for delay in reverse 0..own.size {
     invariant share.value() == share_by(factors, delay)
+    invariant share.borrowed == lacking(own, delay, least)
+    invariant shares.size == own.size + 1 and has_history(factors, delay, least)
+    invariant every at, each in shares {
+      if each is some(known) {
+        at >= delay
+          and known.value() == share_by(factors, at)
+          and known.borrowed == lacking(own, at, least)
+      } else {
+        at < delay
+      }
+    }
 
     borrows = not least.is_met_by(own[delay])
     factor = if borrows { overall[delay] } else { own[delay] }
+    prove factor == factors[delay]
     if not least.is_met_by(factor) { break }
 
     share = Share {
@@ -86,6 +94,9 @@ pub fn usual_shares(own: [GrowthFactor], overall: [GrowthFactor], least: Evidenc
 
 // Returns those shares as floats, with nothing else to borrow from.
 pub fn usual_completeness(factors: [GrowthFactor], least: Evidence) -> List<F64?> {
+  claim is_usual(result, factors, least)
+
+  prove chosen(factors, factors, least) == factors
   usual_shares(factors, factors, least).map(share => share.map(known => known.to_float()))
 }
 
@@ -208,6 +219,41 @@ pub spec fn chosen(
     })
 }
 
+// How many of a place's factors from `delay` on have too little evidence.
+pub spec fn lacking(own: [GrowthFactor], delay: Int, least: Evidence) -> Int {
+  decreases own.size - delay
+  claim 0 <= result <= max(own.size - delay, 0)
+  claim if delay >= 0 { (result == 0) == has_history(own, delay, least) }
+
+  factor = own.get(delay) else return 0
+  lacking(own, delay + 1, least) + (if has_evidence(factor, least) { 0 } else { 1 })
+}
+
+// Whether these are a place's shares by delay, with none just where there's too little evidence.
+pub spec fn are_shares(
+  shares: [Share?],
+  own: [GrowthFactor],
+  overall: [GrowthFactor],
+  least: Evidence,
+) -> Bool {
+  factors = chosen(own, overall, least)
+  shares.size == own.size + 1
+    and (every delay, share in shares { (share is not none) == has_history(factors, delay, least) })
+    and every delay, share in shares {
+      if share is some(known) {
+        known.value() == share_by(factors, delay) and known.borrowed == lacking(own, delay, least)
+      }
+    }
+}
+
+// The same, for shares that are floats and borrow nothing.
+pub spec fn is_usual(shares: [F64?], factors: [GrowthFactor], least: Evidence) -> Bool {
+  shares.size == factors.size + 1 and every delay, share in shares {
+    (share is not none) == has_history(factors, delay, least)
+      and if share is some(known) { is_near(known, share_by(factors, delay)) }
+  }
+}
+
 // Whether every factor from `delay` on has enough evidence.
 pub spec fn has_history(factors: [GrowthFactor], delay: Int, least: Evidence) -> Bool {
   every at, factor in factors { at < delay or has_evidence(factor, least) }
@@ -262,6 +308,35 @@ pub spec fn is_outlook(
   if not has_history(factors, age - 1, least) { return outlook is :withheld(:too_little_history) }
   if ended < least.observed { return outlook is :withheld(:too_few_reports) }
   is_scaled(outlook, ended, share_by(factors, age - 1), observed, share_by(factors, age))
+}
+
+// Whether an outlook is the right one for a row, whose place has the factors `own`, and says how
+// many it borrowed.
+pub spec fn is_outlook_of(
+  outlook: Outlook,
+  row: Row,
+  own: [GrowthFactor],
+  overall: [GrowthFactor],
+  least: Evidence,
+) -> Bool {
+  opaque
+
+  age = row.counts.size - 1
+  age >= 0
+    and is_outlook(
+      outlook,
+      age,
+      row.counts[..age].sum(),
+      row.counts.sum(),
+      chosen(own, overall, least),
+      least,
+    )
+    and if outlook is :projected(made) {
+      made.borrowed == lacking(own, age - 1, least)
+        and made.final == row.counts.sum() + made.still_expected
+        and 0.0 <= made.completeness <= 1.0
+        and is_completeness(made.completeness, row.counts.sum(), made.final)
+    }
 }
 
 // What's projected for a count at the moment that `delay` ends, or none if it's withheld.

@@ -64,13 +64,7 @@ fn Score.share_of_final(self, amount: i128) -> F64? {
 pub fn record(edit scores: List<Score>, forecasts: [Forecast], final: Count) {
   proved require every forecast in forecasts { forecast.delay < scores.size }
 
-  claim scores.size == old scores.size
-  claim every delay, score in scores {
-    every sum: Sum {
-      sum_in(score, sum)
-        == sum_in((old scores)[delay], sum) + added_to(sum, delay, forecasts, final)
-    }
-  }
+  claim has_recorded(scores, old scores, forecasts, final)
 
   for forecast in forecasts {
     edit score = scores[forecast.delay]
@@ -79,6 +73,20 @@ pub fn record(edit scores: List<Score>, forecasts: [Forecast], final: Count) {
     score.projected += forecast.projected
     score.final += final
     score.missed_by += (forecast.projected - final).abs()
+  }
+}
+
+// Whether `scores` is `before` plus one settled period's forecasts.
+pub spec fn has_recorded(
+  scores: [Score],
+  before: [Score],
+  forecasts: [Forecast],
+  final: Int,
+) -> Bool {
+  scores.size == before.size and every delay, score in scores {
+    every sum: Sum {
+      sum_in(score, sum) == sum_in(before[delay], sum) + added_to(sum, delay, forecasts, final)
+    }
   }
 }
 

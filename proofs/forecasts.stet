@@ -70,7 +70,7 @@ pub proof fn one_more_forecast(
   delay: Int,
 ) {
   spec count = count_by(entries, period, delay)
-  spec learned = factors(entries, first, period + delay + 1, settings.longest_delay, :started)
+  spec learned = chosen_for(entries, first, period + delay + 1, settings, period)
 
   require delay >= 0, is_well_formed(entries, period + delay)
   require are_as_made(before, entries, first, settings, period, delay)

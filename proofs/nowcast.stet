@@ -36,13 +36,44 @@ proof fn same_reports_keep_counts(after: Tracker, before: Tracker, settled: [Set
   }
 }
 
-// The forecasts that are noted as a period begins are those that its history calls for.
-proof fn forecasts_are_current(
-  rows: [Row],
-  opened: [Row],
-  outlooks: [Outlook],
+// The folded factors and the rows together give the factors of the whole history.
+proof fn factors_are_current(
   factors: [GrowthFactor],
   folded: [GrowthFactor],
+  rows: [Row],
+  entries: [Entry],
+  first: Int,
+  now: Int,
+) {
+  spec longest = folded.size
+
+  require first <= now, rows.size == min(now - first, longest) + 1, factors.size == longest
+  require history.is_well_formed(entries, now),
+    triangle.is_triangle(rows),
+    history.fills(entries, rows, now)
+  require every delay, factor in folded {
+    history.is_learned(factor, entries, first, max(first, now - longest), delay, :started)
+  }
+
+  require every delay, factor in factors {
+    growth.adds_rows(factor, folded[delay], rows, delay, :started)
+  }
+
+  claim factors == history.factors(entries, first, now, longest, :started)
+
+  prove every delay, factor in factors {
+    history.is_learned(factor, entries, first, now - delay - 1, delay, :started)
+  } by {
+    history.rows_complete_factor(factor, folded[delay], entries, rows, first, now, delay, :started)
+  }
+
+  history.learned_factors_are_unique(factors, entries, first, now, :started)
+}
+
+// So do each place's, of its own reports.
+proof fn places_are_learned(
+  places: [Place],
+  rows: [Row],
   entries: [Entry],
   first: Int,
   now: Int,
@@ -50,20 +81,56 @@ proof fn forecasts_are_current(
 ) {
   spec longest = settings.longest_delay
 
-  require first <= now,
-    rows.size == opened.size == outlooks.size == min(now - first, longest) + 1,
-    factors.size == folded.size == longest
+  require Int.min_value() <= first <= now <= Int.max_value(),
+    rows.size == min(now - first, longest) + 1
+  require places.size == settings.cycle, cycles.can_add_rows(places, rows, now, longest)
+  require places.size <= 1 << 48, rows.size <= 1 << 48
+  require history.is_well_formed(entries, now), history.fills(entries, rows, now)
+  require history.are_folded(places, entries, first, max(first, now - longest))
+
+  claim every place in 0..places.size {
+    cycles.own_factors(places, rows, now, place, :started) == history.factors(
+      history.of_place(entries, place, places.size),
+      first,
+      now,
+      longest,
+      :started,
+    )
+  } by {
+    history.own_factors_are_learned(
+      cycles.own_factors(places, rows, now, place, :started),
+      places,
+      entries,
+      rows,
+      first,
+      now,
+      place,
+      :started,
+    )
+  }
+
+  claim history.of_place(entries, 0, 1) == entries
+
+  history.only_place_has_all(entries)
+}
+
+// The forecasts that are noted as a period begins are those that its history calls for.
+proof fn forecasts_are_current(
+  rows: [Row],
+  opened: [Row],
+  outlooks: [Outlook],
+  entries: [Entry],
+  first: Int,
+  now: Int,
+  settings: Settings,
+) {
+  spec longest = settings.longest_delay
+
+  require first <= now, rows.size == opened.size == min(now - first, longest) + 1
   require history.is_well_formed(entries, now - 1),
     triangle.is_triangle(opened),
     history.fills(entries, opened, now)
-  require every delay, factor in folded {
-    history.is_learned(factor, entries, first, max(first, now - longest), delay, :started)
-  }
-
-  require every delay, factor in factors {
-    growth.adds_rows(factor, folded[delay], opened, delay, :started)
-  }
-
+  require history.are_outlooks(outlooks, opened, entries, first, now, settings)
   require opened[0].forecasts == []
   require every age in 1..opened.size {
     history.are_as_made(opened[age].forecasts, entries, first, settings, now - age, age - 1)
@@ -75,27 +142,18 @@ proof fn forecasts_are_current(
     history.are_as_made(row.forecasts, entries, first, settings, now - age, age)
   }
 
-  prove every delay, factor in factors {
-    history.is_learned(factor, entries, first, now - delay - 1, delay, :started)
-  } by {
-    history.rows_complete_factor(
-      factor,
-      folded[delay],
-      entries,
-      opened,
-      first,
-      now,
-      delay,
-      :started,
-    )
-  }
-
-  history.learned_factors_are_unique(factors, entries, first, now, :started)
   prove every age in 1..rows.size {
     history.are_as_made(rows[age].forecasts, entries, first, settings, now - age, age)
   } by {
     history.row_is_exact(entries, opened, now, age, longest)
     prove opened[age].counts.sum() == history.count_by(entries, now - age, age - 1)
+    projection.ended_delays_decide(
+      outlooks[age],
+      age - 1,
+      opened[age].counts.sum(),
+      history.chosen_for(entries, first, now, settings, now - age),
+      settings.min_evidence,
+    )
     history.one_more_forecast(
       rows[age].forecasts,
       opened[age].forecasts,
@@ -144,6 +202,17 @@ proof fn adding_keeps_the_past(tracker: Tracker, report: Report) {
 
   claim every delay, factor in tracker.folded_all {
     history.is_learned(factor, entries, first, tracker.oldest(), delay, :every_period)
+  }
+
+  claim history.are_folded(tracker.places, entries, first, tracker.oldest()) by {
+    history.adding_keeps_places(
+      tracker.places,
+      tracker.accepted,
+      entry,
+      first,
+      tracker.oldest(),
+      settings.longest_delay,
+    )
   }
 
   claim every age, row in tracker.rows {
@@ -201,6 +270,17 @@ proof fn skipping_loses_nothing(tracker: Tracker, period: Int) {
 
   claim every delay, factor in tracker.folded_all {
     history.is_learned(factor, entries, first, period - longest, delay, :every_period)
+  }
+
+  claim history.are_folded(tracker.places, entries, first, period - longest) by {
+    history.skipping_keeps_places(
+      tracker.places,
+      entries,
+      first,
+      tracker.oldest(),
+      period - longest,
+      longest,
+    )
   }
 
   claim every age, row in tracker.rows {

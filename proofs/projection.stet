@@ -48,3 +48,17 @@ proof fn part_fits_rounded_total(count: F64, total: F64, rounded: F64) {
 
   claim (count / total * rounded - count).abs() <= 0.5 + 1e-12 * count
 }
+
+pub proof fn shares_give_outlook(
+  given: Outlook,
+  row: Row,
+  shares: [Share?],
+  own: [GrowthFactor],
+  overall: [GrowthFactor],
+  least: Evidence,
+) {
+  require 1 <= row.counts.size <= shares.size, row.counts.sum() <= Int.max_value()
+  require are_shares(shares, own, overall, least), identical(given, outlook(row, shares, least))
+
+  claim is_outlook_of(given, row, own, overall, least)
+}

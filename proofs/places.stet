@@ -1,0 +1,200 @@
+// Lemmas about the reports of one place.
+part of history
+
+// A place has all of its own periods' counts, and none of the others'.
+pub proof fn place_has_its_periods(
+  entries: [Entry],
+  place: Int,
+  cycle: Int,
+  period: Int,
+  delay: Int,
+) {
+  spec own = of_place(entries, place, cycle)
+  spec is_own = place_in(period, cycle) == place
+
+  claim count_at(own, period, delay) == if is_own { count_at(entries, period, delay) } else { 0 }
+  claim count_by(own, period, delay) == if is_own { count_by(entries, period, delay) } else { 0 }
+}
+
+pub proof fn place_is_well_formed(entries: [Entry], now: Int, place: Int, cycle: Int) {
+  require is_well_formed(entries, now)
+
+  claim is_well_formed(of_place(entries, place, cycle), now)
+}
+
+pub proof fn only_place_has_all(entries: [Entry]) { claim of_place(entries, 0, 1) == entries }
+
+// A place's rows are the triangle that its own reports would fill.
+proof fn place_fills_its_rows(entries: [Entry], rows: [Row], now: Int, place: Int, cycle: Int) {
+  spec own_rows = cycles.rows_of(rows, now, place, cycle)
+  spec own = of_place(entries, place, cycle)
+
+  require triangle.is_triangle(rows), fills(entries, rows, now)
+
+  claim triangle.is_triangle(own_rows) and fills(own, own_rows, now)
+
+  prove every age, row in own_rows {
+    every delay, count in row.counts { count == count_at(own, now - age, delay) }
+  } by {
+    place_has_its_periods(entries, place, cycle, now - age, delay)
+  }
+}
+
+// The factors that are worked out for a place are those of its own reports.
+pub proof fn own_factors_are_learned(
+  learned: [GrowthFactor],
+  places: [Place],
+  entries: [Entry],
+  rows: [Row],
+  first: Int,
+  now: Int,
+  place: Int,
+  basis: Basis,
+) {
+  spec longest = learned.size
+  spec own = of_place(entries, place, places.size)
+  spec own_rows = cycles.rows_of(rows, now, place, places.size)
+
+  require is_well_formed(entries, now), triangle.is_triangle(rows), fills(entries, rows, now)
+  require first <= now, rows.size == min(now - first, longest) + 1
+  require are_folded(places, entries, first, max(first, now - longest))
+  require cycles.adds_own_rows(learned, places, rows, now, place, basis)
+
+  claim every delay, factor in learned {
+    is_learned(factor, own, first, now - delay - 1, delay, basis)
+  }
+
+  claim learned == factors(own, first, now, longest, basis)
+
+  place_is_well_formed(entries, now, place, places.size)
+  place_fills_its_rows(entries, rows, now, place, places.size)
+  prove every delay, factor in learned {
+    is_learned(factor, own, first, now - delay - 1, delay, basis)
+  } by {
+    rows_complete_factor(
+      factor,
+      places[place].folded_on(basis)[delay],
+      own,
+      own_rows,
+      first,
+      now,
+      delay,
+      basis,
+    )
+  }
+
+  learned_factors_are_unique(learned, own, first, now, basis)
+}
+
+// A report that's too late, or for another period, changes no place's folded factors.
+pub proof fn adding_keeps_places(
+  places: [Place],
+  entries: [Entry],
+  entry: Entry,
+  from: Int,
+  to: Int,
+  longest: Int,
+) {
+  require every place in places { place.has_delays(longest) }
+  require are_folded(places, entries, from, to)
+  require entry.report.delay() > longest or not (from <= entry.report.happened < to)
+
+  claim are_folded(places, entries + [entry], from, to)
+
+  prove every at, place in places {
+    is_folded(place, of_place(entries + [entry], at, places.size), from, to)
+  } by {
+    spec own = of_place(entries, at, places.size)
+    prove of_place(entries + [entry], at, places.size)
+      == if place_in(entry.report.happened, places.size) == at { own + [entry] } else { own }
+    keeps_settled(own, entry, from, to, longest)
+  }
+}
+
+// Nor does a stretch of empty periods.
+pub proof fn skipping_keeps_places(
+  places: [Place],
+  entries: [Entry],
+  first: Int,
+  from: Int,
+  to: Int,
+  longest: Int,
+) {
+  require every place in places { place.has_delays(longest) }
+  require are_folded(places, entries, first, from)
+  require first <= from <= to, is_empty_from(entries, from, longest)
+
+  claim are_folded(places, entries, first, to)
+
+  prove every at, place in places {
+    is_folded(place, of_place(entries, at, places.size), first, to)
+  } by {
+    empty_periods_teach_nothing(of_place(entries, at, places.size), first, from, to, longest)
+  }
+}
+
+// A period that settles belongs in its own place's factors, and adds nothing to the others'.
+pub proof fn settling_keeps_places(
+  after: [Place],
+  before: [Place],
+  entries: [Entry],
+  first: Int,
+  period: Int,
+  row: Row,
+) {
+  require every place in before { place.has_delays(row.counts.size - 1) }
+  require first <= period, are_folded(before, entries, first, period)
+  require cycles.has_settled(after, before, period, row)
+  require every delay in 0..row.counts.size {
+    row.counts[..delay + 1].sum() == count_by(entries, period, delay)
+  }
+
+  claim are_folded(after, entries, first, period + 1)
+
+  prove every at, place in after {
+    every basis: Basis {
+      every delay, factor in place.folded_on(basis) {
+        is_learned(factor, of_place(entries, at, after.size), first, period + 1, delay, basis)
+      }
+    }
+  } by {
+    prove is_learned(
+      before[at].folded_on(basis)[delay],
+      of_place(entries, at, after.size),
+      first,
+      period,
+      delay,
+      basis,
+    )
+    place_has_its_periods(entries, at, after.size, period, delay)
+    place_has_its_periods(entries, at, after.size, period, delay + 1)
+    one_more_period(of_place(entries, at, after.size), first, period, delay, basis)
+  }
+}
+
+pub proof fn settling_scores_its_place(
+  after: [Place],
+  before: [Place],
+  row: Row,
+  settled: Settled,
+) {
+  require cycles.has_settled(after, before, settled.period, row)
+  require settled.count == row.counts.sum(), settled.forecasts == row.forecasts
+
+  claim are_places_scored(after, before, [settled])
+  claim if row.forecasts.is_empty() { are_places_scored(after, before, []) }
+}
+
+pub proof fn nothing_is_scored(places: [Place]) { claim are_places_scored(places, places, []) }
+
+pub proof fn place_scores_join(
+  first: [Place],
+  middle: [Place],
+  last: [Place],
+  older: [Settled],
+  newer: [Settled],
+) {
+  require are_places_scored(middle, first, older), are_places_scored(last, middle, newer)
+
+  claim are_places_scored(last, first, older + newer)
+}
