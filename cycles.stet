@@ -276,3 +276,18 @@ pub spec fn Place.has_added(self, before: Place, row: Row) -> Bool {
     })
     and scoring.has_recorded(@scores, before.scores, row.forecasts, row.counts.sum())
 }
+
+// Whether each field of each overall score is the sum of the places' own.
+pub spec fn scores_add_up(places: [Place], overall: [Score]) -> Bool {
+  opaque
+
+  every delay, score in overall {
+    every sum: scoring.Sum {
+      scoring.sum_in(score, sum) == places.sum(place => place.scored(delay, sum))
+    }
+  }
+}
+
+spec fn Place.scored(self, delay: Int, sum: scoring.Sum) -> Int {
+  scoring.sum_in(@scores.get(delay) else Score {}, sum)
+}

@@ -7,7 +7,7 @@ pub module
 
 must only panic explicitly
 
-part proofs/nowcast
+part laws, proofs/nowcast
 
 import ./cycles { Place, place_in }
 import ./growth { Basis }
@@ -96,6 +96,7 @@ pub type Tracker {
   claim every factor in @folded { factor.later <= @tally.settled }
   claim every factor in @folded_all { factor.later <= @tally.settled }
   claim cycles.are_within(@places, @settings.longest_delay, @tally.settled)
+  claim cycles.scores_add_up(@places, @scores)
   // All that it knows follows from the reports that it has accepted.
   claim history.is_well_formed(@accepted, @now)
   claim history.fills(@accepted, @rows, @now)
@@ -170,6 +171,10 @@ pub fn Tracker.growth_factors(self) -> List<GrowthFactor> {
     rows_complete_factor(self, factor, @folded[delay], delay, :started)
   }
 
+  claim result == @learned_from(@accepted, :started) by {
+    history.learned_factors_are_unique(result, @accepted, @first_period, @now, :started)
+  }
+
   // It never promises more growth than one of its own periods has shown.
   claim every delay, factor in result {
     history.is_no_steeper(factor, @accepted, @first_period, @now - delay - 1, delay)
@@ -215,6 +220,9 @@ pub fn Tracker.usual_completeness(self) -> List<F64?> {
     }
   }
 
+  // So not even its rounding depends on anything else, such as the cycle.
+  claim identical(result, projection.usual_completeness(of_every_period, @settings.min_evidence))
+
   factors = growth.with_rows(@folded_all, @rows, :every_period)
   prove every delay, factor in factors {
     history.is_learned(factor, @accepted, @first_period, @now - delay - 1, delay, :every_period)
@@ -236,6 +244,26 @@ pub fn Tracker.place_growth_factors(self, period: Int) -> List<GrowthFactor> {
     history.is_learned(factor, own, @first_period, @now - delay - 1, delay, :started)
   }
 
+  claim every delay, factor in result {
+    history.is_no_steeper(factor, own, @first_period, @now - delay - 1, delay)
+  } by {
+    history.some_period_is_as_steep(factor, own, @now, @first_period, @now - delay - 1, delay)
+  }
+
+  claim every delay, factor in result {
+    if history.start_at_once(own, @first_period, @now, @settings.longest_delay) {
+      history.is_learned(factor, own, @first_period, @now - delay - 1, delay, :every_period)
+    }
+  } by {
+    history.none_is_left_out(own, @now, @first_period, @now - delay - 1, delay, result.size)
+  }
+
+  proof history.place_is_well_formed(
+    @accepted,
+    @now,
+    place_in(period, @settings.cycle),
+    @settings.cycle,
+  )
   @own_factors(period, :started)
 }
 
@@ -282,10 +310,8 @@ pub fn Tracker.estimates(self) -> List<Estimate> {
     estimate.period == @now - (result.size - 1 - at) and @is_sound(estimate)
   }
 
-  overall = @growth_factors()
-  proof history.learned_factors_are_unique(overall, @accepted, @first_period, @now, :started)
   proof places_are_learned(@places, @rows, @accepted, @first_period, @now, @settings)
-  outlooks = cycles.outlooks(@places, @rows, @now, overall, @settings.min_evidence)
+  outlooks = cycles.outlooks(@places, @rows, @now, @growth_factors(), @settings.min_evidence)
   List.filled_by(@rows.size, at => @estimate(@rows.size - 1 - at, outlooks))
 }
 
@@ -599,6 +625,7 @@ fn Tracker.advance_once(edit self) -> Settled? {
 
     count = row.total()
     scoring.record(edit @scores, row.forecasts, count)
+    proof cycles.scores_still_add_up(@places, old @places, @scores, old @scores, period, row)
     @tally.recent -= count
     @tally.settled += count
     oldest = Settled { period, count, forecasts: row.forecasts }

@@ -36,3 +36,18 @@ pub proof fn settling_stays_within(
   claim after.size == before.size
   claim are_within(after, row.counts.size - 1, most + row.counts.sum())
 }
+
+pub proof fn scores_still_add_up(
+  after: [Place],
+  before: [Place],
+  scores: [Score],
+  old_scores: [Score],
+  period: Int,
+  row: Row,
+) {
+  require scores_add_up(before, old_scores), has_settled(after, before, period, row)
+  require scores.size == row.counts.size - 1
+  require scoring.has_recorded(scores, old_scores, row.forecasts, row.counts.sum())
+
+  claim scores_add_up(after, scores)
+}

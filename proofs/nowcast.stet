@@ -325,3 +325,49 @@ proof fn oldest_is_complete(tracker: Tracker) {
     )
   }
 }
+
+// A period's counts follow from the reports of its place alone.
+proof fn counts_are_its_places(tracker: Tracker, period: Int) {
+  spec age = tracker.now - period
+  spec own = tracker.accepted_at(period)
+  spec cycle = tracker.settings.cycle
+  spec longest = tracker.settings.longest_delay
+
+  require 0 <= age < tracker.rows.size
+
+  claim tracker.rows[age].counts.sum() == history.count_by(own, period, longest)
+  claim age == 0 or tracker.rows[age].counts[..age].sum() == history.count_by(own, period, age - 1)
+
+  history.row_is_exact(tracker.accepted, tracker.rows, tracker.now, age, longest)
+  history.place_has_its_periods(tracker.accepted, place_in(period, cycle), cycle, period, longest)
+  history.place_has_its_periods(tracker.accepted, place_in(period, cycle), cycle, period, age - 1)
+}
+
+// A place never has evidence that all of the periods together lack.
+proof fn overall_evidence_decides(tracker: Tracker, period: Int) {
+  spec own = tracker.learned_from(tracker.accepted_at(period), :started)
+  spec overall = tracker.learned_from(tracker.accepted, :started)
+  spec least = tracker.settings.min_evidence
+  spec ended = tracker.now - period - 1
+  spec cycle = tracker.settings.cycle
+
+  require tracker.first_period <= period <= tracker.now
+
+  claim projection.has_history(projection.chosen(own, overall, least), ended, least)
+    == projection.has_history(overall, ended, least)
+
+  prove own == tracker.place_growth_factors(period) and overall == tracker.growth_factors()
+  prove every delay, factor in own {
+    factor.earlier <= overall[delay].earlier and factor.periods <= overall[delay].periods
+  } by {
+    history.place_has_no_more_evidence(
+      tracker.accepted,
+      tracker.now,
+      place_in(period, cycle),
+      cycle,
+      tracker.first_period,
+      tracker.now - delay - 1,
+      delay,
+    )
+  }
+}

@@ -198,3 +198,77 @@ pub proof fn place_scores_join(
 
   claim are_places_scored(last, first, older + newer)
 }
+
+// Each period is in exactly one place.
+pub proof fn places_add_up(entries: [Entry], cycle: Int, from: Int, to: Int, delay: Int) {
+  spec places = range_list(0, cycle)
+
+  require cycle >= 1
+  decreases to - from
+
+  claim places.sum(place => total_by(of_place(entries, place, cycle), from, to, delay))
+    == total_by(entries, from, to, delay)
+  claim places.sum(place => later_by(of_place(entries, place, cycle), from, to, delay, :started))
+    == later_by(entries, from, to, delay, :started)
+  claim places.sum(place => periods_by(of_place(entries, place, cycle), from, to, delay))
+    == periods_by(entries, from, to, delay)
+
+  if from < to {
+    places_add_up(entries, cycle, from, to - 1, delay)
+    one_more_period(entries, from, to - 1, delay, :started)
+    one_place_gains(entries, cycle, cycle, from, to - 1, delay)
+  }
+}
+
+// The first `count` places gain what one more period has, if it's in one of them.
+proof fn one_place_gains(entries: [Entry], cycle: Int, count: Int, from: Int, to: Int, delay: Int) {
+  spec places = range_list(0, count)
+  spec is_among = place_in(to, cycle) < count
+
+  require from <= to, count >= 0
+  decreases count
+
+  claim places.sum(place => total_by(of_place(entries, place, cycle), from, to + 1, delay))
+    == places.sum(place => total_by(of_place(entries, place, cycle), from, to, delay))
+      + (if is_among { count_by(entries, to, delay) } else { 0 })
+  claim places.sum(
+    place => later_by(of_place(entries, place, cycle), from, to + 1, delay, :started)
+  )
+    == places.sum(place => later_by(of_place(entries, place, cycle), from, to, delay, :started))
+      + (if is_among { grown_to(entries, to, delay) } else { 0 })
+  claim places.sum(place => periods_by(of_place(entries, place, cycle), from, to + 1, delay))
+    == places.sum(place => periods_by(of_place(entries, place, cycle), from, to, delay))
+      + (if is_among and count_by(entries, to, delay) > 0 { 1 } else { 0 })
+
+  if count > 0 {
+    one_place_gains(entries, cycle, count - 1, from, to, delay)
+    one_more_period(of_place(entries, count - 1, cycle), from, to, delay, :started)
+    place_has_its_periods(entries, count - 1, cycle, to, delay)
+    place_has_its_periods(entries, count - 1, cycle, to, delay + 1)
+  }
+}
+
+pub proof fn place_has_no_more_evidence(
+  entries: [Entry],
+  now: Int,
+  place: Int,
+  cycle: Int,
+  from: Int,
+  to: Int,
+  delay: Int,
+) {
+  spec own = of_place(entries, place, cycle)
+
+  require is_well_formed(entries, now)
+  decreases to - from
+
+  claim total_by(own, from, to, delay) <= total_by(entries, from, to, delay)
+  claim periods_by(own, from, to, delay) <= periods_by(entries, from, to, delay)
+
+  if from < to {
+    place_has_no_more_evidence(entries, now, place, cycle, from, to - 1, delay)
+    one_more_period(entries, from, to - 1, delay, :started)
+    one_more_period(own, from, to - 1, delay, :started)
+    place_has_its_periods(entries, place, cycle, to - 1, delay)
+  }
+}

@@ -62,3 +62,19 @@ pub proof fn shares_give_outlook(
 
   claim is_outlook_of(given, row, own, overall, least)
 }
+
+// Where a place has its own evidence, the overall factors make no difference.
+pub proof fn own_factors_suffice(
+  own: [GrowthFactor],
+  overall: [GrowthFactor],
+  delay: Int,
+  least: Evidence,
+) {
+  require delay >= 0, has_history(own, delay, least)
+  decreases own.size - delay
+
+  claim has_history(chosen(own, overall, least), delay, least)
+  claim share_by(chosen(own, overall, least), delay) == share_by(own, delay)
+
+  if delay < own.size { own_factors_suffice(own, overall, delay + 1, least) }
+}
