@@ -59,11 +59,8 @@ pub fn usual_shares(own: [GrowthFactor], overall: [GrowthFactor], least: Evidenc
   claim are_shares(result, own, overall, least)
 
   var shares = List<Share?>.filled(own.size + 1, none)
-  var share = Share { earlier: Integer.from_int(1), later: Integer.from_int(1) }
-  shares[own.size] = share
+  shares[own.size] = Share { earlier: Integer.from_int(1), later: Integer.from_int(1) }
   for delay in reverse 0..own.size {
-    invariant share.value() == share_by(factors, delay)
-    invariant share.borrowed == lacking(own, delay, least)
     invariant shares.size == own.size + 1 and has_history(factors, delay, least)
     invariant every at, each in shares {
       if each is some(known) {
@@ -80,10 +77,11 @@ pub fn usual_shares(own: [GrowthFactor], overall: [GrowthFactor], least: Evidenc
     prove factor == factors[delay]
     if not least.is_met_by(factor) { break }
 
+    next = shares[delay + 1] else never
     share = Share {
-      earlier: share.earlier.mul_int(factor.earlier),
-      later: share.later.mul_int(factor.later),
-      borrowed: share.borrowed + (if borrows { 1 } else { 0 }),
+      earlier: next.earlier.mul_int(factor.earlier),
+      later: next.later.mul_int(factor.later),
+      borrowed: next.borrowed + (if borrows { 1 } else { 0 }),
     }
 
     shares[delay] = share
