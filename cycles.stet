@@ -110,19 +110,6 @@ pub fn outlooks(
 
   // Exact shares are large and slow to work out, so all of a place's rows are done together.
   for youngest in 1..min(rows.size, cycle + 1) {
-    invariant by_age.size == rows.size
-    invariant every age, row in rows {
-      if age == 0 or youngest_at(age, cycle) < youngest {
-        projection.is_outlook_of(
-          by_age[age],
-          row,
-          own_factors(places, rows, now, place_in(now - age, cycle), :started),
-          overall,
-          least,
-        )
-      }
-    }
-
     shares = if cycle == 1 {
       // The only place has the overall factors, so the triangle needn't be read again.
       projection.usual_shares(overall, overall, least)
@@ -134,9 +121,10 @@ pub fn outlooks(
     spec learned = own_factors(places, rows, now, place_in(now - youngest, cycle), :started)
     prove projection.are_shares(shares, learned, overall, least)
     var age = youngest
-    proof first_cycle_is_youngest(youngest, cycle)
     while age < rows.size {
       invariant by_age.size == rows.size and age >= 1 and youngest_at(age, cycle) == youngest
+
+      // The earlier places are done, and so are this one's younger rows.
       invariant every done, row in rows {
         if done == 0
             or youngest_at(done, cycle) < youngest

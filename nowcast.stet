@@ -171,9 +171,7 @@ pub fn Tracker.growth_factors(self) -> List<GrowthFactor> {
     rows_complete_factor(self, factor, @folded[delay], delay, :started)
   }
 
-  claim result == @learned_from(@accepted, :started) by {
-    history.learned_factors_are_unique(result, @accepted, @first_period, @now, :started)
-  }
+  claim result == @learned_from(@accepted, :started)
 
   // It never promises more growth than one of its own periods has shown.
   claim every delay, factor in result {
@@ -258,12 +256,6 @@ pub fn Tracker.place_growth_factors(self, period: Int) -> List<GrowthFactor> {
     history.none_is_left_out(own, @now, @first_period, @now - delay - 1, delay, result.size)
   }
 
-  proof history.place_is_well_formed(
-    @accepted,
-    @now,
-    place_in(period, @settings.cycle),
-    @settings.cycle,
-  )
   @own_factors(period, :started)
 }
 
@@ -513,7 +505,6 @@ pub fn Tracker.replay(edit self, reports: [Report], now: Int) -> ignorable List<
 
   claim if succeeds { history.are_places_scored(@places, old @places, result) }
 
-  proof history.nothing_is_scored(@places)
   var draft = copy self, settled = List<Settled>()
   in_order = in_order_made(reports)
   for at, report in in_order {
@@ -527,7 +518,6 @@ pub fn Tracker.replay(edit self, reports: [Report], now: Int) -> ignorable List<
     // Later reports don't change the forecasts of the periods that have already settled.
     invariant draft.has_forecasts_of(settled)
     invariant history.are_scored(draft.scores, @scores, settled)
-    invariant history.are_places_scored(draft.places, @places, settled)
 
     // No report moves the clock past `now`, so `add` refuses one that's from the future.
     spec places = draft.places
@@ -540,10 +530,7 @@ pub fn Tracker.replay(edit self, reports: [Report], now: Int) -> ignorable List<
     proof adding_keeps_the_settled(before, report, settled, @oldest())
   }
 
-  spec places = draft.places
-  newer = draft.advance_to(now)
-  proof history.place_scores_join(@places, places, draft.places, settled, newer)
-  settled.append(newer)
+  settled.append(draft.advance_to(now))
   prove every period: Int {
     draft.reported_for(period)
       == @reported_for(period) + reports.sum(report => report.count_by(period, longest))
@@ -600,6 +587,7 @@ fn Tracker.advance_once(edit self) -> Settled? {
     }
   }
 
+  // The delays that open here start at 0, since no report is from the future.
   proof history.future_is_empty(@accepted, @now)
   settled = if @rows.size > @settings.longest_delay {
     proof oldest_is_complete(self)
@@ -637,7 +625,6 @@ fn Tracker.advance_once(edit self) -> Settled? {
     )
     some(oldest)
   } else {
-    proof history.nothing_is_scored(@places)
     none
   }
 

@@ -94,7 +94,6 @@ pub fn usual_shares(own: [GrowthFactor], overall: [GrowthFactor], least: Evidenc
 pub fn usual_completeness(factors: [GrowthFactor], least: Evidence) -> List<F64?> {
   claim is_usual(result, factors, least)
 
-  prove chosen(factors, factors, least) == factors
   usual_shares(factors, factors, least).map(share => share.map(known => known.to_float()))
 }
 

@@ -7,12 +7,6 @@ pub proof fn places_repeat(a: Int, b: Int, cycle: Int) {
   claim (place_in(a, cycle) == place_in(b, cycle)) == ((a - b) % cycle == 0)
 }
 
-proof fn first_cycle_is_youngest(age: Int, cycle: Int) {
-  require 1 <= age <= cycle
-
-  claim youngest_at(age, cycle) == age
-}
-
 // A place's rows are a cycle apart, with none of its own between them.
 proof fn next_is_a_cycle_older(now: Int, age: Int, cycle: Int) {
   spec youngest = youngest_at(age, cycle)

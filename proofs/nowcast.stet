@@ -66,8 +66,6 @@ proof fn factors_are_current(
   } by {
     history.rows_complete_factor(factor, folded[delay], entries, rows, first, now, delay, :started)
   }
-
-  history.learned_factors_are_unique(factors, entries, first, now, :started)
 }
 
 // So do each place's, of its own reports.
@@ -110,8 +108,6 @@ proof fn places_are_learned(
   }
 
   claim history.of_place(entries, 0, 1) == entries
-
-  history.only_place_has_all(entries)
 }
 
 // The forecasts that are noted as a period begins are those that its history calls for.
@@ -339,7 +335,6 @@ proof fn counts_are_its_places(tracker: Tracker, period: Int) {
   claim age == 0 or tracker.rows[age].counts[..age].sum() == history.count_by(own, period, age - 1)
 
   history.row_is_exact(tracker.accepted, tracker.rows, tracker.now, age, longest)
-  history.place_has_its_periods(tracker.accepted, place_in(period, cycle), cycle, period, longest)
   history.place_has_its_periods(tracker.accepted, place_in(period, cycle), cycle, period, age - 1)
 }
 

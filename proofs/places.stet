@@ -33,6 +33,7 @@ proof fn place_fills_its_rows(entries: [Entry], rows: [Row], now: Int, place: In
 
   claim triangle.is_triangle(own_rows) and fills(own, own_rows, now)
 
+  // A row is either kept whole or emptied, just as its period's reports are.
   prove every age, row in own_rows {
     every delay, count in row.counts { count == count_at(own, now - age, delay) }
   } by {
@@ -82,8 +83,6 @@ pub proof fn own_factors_are_learned(
       basis,
     )
   }
-
-  learned_factors_are_unique(learned, own, first, now, basis)
 }
 
 // A report that's too late, or for another period, changes no place's folded factors.
@@ -267,8 +266,6 @@ pub proof fn place_has_no_more_evidence(
 
   if from < to {
     place_has_no_more_evidence(entries, now, place, cycle, from, to - 1, delay)
-    one_more_period(entries, from, to - 1, delay, :started)
     one_more_period(own, from, to - 1, delay, :started)
-    place_has_its_periods(entries, place, cycle, to - 1, delay)
   }
 }
