@@ -31,7 +31,7 @@ day 5: 80 so far, 20 to come, 100 in all (0.8 complete)
 day 6: 50 so far, 50 to come, 100 in all (0.5 complete)
 day 7: 0 so far, no projection (in_progress)
 ```
-demo/main.stet is a longer example, with dates, a stored history and scores. Build it with `stet build demo/main.stet -o tmp/demo`.
+demo/main.stet is a longer example, with dates, a stored history, quiet weekends, and scores with and without a weekly cycle. Build it with `stet build demo/main.stet -o tmp/demo`.
 
 ## Using it
 A *period* is a day, a week or any other unit that you number consecutively, as `Date.day_number()` does. A report's *delay* is `reported - happened`. The tracker reads no clock: `now` is the period in progress, and you move it on. The *triangle* has `now` and the `longest_delay` periods before it. An older period is *settled*, and is folded into the growth factors.
@@ -46,15 +46,16 @@ A *period* is a day, a week or any other unit that you number consecutively, as 
 | `observed(period)` | Returns one such period's count. |
 | `scores[delay]` | Says how the projections made at that delay held up. Compare its `error()` and `bias()` with `error_without_projecting()`. |
 | `tally` | Has the totals that are `recent`, `settled`, `too_late` (beyond the longest delay) and `before_start`. |
-| `growth_factors()` | Returns the factors that projections use, by delay. |
+| `growth_factors()` | Returns the factors of all periods together, by delay. With no cycle, projections use these. |
 | `usual_completeness()` | Returns the share of all reports that has usually arrived by the end of each delay. |
+| `place_growth_factors(period)`, `place_usual_completeness(period)`, `place_scores(period)` | Return the factors, usual completeness and scores of one place in a cycle. |
 
 A report is refused if its count is negative, if it was reported before it happened or after `now`, or if the total of all counts would overflow an Int. For `replay`, `now` is the later of the tracker's and the one that you pass. A report that's backdated is accepted, unless it's within the longest delay for a period that has settled, whose final count has been given. To have that one tallied as too late, add it with `reported: tracker.now`.
 
 Add a period's reports before you advance past it. A backdated report doesn't correct the forecasts that were made without it, so if you advance first, `scores` makes the projections look too low, even when the estimates that you read afterward were right.
 
 ## How it projects
-It uses the chain-ladder method. A delay's growth factor is the total count by the end of the next delay over the total by the end of that one, for the periods that have finished both and had a count above 0 by the end of the earlier one. So a period that starts late is in the factors from its first count on. A period's count is multiplied by each factor that's still to come. This assumes that periods grow at about the same pace once they have a count, and it knows nothing of weekends or holidays. "Final" and "complete" leave out reports beyond the longest delay, so raise that setting if `tally.too_late` is large.
+It uses the chain-ladder method. A delay's growth factor is the total count by the end of the next delay over the total by the end of that one, for the periods that have finished both and had a count above 0 by the end of the earlier one. So a period that starts late is in the factors from its first count on. A period's count is multiplied by each factor that's still to come. This assumes that periods grow at about the same pace once they have a count, and it knows nothing of weekends unless you set a cycle. "Final" and "complete" leave out reports beyond the longest delay, so raise that setting if `tally.too_late` is large.
 
 A period gets no projection until it has ended. By default, it also needs a count of 1 that was reported before `now`, and each factor that it uses needs 3 periods with a count of 10 between them. So the first projections come after `longest_delay + 3` periods. To ask for more, set `min_evidence`, as in `Settings { longest_delay: 7, min_evidence: Evidence { periods: 14, count: 200, observed: 5 } }`.
 
@@ -64,26 +65,67 @@ With counts as small as rare faults, projections are rough, and may be no closer
 
 Memory, and the time for `estimates` or for advancing one period, grow with the square of `longest_delay`, and not with the length of the history. `add` takes constant time. Replaying a million reports over ten years of days took about 1.2 s with a longest delay of 365, but a year of hours took 80 s with a longest delay of 2,160. So don't use a huge `longest_delay` to mean no limit: the program can run out of memory. A tracker can't be saved, so keep your reports and `replay` them.
 
+## Weekly patterns and other cycles
+If a Saturday grows differently from a Tuesday, set `cycle` to the pattern's length in periods, such as 7 for days or 24 for hours. It's 1 by default. Periods that are a whole number of cycles apart have the same *place*, and a report goes by the period that it happened in.
+
+```stet
+import local/nowcast { Report, Settings, Tracker }
+
+fn main() {
+  // Day 0 is a Monday. Of each day's 100 sales, 80 are reported at once, or just 10 at a weekend.
+  var sales = Tracker.new(0, Settings { longest_delay: 1, cycle: 7 })
+  var unreported = 0
+  for day in 0..=26 {
+    at_once = if day % 7 >= 5 { 10 } else { 80 }
+    sales.add(Report { happened: day, reported: day, count: at_once })
+    sales.add(Report { happened: day - 1, reported: day, count: unreported })
+    unreported = 100 - at_once
+    sales.advance_to(day + 1)
+
+    if day % 7 == 5 and sales.estimates()[0].outlook is :projected(p) {
+      Console.print("Saturday, day {day}: {p.final} in all ({p.borrowed} borrowed)")
+    }
+  }
+}
+```
+```
+Saturday, day 5: 13 in all (1 borrowed)
+Saturday, day 12: 15 in all (1 borrowed)
+Saturday, day 19: 15 in all (1 borrowed)
+Saturday, day 26: 100 in all (0 borrowed)
+```
+
+Each place learns growth factors from its own periods. For each delay still to come, a period uses its place's factor if that has the evidence that `min_evidence` asks for. Otherwise it *borrows* the overall factor for that delay alone. A projection's `borrowed` counts those, from its last ended delay on, so you can mark the rougher ones. A cycle doesn't change which periods are withheld, apart from those that are too large.
+
+To ask about a place, name any period that has it, past or future. Its factors are given as learned, with or without enough evidence. Its usual completeness never borrows, so it's none where the place has too little. Its scores have all of its periods' forecasts, even those that borrowed. `growth_factors()`, `usual_completeness()` and `scores` cover all periods, so an overall bias near 0 can hide places that miss in opposite directions.
+
+**How much history it needs.** By default, a place stops borrowing a factor once 3 of its own periods have finished both delays, each with a count at the earlier one and with 10 between them. With counts that large, no place borrows after `3 * cycle + longest_delay` periods, which is 26 days for a week and a longest delay of 5. Small counts take longer. Three periods are thin evidence, so compare the scores with and without the cycle.
+
+**Holidays and month ends aren't a fixed cycle of days.** Months and years differ in length, so a cycle of 30 or 365 drifts away from them. A holiday Monday is projected like any other Monday, and what it shows is learned for all Mondays.
+
+**Cost.** With no cycle, it's as given above. A cycle takes about 130 bytes for each place and delay, however long the history, and all of it when the tracker is made, so a huge cycle can run the program out of memory. `estimates` and advancing one period can take up to `min(cycle, longest_delay)` times as long, though usually much less. With a longest delay of 365, a cycle of 7 took twice as long as none. With one of 168, a cycle of 24 took 4 times as long, and a cycle of 168 took 20 times. `add` still takes constant time, and a long empty stretch is still skipped at once.
+
 ## What's proved
-The proofs compare a tracker with a plain list of every report that it has accepted, which history.stet describes. So they hold after any series of calls. The lemmas are in proofs/.
+The proofs compare a tracker with a plain list of every report that it has accepted, which history.stet describes. So they hold after any series of calls, and with any cycle. laws.stet says what a cycle may change, and the lemmas are in proofs/.
 
 - **Counts.** A period's observed count is exactly the sum of the reports accepted for it in time, each under its own delay. Each accepted count is in exactly one tally. A report beyond the longest delay changes nothing but `too_late`.
 - **Refusals.** `add` and `replay` refuse in just the cases listed above, and then change nothing. A refusal names a report that you gave, and its reason is true.
 - **Replay.** It accepts each of its reports once, as if it had been added in the period that it was made in, or at once if that period had ended.
 - **Settling.** `advance_to` and `replay` return each period that they settle with a count above 0, once, oldest first and with its exact count.
-- **Growth factors.** Each comes from all of the periods that have finished both of its delays and had a count above 0 by the end of the earlier one, and from no others, however far the tracker has advanced. None is steeper than the steepest growth that one of those periods showed between the two delays. While every period that has a count had some of it at delay 0, no count is left out for starting late.
+- **Growth factors.** Each comes from all of the periods that have finished both of its delays and had a count above 0 by the end of the earlier one, and from no others, however far the tracker has advanced. None is steeper than the steepest growth that one of those periods showed between the two delays. While every period that has a count had some of it at delay 0, no count is left out for starting late. All of that holds for a place's factors too, of its own periods.
 - **Evidence.** A period that has ended gets a projection exactly when it has the evidence that the settings ask for and isn't too large. Otherwise it gets the right reason. Too large means that the projection wouldn't fit in an Int.
-- **Projections.** A projection is the observed count plus what's still expected, so it's never below it. At any size, it's the nearest whole number to the count from before `now` times the factors still to come. If reports made in `now` have already passed what was expected of it, the observed count is scaled up instead.
-- **Completeness.** It's from 0 to 1, and a projection's completeness times its final count is within a half of its observed count. `usual_completeness()` gives, to 18 places, the shares that would follow from the factors if the periods that had no count yet were left in. It's none just where a factor that it needs has too little evidence. `ratio()` gives a factor's later total over its earlier one. Each of these allows for a float's rounding, of at most 1 part in 10^12.
-- **No hindsight.** A settled period has a forecast for just the delays at whose end it could be projected, and each is what follows from the reports that had been added by then. The five fields of each score are the exact sums for those forecasts and their periods' final counts.
-- No index or sum goes out of range, apart from the counts and sums in `scores`, which are checked at run time and would take over 2^56 periods to fill.
+- **Projections.** A projection is the observed count plus what's still expected, so it's never below it. At any size, it's the nearest whole number to the count from before `now` times the factors still to come. Each of those is its place's if that has enough evidence, or else the overall one, and `borrowed` counts the overall ones. If reports made in `now` have already passed what was expected of it, the observed count is scaled up instead.
+- **Completeness.** It's from 0 to 1, and a projection's completeness times its final count is within a half of its observed count. `usual_completeness()` gives, to 18 places, the shares that would follow from the factors if the periods that had no count yet were left in. It's none just where a factor that it needs has too little evidence. `place_usual_completeness()` does the same from a place's own periods. `ratio()` gives a factor's later total over its earlier one. Each of these allows for a float's rounding, of at most 1 part in 10^12.
+- **No hindsight.** A settled period has a forecast for just the delays at whose end it could be projected, and each is what follows from the reports that had been added by then. The five fields of each score are the exact sums for those forecasts and their periods' final counts, and a place's scores have just its own periods.
+- **Cycles.** Two periods have the same place exactly when they're a whole number of cycles apart. If a projection borrows nothing, other places' reports make no difference to its final count or to what's still expected. The places' factors and scores add up to the overall ones, field by field. With the same reports, any two cycles give the same counts, tallies, refusals, overall factors and overall usual completeness, and withhold the same periods for the same reasons, apart from those that are too large. With a cycle of 1, projections use the overall factors and borrow nothing.
+- No index or sum goes out of range, apart from the counts and sums in the scores, which are checked at run time and would take over 2^56 periods to fill.
 
 ## What's only tested
-- A projection's completeness, more closely than that half, which leaves it loose for small counts.
+- A projection's completeness, more closely than that half, which leaves it loose for small counts. That includes its not depending on other places, when it borrows nothing.
 - The floats that `error()`, `bias()` and `error_without_projecting()` work out from the proved sums.
 - Which reason and report a refusal names, when several would do.
-- The default evidence.
+- The default evidence and cycle.
 
-tests/model.tests compares the tracker with a slow model that keeps every report and uses exact fractions. It tries longest delays up to 12, first periods across nearly the whole range of an Int, and replays in batches, with counts up to 100,000. With counts of any size, it compares the counts, factors and projections. tests/late_starts.tests checks that periods which grow alike are projected exactly, however late they start.
+tests/model.tests compares the tracker with a slow model that keeps every report and uses exact fractions. It tries longest delays up to 12, cycles up to 7, first periods across nearly the whole range of an Int, and replays in batches, with counts up to 100,000. With counts of any size, it compares the counts, factors and projections. tests/late_starts.tests checks that periods which grow alike are projected exactly, however late they start. tests/cycles.tests has worked examples of places and borrowing.
 
 Speed, memory and the figures for rare faults were only measured by hand, and nothing here shows that the chain-ladder method suits your data. That's what `scores` is for.
