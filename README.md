@@ -103,7 +103,7 @@ To ask about a place, name any period that has it, past or future. Its factors a
 
 **Holidays and month ends aren't a fixed cycle of days.** Months and years differ in length, so a cycle of 30 or 365 drifts away from them. A holiday Monday is projected like any other Monday, and what it shows is learned for all Mondays.
 
-**Cost.** With no cycle, it's as given above. A cycle takes about 130 bytes for each place and delay, however long the history, and all of it when the tracker is made, so a huge cycle can run the program out of memory. `estimates` and advancing one period can take up to `min(cycle, longest_delay)` times as long, though usually much less. With a longest delay of 365, a cycle of 7 took twice as long as none. With one of 168, a cycle of 24 took 4 times as long, and a cycle of 168 took 20 times. `add` still takes constant time, and a long empty stretch is still skipped at once.
+**Cost.** With no cycle, it's as given above. A cycle takes about 140 bytes for each place and delay, however long the history, and all of it when the tracker is made, so a huge cycle can run the program out of memory. `estimates` and advancing one period can take up to `min(cycle, longest_delay)` times as long, though usually much less. With a longest delay of 365, a cycle of 7 took twice as long as none. With one of 168, a cycle of 24 took 4 times as long, and a cycle of 168 took 20 times. `add` still takes constant time, and a long empty stretch is still skipped at once.
 
 ## What's proved
 The proofs compare a tracker with a plain list of every report that it has accepted, which history.stet describes. So they hold after any series of calls, and with any cycle. laws.stet says what a cycle may change, and the lemmas are in proofs/.
