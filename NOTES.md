@@ -1,11 +1,11 @@
 # Notes
 
 ## Open questions
-None.
+- Should a withdrawal also take a mistake out of the scores? The owner asked that the tracker work as if a withdrawn count had never been added, but remaking or dropping the forecasts that were made with it would break rule 7. So rule 7 is kept: those forecasts stay, and are scored against the corrected final counts. Replaying the corrected reports into a new tracker gives scores without the mistake.
 
 ## What must always hold
-1. A period's observed count is exactly what was reported for it in time.
-2. Nothing that was accepted is lost or counted twice, and a refused report changes nothing.
+1. A period's observed count is exactly what was reported for it in time, less what was withdrawn. Its count at each delay is never below 0.
+2. Nothing that was accepted is lost or counted twice: each tally is exactly what was added to it, less what was withdrawn. A refused report or withdrawal changes nothing.
 3. A report beyond the longest delay goes in its own tally, and changes no period and no growth factor.
 4. A projection is never below what has already arrived.
 5. A growth factor uses only periods that are old enough to have shown both of its delays in full.
@@ -17,6 +17,7 @@ None.
 11. A projection that borrows nothing depends only on reports for periods of its own place.
 12. The places' factors add up exactly to the overall factors, field by field, and their scores to the overall scores.
 13. A cycle changes no count, tally, refusal, overall factor or overall usual completeness, nor which periods are withheld and why, apart from those that are too large. With a cycle of 1, projections use the overall factors, and nothing is borrowed.
+14. After a withdrawal, the tracker works as if that count had never been added, overall and by place, apart from the forecasts already made and their scores (rule 7).
 
 Rules 3, 5, 8, 9 and 10 also hold for each place, of its own periods.
 
@@ -29,6 +30,9 @@ Rules 3, 5, 8, 9 and 10 also hold for each place, of its own periods.
 - A projection is worked out with exact fractions, and rounded once to a whole count, with a half going up. Its completeness comes from before the rounding, so it can be under 1 when nothing more is expected.
 - A report with a count of 0 doesn't give a period a count. If a backdated report gives a period an earlier count, the period joins the earlier factors too.
 - The projection that's scored is the one at the moment a delay ends. A backdated report changes later projections and the final count, but not projections already made.
+- A period whose whole count was withdrawn settles at 0, so it isn't returned as settled. Any forecasts that were made for it are still scored, against 0.
+- The error without projecting counts an observed count that was too high as a miss, just like one that was too low.
+- A withdrawal of 0 is refused where a report of 0 would be. Otherwise it's accepted, even for periods whose counts would be too late or before the start.
 - Old periods don't fade. If reporting habits change for good, the caller starts a new tracker.
 - A report that's both beyond the longest delay and from before the first period is tallied as too late.
 - Advancing to a period that has already been reached does nothing.
