@@ -46,6 +46,7 @@ pub table Refusal   | message: Str {
   in_the_future     | "the tracker hasn't advanced to the period that it was reported in"
   already_settled   | "its period's final count has already been given"
   total_too_large   | "the total of all counts wouldn't fit in an Int"
+  more_than_held    | "it's more than the tracker holds for those two periods"
 }
 
 pub data Refused { report: Report, reason: Refusal }
@@ -57,7 +58,17 @@ Refused is Shown {
   }
 }
 
-// Every count that was accepted is in exactly one of these.
+pub data WithdrawalRefused { withdrawal: Report, reason: Refusal }
+
+WithdrawalRefused is Shown {
+  fn text(self) -> Text {
+    Report { happened, reported, count } = @withdrawal
+    "can't make the withdrawal of {count} for period {happened}, reported in {reported}: "
+      + @reason.message
+  }
+}
+
+// Every count that was accepted, and hasn't been withdrawn, is in exactly one of these.
 pub data Tally {
   recent: Count = 0,        // In periods that can still get reports.
   settled: Count = 0,       // In periods that have left the triangle.
@@ -380,11 +391,26 @@ pub fn Tracker.add(edit self, report: Report) fails Refused {
   @accepted = proof_only(@accepted + [Entry { report, added: @now }])
 }
 
+// Takes back all or part of what was added for just these two periods. From then on it's as if that
+// count had never been added, except that forecasts already made are still scored as they were.
+pub fn Tracker.withdraw(edit self, withdrawal: Report) fails WithdrawalRefused {
+  if @withdrawal_refusal(withdrawal) is some(reason) {
+    fail WithdrawalRefused { withdrawal, reason }
+  }
+
+  // A count of 0 is accepted even for periods that the triangle doesn't have.
+  Report { happened, reported, count } = withdrawal
+  if count == 0 { return }
+  @rows[@now - happened].counts[reported - happened] -= count
+  @tally.recent -= count
+}
+
 fn Tracker.is_too_late(self, report: Report) -> Bool {
   i128(report.reported) - report.happened > @settings.longest_delay
 }
 
-fn Tracker.refusal(self, report: Report) -> Refusal? {
+// The reasons that reports and withdrawals have in common.
+fn Tracker.common_refusal(self, report: Report) -> Refusal? {
   if report.count < 0 { return :negative_count }
   if report.reported < report.happened { return :reported_too_soon }
 
@@ -394,9 +420,24 @@ fn Tracker.refusal(self, report: Report) -> Refusal? {
   is_settled =
     report.happened >= @first_period and i128(@now) - report.happened > @settings.longest_delay
   if is_settled and not @is_too_late(report) { return :already_settled }
+  none
+}
 
+fn Tracker.refusal(self, report: Report) -> Refusal? {
+  if @common_refusal(report) is some(reason) { return reason }
   total = @tally.recent + @tally.settled + @tally.too_late + @tally.before_start
   if report.count > Int.max_value() - total { return :total_too_large }
+  none
+}
+
+fn Tracker.withdrawal_refusal(self, withdrawal: Report) -> Refusal? {
+  if @common_refusal(withdrawal) is some(reason) { return reason }
+
+  // Counts that were too late or before the start are only kept as totals.
+  Report { happened, reported, count } = withdrawal
+  has_row = happened >= @first_period and not @is_too_late(withdrawal)
+  held = if has_row { @rows[@now - happened].counts[reported - happened] } else { 0 }
+  if count > held { return :more_than_held }
   none
 }
 
@@ -702,6 +743,7 @@ pub spec fn Tracker.is_reason_true(self, refused: Refused, offered: [Report], la
     :already_settled => 0 <= report.delay() <= @settings.longest_delay
       and @first_period <= report.happened < @oldest()
     :total_too_large => @tally.total() + offered.sum(each => max(each.count, 0)) > Int.max_value()
+    :more_than_held => false
   }
 }
 

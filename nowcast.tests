@@ -71,6 +71,36 @@ test "a refused report changes nothing" {
 expect "{Refused { report: report(3, 2, 1), reason: :reported_too_soon }}"
   == "can't add the report for period 3, made in 2: it was reported before it happened"
 
+test "a refused withdrawal changes nothing" {
+  var tracker = Tracker.new(0, Settings { longest_delay: 2 })
+  tracker.replay([report(-1, 0, 5), report(0, 2, 5), report(0, 3, 5), report(2, 3, 5)], now: 3)
+  (withdrawal, reason) = each(
+    (report(2, 3, Int.min_value()), Refusal.negative_count),
+    (report(3, 2, 0), Refusal.reported_too_soon),
+    (report(3, 4, 0), Refusal.in_the_future),
+    (report(0, 2, 0), Refusal.already_settled),
+    (report(0, 2, 6), Refusal.already_settled),
+    (report(2, 3, 6), Refusal.more_than_held),
+    (report(2, 3, Int.max_value()), Refusal.more_than_held),
+    (report(2, 2, 1), Refusal.more_than_held),
+    (report(0, 3, 1), Refusal.more_than_held),
+    (report(-1, 0, 1), Refusal.more_than_held),
+    (report(Int.min_value(), 3, 1), Refusal.more_than_held),
+  )
+
+  before = tracker.state()
+  expect tracker.withdraw(withdrawal) fails WithdrawalRefused { withdrawal, reason }
+  expect tracker.state() == before
+}
+
+test "a withdrawal of 0 changes nothing, even where nothing is held" {
+  var tracker = trained([50, 30, 20])
+  before = tracker.state()
+  (happened, reported) = each((5, 5), (3, 4), (0, 3), (-1, 0), (Int.min_value(), 5))
+  tracker.withdraw(report(happened, reported, 0))
+  expect tracker.state() == before
+}
+
 test "the clock never goes back" {
   var tracker = Tracker.new(5, Settings { longest_delay: 2 })
   expect tracker.advance_to(4).is_empty()

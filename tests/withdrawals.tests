@@ -1,0 +1,98 @@
+// Histories with a mistake that's taken back.
+import nowcast {
+  GrowthFactor, Projection, Refusal, Refused, Report, Settings, Tally, Tracker, WithdrawalRefused,
+}
+
+fn report(happened: Int, reported: Int, count: Int) -> Report {
+  Report { happened, reported, count }
+}
+
+fn factor(earlier: Size, later: Size, periods: Size) -> GrowthFactor {
+  GrowthFactor { earlier, later, periods }
+}
+
+// Carries on until `now`, with each day getting 50, 30 and 20 at delays 0, 1 and 2.
+fn sell_until(edit tracker: Tracker, now: Int) {
+  var reports = List<Report>()
+  for day in tracker.now..now {
+    for delay, count in [50, 30, 20] {
+      if delay <= day { reports.push(report(day - delay, day, count)) }
+    }
+  }
+
+  tracker.replay(reports, now)
+}
+
+fn the_week() -> Tracker {
+  var tracker = Tracker.new(0, Settings { longest_delay: 2 })
+  sell_until(edit tracker, 7)
+  tracker
+}
+
+test "a mistyped count is corrected, and isn't learned from" {
+  var tracker = the_week()
+  tracker.add(report(6, 7, 3000))
+  expect tracker.observed(6) == 3050
+  expect tracker.estimates()[1].outlook is :projected(Projection { final: 3813, .. })
+
+  tracker.withdraw(report(6, 7, 2970))
+  expect tracker.observed(6) == 80 and tracker.now == 7
+  expect tracker.estimates()[1].outlook
+    == :projected(Projection { final: 100, still_expected: 20, completeness: 0.8 })
+  expect tracker.tally == Tally { recent: 160, settled: 500 }
+
+  tracker.add(report(5, 7, 20))
+  expect tracker.advance_to(8).map(settled => (settled.period, settled.count)) == [(5, 100)]
+  expect tracker.growth_factors() == [factor(350, 560, 7), factor(480, 600, 6)]
+  expect tracker.usual_completeness() == [0.5, 0.8, 1.0]
+}
+
+test "a withdrawal is refused as a report would be, or for more than its two periods hold" {
+  var tracker = the_week()
+  (withdrawal, reason) = each(
+    (report(5, 6, 31), Refusal.more_than_held),
+    (report(4, 4, 1), Refusal.already_settled),
+    (report(6, 6, -1), Refusal.negative_count),
+    (report(6, 5, 1), Refusal.reported_too_soon),
+    (report(6, 8, 1), Refusal.in_the_future),
+  )
+
+  expect tracker.withdraw(withdrawal) fails WithdrawalRefused { withdrawal, reason }
+  tracker.withdraw(report(7, 7, 0))
+  expect tracker.observed(5) == 80 and tracker.tally == Tally { recent: 130, settled: 500 }
+}
+
+expect "{WithdrawalRefused { withdrawal: report(5, 6, 31), reason: :more_than_held }}"
+  == "can't make the withdrawal of 31 for period 5, reported in 6: "
+    + "it's more than the tracker holds for those two periods"
+
+test "counts that were before the start or too late can't be taken back" {
+  var tracker = Tracker.new(0, Settings { longest_delay: 2 })
+  (early, late) = (report(-1, 0, 5), report(-3, 0, 7))
+  tracker.add(early)
+  tracker.add(late)
+  expect tracker.withdraw(each(early, late)) fails WithdrawalRefused { reason: :more_than_held, .. }
+  expect tracker.tally == Tally { before_start: 5, too_late: 7 }
+}
+
+test "a period leaves a factor when its earlier count is withdrawn, overall and by place" {
+  var tracker = Tracker.new(0, Settings { longest_delay: 3, cycle: 2 })
+  even = [report(0, 0, 1), report(0, 0, 3), report(0, 1, 6)]
+  tracker.replay(even + [report(1, 1, 10), report(1, 2, 5)], now: 3)
+  expect tracker.growth_factors()[..2] == [factor(14, 25, 2), factor(10, 10, 1)]
+
+  tracker.withdraw(report(0, 0, 4))
+  expect tracker.observed(0) == 6
+  expect tracker.growth_factors()[..2] == [factor(10, 15, 1), factor(6, 6, 1)]
+  expect tracker.place_growth_factors(0)[..2] == [factor(0, 0, 0), factor(6, 6, 1)]
+  expect tracker.withdraw(report(0, 0, 4)) fails WithdrawalRefused { reason: :more_than_held, .. }
+}
+
+test "a withdrawal makes room in the total" {
+  var tracker = Tracker.new(0, Settings { longest_delay: 2 })
+  tracker.add(report(0, 0, Int.max_value()))
+  expect tracker.add(report(0, 0, 1)) fails Refused { reason: :total_too_large, .. }
+  tracker.withdraw(report(0, 0, Int.max_value()))
+  tracker.add(report(0, 0, 1))
+  expect tracker.observed(0) == 1
+}
