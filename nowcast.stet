@@ -88,6 +88,8 @@ pub type Tracker {
   pub readonly scores: List<Score>,
   // Indexed by age, so the row for `now` comes first.
   rows: List<Row>,
+  // Whether any row has a forecast. It's kept so that skipping an empty stretch reads no rows.
+  has_unscored: Bool,
   // The growth factors of the settled periods alone.
   folded: List<GrowthFactor>,
   // The same, but with the periods that started late left in, for `usual_completeness`.
@@ -100,6 +102,7 @@ pub type Tracker {
   claim @first_period <= @now
   claim @rows.size == min(@now - @first_period, @settings.longest_delay) + 1
   claim triangle.is_triangle(@rows)
+  claim @has_unscored == @rows.any(row => not row.forecasts.is_empty())
   claim @tally.recent == @rows.sum(row => row.counts.sum())
   claim @tally.total() <= Int.max_value()
   claim @folded.size == @settings.longest_delay and @scores.size == @settings.longest_delay
@@ -143,6 +146,7 @@ pub fn Tracker.new(first_period: Int, settings: Settings) -> Tracker {
     tally: Tally {},
     scores: List.filled(settings.longest_delay, Score {}),
     rows: [Row {}],
+    has_unscored: false,
     folded: List.filled(settings.longest_delay, GrowthFactor {}),
     folded_all: List.filled(settings.longest_delay, GrowthFactor {}),
     places: List.filled(settings.cycle, Place.new(settings.longest_delay)),
@@ -482,8 +486,9 @@ pub fn Tracker.advance_to(edit self, period: Int) -> ignorable List<Settled> {
     invariant history.are_places_scored(@places, old @places, settled)
     decreases period - @now
 
-    // Once the triangle is full and has only zeros, each further step would leave it the same.
-    if @tally.recent == 0 and @rows.size > @settings.longest_delay {
+    // Once the triangle is full and has only zeros, each further step would leave it the same,
+    // unless a period whose count was withdrawn still has forecasts to score.
+    if @tally.recent == 0 and not @has_unscored and @rows.size > @settings.longest_delay {
       proof skipping_loses_nothing(self, period)
       @now = period
     } else {
@@ -677,6 +682,7 @@ fn Tracker.advance_once(edit self) -> Settled? {
   proof places_are_learned(@places, @rows, @accepted, @first_period, @now, @settings)
   outlooks = cycles.outlooks(@places, @rows, @now, factors, @settings.min_evidence)
   record_forecasts(edit @rows, outlooks)
+  @has_unscored = @rows.any(row => not row.forecasts.is_empty())
   proof forecasts_are_current(@rows, opened, outlooks, @accepted, @first_period, @now, @settings)
   settled
 }

@@ -6,7 +6,7 @@ fn report(happened: Int, reported: Int, count: Int) -> Report {
 
 // A Tracker has a field that's only for proofs, so it has no `==`. This returns all of the others,
 // and stops compiling if one is added.
-fn Tracker.state(self) -> (Settings, Int, Int, Tally, List<Row>, Place, List<Place>) {
+fn Tracker.state(self) -> (Settings, Int, Int, Tally, List<Row>, Bool, Place, List<Place>) {
   Tracker {
     settings,
     first_period,
@@ -14,13 +14,15 @@ fn Tracker.state(self) -> (Settings, Int, Int, Tally, List<Row>, Place, List<Pla
     tally,
     scores,
     rows,
+    has_unscored,
     folded,
     folded_all,
     places,
     accepted: _,
   } = self
 
-  (settings, first_period, now, tally, rows, Place { folded, folded_all, scores }, places)
+  overall = Place { folded, folded_all, scores }
+  (settings, first_period, now, tally, rows, has_unscored, overall, places)
 }
 
 test "a period's reports add up, in whatever order they come" {

@@ -3,12 +3,15 @@
 import big { Integer }
 import nowcast {
   Cycle, Estimate, Evidence, Forecast, GrowthFactor, Outlook, Projection, Reason, Refusal, Refused,
-  Report, Score, Settings, Settled, Tally, Tracker,
+  Report, Score, Settings, Settled, Tally, Tracker, WithdrawalRefused,
 }
 import random
 
 // `added` is the period that was in progress when the report was added.
 data Entry { report: Report, added: Int }
+
+// A part of an entry that was taken back while the period `withdrawn` was in progress.
+data Mistake { entry: Entry, withdrawn: Int }
 
 data Model {
   first: Int,
@@ -17,6 +20,8 @@ data Model {
   cycle: Cycle,
   now: Int,
   entries: List<Entry> = [],
+  // Only `rewound` reads these, so to all else they were never added.
+  mistakes: List<Mistake> = [],
 }
 
 fn delay_of(report: Report) -> Int { report.reported - report.happened }
@@ -38,6 +43,29 @@ fn Model.refusal(self, report: Report) -> Refusal? {
   if delay_of(report) <= @longest and @is_settled(report.happened) { return :already_settled }
   if @total(_ => true).checked_add(report.count) is none { return :total_too_large }
   none
+}
+
+fn has_same_periods(a: Report, b: Report) -> Bool {
+  a.happened == b.happened and a.reported == b.reported
+}
+
+fn Model.withdrawal_refusal(self, withdrawal: Report) -> Refusal? {
+  if @refusal(withdrawal) is some(reason) and reason is not :total_too_large { return reason }
+  is_held = withdrawal.happened >= @first and delay_of(withdrawal) <= @longest
+  held = @total(report => is_held and has_same_periods(report, withdrawal))
+  if withdrawal.count > held { :more_than_held } else { none }
+}
+
+// Cuts the count out of the reports that brought it.
+fn Model.withdraw(edit self, withdrawal: Report) {
+  var left = withdrawal.count
+  for edit entry in @entries {
+    if not has_same_periods(entry.report, withdrawal) { continue }
+    part = Report { ..withdrawal, count: min(left, entry.report.count) }
+    @mistakes.push(Mistake { entry: Entry { report: part, added: entry.added }, withdrawn: @now })
+    entry.report.count -= part.count
+    left -= part.count
+  }
 }
 
 // Returns the periods that this settles, even those whose count is 0.
@@ -159,7 +187,8 @@ fn Model.outlook(self, period: Int) -> Outlook {
 
 // The model as it was at the start of an earlier period.
 fn Model.rewound(self, now: Int) -> Model {
-  Model { ..self, now, entries: @entries.filter(entry => entry.added < now) }
+  unnoticed = @mistakes.filter(mistake => mistake.withdrawn >= now).map(mistake => mistake.entry)
+  Model { ..self, now, entries: (@entries + unnoticed).filter(entry => entry.added < now) }
 }
 
 fn Model.settled(self, period: Int) -> Settled {
@@ -232,6 +261,35 @@ fn add_to_both(edit tracker: Tracker, edit model: Model, report: Report) {
   }
 }
 
+// Most are all or part of a recent report. The rest are for any periods, and may make no sense.
+fn Model.draw_withdrawal(self, edit rng: random.Rng) -> Report {
+  if rng.below(4) > 0 and rng.choice(@entries.last_items(12)) is some(Entry { report, .. }) {
+    if rng.below(3) > 0 { report } else { Report { ..report, count: rng.between(0, report.count) } }
+  } else {
+    @draw_report(edit rng, rng.between(-1, 10))
+  }
+}
+
+fn withdraw_from_both(edit tracker: Tracker, edit model: Model, withdrawal: Report) {
+  if model.withdrawal_refusal(withdrawal) is some(reason) {
+    expect tracker.withdraw(withdrawal) fails WithdrawalRefused { withdrawal, reason }
+  } else {
+    tracker.withdraw(withdrawal)
+    model.withdraw(withdrawal)
+  }
+}
+
+// Now and then it tries every report, which empties the triangle.
+fn withdraw_some(edit tracker: Tracker, edit model: Model, edit rng: random.Rng) {
+  match rng.below(40) {
+    0 => for entry in copy model.entries {
+      withdraw_from_both(edit tracker, edit model, entry.report)
+    }
+    1..=12 => withdraw_from_both(edit tracker, edit model, model.draw_withdrawal(edit rng))
+    else => {}
+  }
+}
+
 fn expect_same_counts(tracker: Tracker, model: Model) {
   expect tracker.now == model.now and tracker.tally == model.tally()
   expect tracker.growth_factors() == List.filled_by(model.longest, delay => model.factor(delay))
@@ -272,7 +330,13 @@ fn expect_same(tracker: Tracker, model: Model, history: [Settled]) {
 }
 
 // The steps come from a seed, since a generated list is seldom busy enough to reach a projection.
-fn compare_steps(take start: Model, seed: u64, steps: Int, largest_count: Int) {
+fn compare_steps(
+  take start: Model,
+  seed: u64,
+  steps: Int,
+  largest_count: Int,
+  withdraws: Bool = false,
+) {
   var tracker = start.new_tracker(), model = start, history = List<Settled>()
   var rng = random.new(seed)
   for _ in 0..steps {
@@ -286,6 +350,7 @@ fn compare_steps(take start: Model, seed: u64, steps: Int, largest_count: Int) {
       add_to_both(edit tracker, edit model, model.draw_report(edit rng, count))
     }
 
+    if withdraws { withdraw_some(edit tracker, edit model, edit rng) }
     expect_same(tracker, model, history)
   }
 }
@@ -392,7 +457,7 @@ test "it agrees when a count of 389,152 is expected to grow 57 million times" {
 }
 
 // These reach steep growth, projections that don't fit and a total that would overflow.
-fn compare_any_counts(take start: Model, seed: u64) {
+fn compare_any_counts(take start: Model, seed: u64, withdraws: Bool = false) {
   var model = start
   var tracker = model.new_tracker(), rng = random.new(seed)
   most_bits = rng.between(20, 63)
@@ -405,6 +470,7 @@ fn compare_any_counts(take start: Model, seed: u64) {
       add_to_both(edit tracker, edit model, model.draw_report(edit rng, count))
     }
 
+    if withdraws { withdraw_some(edit tracker, edit model, edit rng) }
     expect_same_counts(tracker, model)
     for estimate in tracker.estimates() {
       expect agree(estimate.outlook, model.outlook(estimate.period))
@@ -421,4 +487,19 @@ test "its projections are exact with counts of any size" (
 ) {
   compare_any_counts(Model.new(first, longest, least), seed)
   compare_any_counts(Model.new(first, longest, least, cycle), seed)
+}
+
+type AnyCycle = Int where 1 <= it <= 7
+
+test "it agrees when counts are withdrawn" (
+  seed: u64,
+  first: First,
+  longest: AnyDelay,
+  least: [Least; 3],
+  cycle: AnyCycle,
+) {
+  set_time_limit(120s)
+  model = Model.new(first, longest, least, cycle)
+  compare_steps(model, seed, steps: 200, largest_count: 10, withdraws: true)
+  compare_any_counts(model, seed, withdraws: true)
 }

@@ -1,6 +1,7 @@
 // Histories with a mistake that's taken back.
 import nowcast {
-  GrowthFactor, Projection, Refusal, Refused, Report, Settings, Tally, Tracker, WithdrawalRefused,
+  Forecast, GrowthFactor, Projection, Refusal, Refused, Report, Score, Settings, Settled, Tally,
+  Tracker, WithdrawalRefused,
 }
 
 fn report(happened: Int, reported: Int, count: Int) -> Report {
@@ -95,4 +96,44 @@ test "a withdrawal makes room in the total" {
   tracker.withdraw(report(0, 0, Int.max_value()))
   tracker.add(report(0, 0, 1))
   expect tracker.observed(0) == 1
+}
+
+test "a mistake that's noticed a day later stays only in the forecasts already made" {
+  var tracker = the_week(), faultless = the_week()
+  tracker.add(report(6, 7, 2970))
+  sell_until(edit tracker, 8)
+  tracker.withdraw(report(6, 7, 2970))
+
+  var next_day = copy tracker
+  expect next_day.replay([report(6, 8, 20)], now: 9) == [
+    Settled {
+      period: 6,
+      count: 100,
+      forecasts: [
+        Forecast { delay: 0, observed: 50, projected: 100 },
+        Forecast { delay: 1, observed: 3050, projected: 3813 },
+      ],
+    },
+  ]
+
+  now = each(8, 9, 70)
+  sell_until(edit tracker, now)
+  sell_until(edit faultless, now)
+  expect tracker.estimates() == faultless.estimates() and tracker.tally == faultless.tally
+  expect tracker.growth_factors() == faultless.growth_factors()
+}
+
+test "a period that's withdrawn whole is scored against 0, even if nothing else is recent" {
+  var tracker = Tracker.new(0, Settings { longest_delay: 1, cycle: 7 })
+  days = [0, 1, 2]
+  at_once = days.map(day => report(day, day, 50))
+  tracker.replay(at_once + days.map(day => report(day, day + 1, 50)), now: 4)
+  tracker.replay([report(4, 4, 10)], now: 5)
+  tracker.withdraw(report(4, 4, 10))
+  expect tracker.tally.recent == 0 and tracker.scores == [Score {}]
+
+  expect tracker.advance_to(each(6, Int.max_value())).is_empty()
+  expect tracker.scores
+    is [Score { periods: 1, observed: 10, projected: 20, final: 0, missed_by: 20, .. }]
+  expect tracker.place_scores(4) == tracker.scores and tracker.scores[0].error() is none
 }
