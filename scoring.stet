@@ -31,33 +31,35 @@ pub data Score {
   projected: Total = 0,  // The total that was projected for them.
   final: Total = 0,      // The total that they ended with.
   missed_by: Total = 0,  // The sum of the projections' errors, whether over or under.
+  overcount: Total = 0,  // How far withdrawals left final counts below the counts at the time.
 }
 
 // Returns how far off the projections were, as a share of the final counts. Like the next two, it's
-// none until a projection has been scored.
+// none until a projection has been scored against a final count above 0.
 pub fn Score.error(self) -> F64? {
   claim (result is none) == (@final == 0)
 
-  @share_of_final(@missed_by)
+  @share_of_final(F64(@missed_by))
 }
 
 // Like `error`, but projections that were too high (positive) cancel those that were too low.
 pub fn Score.bias(self) -> F64? {
   claim (result is none) == (@final == 0)
 
-  @share_of_final(@projected - @final)
+  @share_of_final(F64(@projected - @final))
 }
 
 // Returns what `error` would have been if the observed counts had been taken as final.
 pub fn Score.error_without_projecting(self) -> F64? {
   claim (result is none) == (@final == 0)
 
-  @share_of_final(@final - @observed)
+  // The difference takes each overcount off once, where as a miss it should be added.
+  @share_of_final(F64(@final - @observed) + 2.0 * F64(@overcount))
 }
 
-// `amount` is exact, since two large totals that differ can be the same as floats.
-fn Score.share_of_final(self, amount: i128) -> F64? {
-  if @final == 0 { none } else { F64(amount) / F64(@final) }
+// Subtract totals before converting them, since two large ones that differ can be the same float.
+fn Score.share_of_final(self, amount: F64) -> F64? {
+  if @final == 0 { none } else { amount / F64(@final) }
 }
 
 // Adds a settled period's forecasts to the scores, which are indexed by delay.
@@ -73,6 +75,7 @@ pub fn record(edit scores: List<Score>, forecasts: [Forecast], final: Count) {
     score.projected += forecast.projected
     score.final += final
     score.missed_by += (forecast.projected - final).abs()
+    score.overcount += max(forecast.observed - final, 0)
   }
 }
 
@@ -91,7 +94,7 @@ pub spec fn has_recorded(
 }
 
 // Names each of a score's fields, so that one claim can cover them all.
-pub type Sum = periods | observed | projected | final | missed_by
+pub type Sum = periods | observed | projected | final | missed_by | overcount
 
 pub spec fn sum_in(score: Score, sum: Sum) -> Int {
   match sum {
@@ -100,6 +103,7 @@ pub spec fn sum_in(score: Score, sum: Sum) -> Int {
     :projected => score.projected
     :final => score.final
     :missed_by => score.missed_by
+    :overcount => score.overcount
   }
 }
 
@@ -115,5 +119,6 @@ spec fn Forecast.worth(self, sum: Sum, final: Int) -> Int {
     :projected => @projected
     :final => final
     :missed_by => max(@projected - final, final - @projected)
+    :overcount => max(@observed - final, 0)
   }
 }

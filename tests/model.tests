@@ -215,6 +215,7 @@ fn score_of(settled: [Settled], delay: Int) -> Score {
     projected: pairs.sum(((made, _)) => made.projected),
     final: pairs.sum(((_, final)) => final),
     missed_by: pairs.sum(((made, final)) => (made.projected - final).abs()),
+    overcount: pairs.sum(((made, final)) => max(made.observed - final, 0)),
   }
 }
 

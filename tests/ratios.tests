@@ -25,3 +25,13 @@ test "a score's ratios are right for sums of any size" (
   expect is_ratio(score.bias(), expected - late, final)
   expect is_ratio(score.error_without_projecting(), late, final)
 }
+
+test "the error without projecting adds up misses in both directions, at any size" (
+  common: [Count; 2],
+  late: Count,
+  overcount: Count,
+) {
+  kept = i128(common[0]) * common[1]
+  score = Score { observed: kept + overcount, final: kept + late, overcount }
+  expect is_ratio(score.error_without_projecting(), i128(late) + overcount, score.final)
+}

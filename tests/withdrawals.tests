@@ -137,3 +137,24 @@ test "a period that's withdrawn whole is scored against 0, even if nothing else 
     is [Score { periods: 1, observed: 10, projected: 20, final: 0, missed_by: 20, .. }]
   expect tracker.place_scores(4) == tracker.scores and tracker.scores[0].error() is none
 }
+
+test "an observed count that was too high is a miss, and doesn't cancel one that was too low" {
+  var tracker = the_week()
+  tracker.add(report(6, 7, 80))
+  sell_until(edit tracker, 8)
+  tracker.withdraw(report(6, 7, 80))
+  sell_until(edit tracker, 9)
+
+  // By the end of delay 1, days 3 to 5 each had 80 of their 100, and day 6 had 160.
+  score = tracker.scores[1]
+  expect score == Score {
+    periods: 4,
+    observed: 400,
+    projected: 500,
+    final: 400,
+    missed_by: 100,
+    overcount: 60,
+  }
+
+  expect score.error() == 0.25 and score.error_without_projecting() == 0.3
+}
