@@ -1,7 +1,7 @@
 // What a tracker should know, defined from a plain list of every report that it has accepted. This
 // is only for claims, and the list is never built.
 
-part proofs/history, proofs/forecasts, proofs/places
+part proofs/history, proofs/forecasts, proofs/places, proofs/scores
 
 import ./cycles { Place, place_in }
 import ./growth { Basis, GrowthFactor }
@@ -287,27 +287,58 @@ pub spec fn are_as_made(
     }
 }
 
-// Whether `scores` is `before` plus each forecast in `settled`, set against its period's final
-// count.
-pub spec fn are_scored(scores: [Score], before: [Score], settled: [Settled]) -> Bool {
-  scores.size == before.size and every delay, score in scores {
+// What a settled period adds to one of the sums in a delay's score: any forecast that was made at
+// the time, set against its final count.
+spec fn scored_for(
+  entries: [Entry],
+  first: Int,
+  settings: Settings,
+  period: Int,
+  delay: Int,
+  sum: scoring.Sum,
+) -> Int {
+  opaque
+
+  projected = projected_then(entries, first, settings, period, delay) else return 0
+  observed = count_by(known_before(entries, period + delay + 1), period, delay)
+  scoring.worth(sum, observed, projected, count_by(entries, period, settings.longest_delay))
+}
+
+// Whether `scores` has each period in `first..to` that has this place in a cycle, and no others.
+spec fn are_scores_of(
+  scores: [Score],
+  entries: [Entry],
+  first: Int,
+  to: Int,
+  settings: Settings,
+  place: Int,
+  cycle: Int,
+) -> Bool {
+  opaque
+
+  every delay, score in scores {
     every sum: scoring.Sum {
-      scoring.sum_in(score, sum)
-        == scoring.sum_in(before[delay], sum)
-          + settled.sum(each => scoring.added_to(sum, delay, each.forecasts, each.count))
+      scoring.sum_in(score, sum) == range_list(first, to).sum(period => {
+        is_own = place_in(period, cycle) == place
+        if is_own { scored_for(entries, first, settings, period, delay, sum) } else { 0 }
+      })
     }
   }
 }
 
-// The same of each place's scores, and its own periods in `settled`.
-pub spec fn are_places_scored(places: [Place], before: [Place], settled: [Settled]) -> Bool {
+// Whether the overall scores have every period in `first..to`, as the only place in a cycle of 1
+// would, and each place's have just its own.
+pub spec fn are_scored(
+  overall: [Score],
+  places: [Place],
+  entries: [Entry],
+  first: Int,
+  to: Int,
+  settings: Settings,
+) -> Bool {
   opaque
 
-  places.size == before.size and every at, place in places {
-    are_scored(
-      place.scores,
-      before[at].scores,
-      settled.filter(each => place_in(each.period, places.size) == at),
-    )
+  are_scores_of(overall, entries, first, to, settings, 0, 1) and every at, place in places {
+    are_scores_of(place.scores, entries, first, to, settings, at, places.size)
   }
 }

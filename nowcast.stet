@@ -124,6 +124,7 @@ pub type Tracker {
   claim every age, row in @rows {
     history.are_as_made(row.forecasts, @accepted, @first_period, @settings, @now - age, age)
   }
+  claim history.are_scored(@scores, @places, @accepted, @first_period, @oldest(), @settings)
   claim @tally.recent == history.total_by(@accepted, @oldest(), @now + 1, @settings.longest_delay)
   claim @tally.settled
     == history.total_by(@accepted, @first_period, @oldest(), @settings.longest_delay)
@@ -463,12 +464,10 @@ pub fn Tracker.advance_to(edit self, period: Int) -> ignorable List<Settled> {
     @oldest(),
     @settings.longest_delay,
   )
-  claim @has_forecasts_of(result) and history.are_scored(@scores, old @scores, result)
-  claim history.are_places_scored(@places, old @places, result)
+  claim @has_forecasts_of(result)
   claim terminates
 
   var settled = List<Settled>()
-  proof history.nothing_is_scored(@places)
   while @now < period {
     invariant old @now <= @now <= max(old @now, period)
     invariant @accepted == old @accepted
@@ -482,8 +481,6 @@ pub fn Tracker.advance_to(edit self, period: Int) -> ignorable List<Settled> {
       @settings.longest_delay,
     )
     invariant @has_forecasts_of(settled)
-    invariant history.are_scored(@scores, old @scores, settled)
-    invariant history.are_places_scored(@places, old @places, settled)
     decreases period - @now
 
     // Once the triangle is full and has only zeros, each further step would leave it the same,
@@ -491,16 +488,8 @@ pub fn Tracker.advance_to(edit self, period: Int) -> ignorable List<Settled> {
     if @tally.recent == 0 and not @has_unscored and @rows.size > @settings.longest_delay {
       proof skipping_loses_nothing(self, period)
       @now = period
-    } else {
-      spec scores = @scores
-      spec places = @places
-      if @advance_once() is some(oldest) and oldest.count > 0 {
-        proof history.scores_join(old @scores, scores, @scores, settled, [oldest])
-        proof history.place_scores_join(old @places, places, @places, settled, [oldest])
-        settled.push(oldest)
-      } else {
-        proof history.place_scores_join(old @places, places, @places, settled, [])
-      }
+    } else if @advance_once() is some(oldest) and oldest.count > 0 {
+      settled.push(oldest)
     }
   }
 
@@ -545,11 +534,7 @@ pub fn Tracker.replay(edit self, reports: [Report], now: Int) -> ignorable List<
     history.lists_settled(result, @accepted, (old self).oldest(), @oldest(), longest)
   }
 
-  claim if succeeds {
-    @has_forecasts_of(result) and history.are_scored(@scores, old @scores, result)
-  }
-
-  claim if succeeds { history.are_places_scored(@places, old @places, result) }
+  claim if succeeds { @has_forecasts_of(result) }
 
   var draft = copy self, settled = List<Settled>()
   in_order = in_order_made(reports)
@@ -563,13 +548,9 @@ pub fn Tracker.replay(edit self, reports: [Report], now: Int) -> ignorable List<
 
     // Later reports don't change the forecasts of the periods that have already settled.
     invariant draft.has_forecasts_of(settled)
-    invariant history.are_scored(draft.scores, @scores, settled)
 
     // No report moves the clock past `now`, so `add` refuses one that's from the future.
-    spec places = draft.places
-    newer = draft.advance_to(min(report.reported, now))
-    proof history.place_scores_join(@places, places, draft.places, settled, newer)
-    settled.append(newer)
+    settled.append(draft.advance_to(min(report.reported, now)))
     spec before = draft
     proof history.part_is_at_most_all(reports, in_order, at)
     draft.add(report)
@@ -609,14 +590,7 @@ fn Tracker.advance_once(edit self) -> Settled? {
     @oldest() == (old self).oldest() and @tally.settled == old @tally.settled
   }
 
-  claim if result is some(oldest) and oldest.count > 0 {
-    @has_forecasts_of([oldest])
-      and history.are_scored(@scores, old @scores, [oldest])
-      and history.are_places_scored(@places, old @places, [oldest])
-  } else {
-    history.are_scored(@scores, old @scores, [])
-      and history.are_places_scored(@places, old @places, [])
-  }
+  claim if result is some(oldest) { @has_forecasts_of([oldest]) }
 
   // A period is only folded into the factors as its longest delay ends.
   claim if result is none {
@@ -660,16 +634,20 @@ fn Tracker.advance_once(edit self) -> Settled? {
     count = row.total()
     scoring.record(edit @scores, row.forecasts, count)
     proof cycles.scores_still_add_up(@places, old @places, @scores, old @scores, period, row)
-    @tally.recent -= count
-    @tally.settled += count
-    oldest = Settled { period, count, forecasts: row.forecasts }
-    proof history.settling_scores_its_place(
+    proof history.settling_keeps_scores(
+      @scores,
+      old @scores,
       @places,
       old @places,
-      (old @rows)[@settings.longest_delay],
-      oldest,
+      @accepted,
+      @first_period,
+      @settings,
+      period,
+      row,
     )
-    some(oldest)
+    @tally.recent -= count
+    @tally.settled += count
+    some(Settled { period, count, forecasts: row.forecasts })
   } else {
     none
   }

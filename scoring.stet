@@ -75,7 +75,8 @@ pub fn record(edit scores: List<Score>, forecasts: [Forecast], final: Count) {
     score.projected += forecast.projected
     score.final += final
     score.missed_by += (forecast.projected - final).abs()
-    score.overcount += max(forecast.observed - final, 0)
+    overcount = max(forecast.observed - final, 0)
+    score.overcount += overcount
   }
 }
 
@@ -109,16 +110,21 @@ pub spec fn sum_in(score: Score, sum: Sum) -> Int {
 
 // What a settled period adds to one of the sums in a delay's score.
 pub spec fn added_to(sum: Sum, delay: Int, forecasts: [Forecast], final: Int) -> Int {
-  forecasts.sum(forecast => if forecast.delay == delay { forecast.worth(sum, final) } else { 0 })
+  forecasts.sum(forecast => if forecast.delay == delay {
+    worth(sum, forecast.observed, forecast.projected, final)
+  } else {
+    0
+  })
 }
 
-spec fn Forecast.worth(self, sum: Sum, final: Int) -> Int {
+// What one forecast adds to it.
+pub spec fn worth(sum: Sum, observed: Int, projected: Int, final: Int) -> Int {
   match sum {
     :periods => 1
-    :observed => @observed
-    :projected => @projected
+    :observed => observed
+    :projected => projected
     :final => final
-    :missed_by => max(@projected - final, final - @projected)
-    :overcount => max(@observed - final, 0)
+    :missed_by => max(projected - final, final - projected)
+    :overcount => max(observed - final, 0)
   }
 }

@@ -26,24 +26,21 @@ pub proof fn has_no_hindsight(
   claim are_as_made(forecasts, entries + [entry], first, settings, period, delays)
 }
 
-// A period with no count was never projected.
-pub proof fn empty_has_no_forecasts(
-  forecasts: [Forecast],
+// A period that has no forecast yet, and no count, won't be projected without another report.
+pub proof fn empty_stays_unprojected(
   entries: [Entry],
   now: Int,
   first: Int,
   settings: Settings,
   period: Int,
-  delays: Int,
+  delay: Int,
 ) {
-  require is_well_formed(entries, now), delays <= settings.longest_delay
-  require count_by(entries, period, settings.longest_delay) == 0
+  require is_well_formed(entries, now), delay >= 0, count_by(entries, period, delay) == 0
+  require period > now or are_as_made([], entries, first, settings, period, now - period)
 
-  claim are_as_made(forecasts, entries, first, settings, period, delays) == forecasts.is_empty()
+  claim projected_then(entries, first, settings, period, delay) is none
 
-  prove every delay in 0..delays {
-    projected_then(entries, first, settings, period, delay) is none
-  }
+  prove if period + delay >= now { known_before(entries, period + delay + 1) == entries }
 }
 
 pub proof fn learned_factors_are_unique(
@@ -85,16 +82,4 @@ pub proof fn one_more_forecast(
   claim are_as_made(after, entries, first, settings, period, delay + 1)
 
   prove known_before(entries, period + delay + 1) == entries
-}
-
-pub proof fn scores_join(
-  first: [Score],
-  middle: [Score],
-  last: [Score],
-  older: [Settled],
-  newer: [Settled],
-) {
-  require are_scored(middle, first, older), are_scored(last, middle, newer)
-
-  claim are_scored(last, first, older + newer)
 }

@@ -183,7 +183,7 @@ proof fn rows_complete_factor(
   )
 }
 
-// A report that's allowed changes neither the folded factors nor the forecasts already made.
+// A report that's allowed changes no folded factor, no score and no forecast already made.
 proof fn adding_keeps_the_past(tracker: Tracker, report: Report) {
   spec entry = Entry { report, added: tracker.now }
   spec entries = tracker.accepted + [entry]
@@ -208,6 +208,25 @@ proof fn adding_keeps_the_past(tracker: Tracker, report: Report) {
       first,
       tracker.oldest(),
       settings.longest_delay,
+    )
+  }
+
+  claim history.are_scored(
+    tracker.scores,
+    tracker.places,
+    entries,
+    first,
+    tracker.oldest(),
+    settings,
+  ) by {
+    history.adding_keeps_scores(
+      tracker.scores,
+      tracker.places,
+      tracker.accepted,
+      entry,
+      first,
+      tracker.oldest(),
+      settings,
     )
   }
 
@@ -249,7 +268,8 @@ proof fn adding_keeps_the_settled(tracker: Tracker, report: Report, settled: [Se
   }
 }
 
-// A full triangle of zeros is still right at any later period, and so are the folded factors.
+// A full triangle with no counts or forecasts is still right at any later period, and so are the
+// folded factors and the scores.
 proof fn skipping_loses_nothing(tracker: Tracker, period: Int) {
   spec entries = tracker.accepted
   spec first = tracker.first_period
@@ -257,7 +277,10 @@ proof fn skipping_loses_nothing(tracker: Tracker, period: Int) {
   spec settings = tracker.settings
   spec longest = settings.longest_delay
 
-  require tracker.tally.recent == 0, tracker.rows.size > longest, now < period
+  require tracker.tally.recent == 0,
+    not tracker.has_unscored,
+    tracker.rows.size > longest,
+    now < period
 
   claim history.is_empty_from(entries, tracker.oldest(), longest)
   claim every delay, factor in tracker.folded {
@@ -283,13 +306,36 @@ proof fn skipping_loses_nothing(tracker: Tracker, period: Int) {
     history.are_as_made(row.forecasts, entries, first, settings, period - age, age)
   }
 
+  claim history.are_scored(
+    tracker.scores,
+    tracker.places,
+    entries,
+    first,
+    period - longest,
+    settings,
+  )
+
   history.empty_periods_teach_nothing(entries, first, tracker.oldest(), period - longest, longest)
-  prove every age, row in tracker.rows {
-    history.are_as_made(row.forecasts, entries, first, settings, period - age, age)
+  prove every later: Int {
+    every delay in 0..longest {
+      if later >= tracker.oldest() {
+        history.projected_then(entries, first, settings, later, delay) is none
+      }
+    }
   } by {
-    history.empty_has_no_forecasts(row.forecasts, entries, now, first, settings, now - age, age)
-    history.empty_has_no_forecasts(row.forecasts, entries, now, first, settings, period - age, age)
+    prove later > now or tracker.rows[now - later].forecasts == []
+    history.empty_stays_unprojected(entries, now, first, settings, later, delay)
   }
+
+  history.skipping_keeps_scores(
+    tracker.scores,
+    tracker.places,
+    entries,
+    first,
+    tracker.oldest(),
+    period - longest,
+    settings,
+  )
 }
 
 // The last row of a full triangle has all that will ever be counted for its period.
@@ -308,18 +354,12 @@ proof fn oldest_is_complete(tracker: Tracker) {
   }
 
   claim row.counts.sum() == tracker.reported_for(oldest)
-  claim row.counts.sum() > 0 or row.forecasts.is_empty()
   claim tracker.tally.settled + row.counts.sum()
     == history.total_by(entries, first, oldest + 1, longest)
   claim tracker.tally.recent - row.counts.sum()
     == history.total_by(entries, oldest + 1, now + 1, longest)
 
   history.row_is_exact(entries, tracker.rows, now, longest, longest)
-  if row.counts.sum() == 0 {
-    history.empty_has_no_forecasts(
-      row.forecasts, entries, now, first, tracker.settings, oldest, longest,
-    )
-  }
 }
 
 // A period's counts follow from the reports of its place alone.

@@ -171,33 +171,6 @@ pub proof fn settling_keeps_places(
   }
 }
 
-pub proof fn settling_scores_its_place(
-  after: [Place],
-  before: [Place],
-  row: Row,
-  settled: Settled,
-) {
-  require cycles.has_settled(after, before, settled.period, row)
-  require settled.count == row.counts.sum(), settled.forecasts == row.forecasts
-
-  claim are_places_scored(after, before, [settled])
-  claim if row.forecasts.is_empty() { are_places_scored(after, before, []) }
-}
-
-pub proof fn nothing_is_scored(places: [Place]) { claim are_places_scored(places, places, []) }
-
-pub proof fn place_scores_join(
-  first: [Place],
-  middle: [Place],
-  last: [Place],
-  older: [Settled],
-  newer: [Settled],
-) {
-  require are_places_scored(middle, first, older), are_places_scored(last, middle, newer)
-
-  claim are_places_scored(last, first, older + newer)
-}
-
 // Each period is in exactly one place.
 pub proof fn places_add_up(entries: [Entry], cycle: Int, from: Int, to: Int, delay: Int) {
   spec places = range_list(0, cycle)
