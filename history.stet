@@ -1,5 +1,6 @@
-// What a tracker should know, defined from a plain list of every report that it has accepted. This
-// is only for claims, and the list is never built.
+// What a tracker should know, defined from a plain list of every report that it has accepted. A
+// withdrawal is listed as a report with a negative count, so each sum here is of what was added
+// less what was withdrawn. This is only for claims, and the list is never built.
 
 part proofs/history, proofs/forecasts, proofs/places, proofs/scores
 
@@ -13,10 +14,23 @@ import ./triangle { Row }
 // `added` is the period that was in progress when the report was accepted.
 pub spec data Entry { report: Report, added: Int }
 
+pub spec fn withdrawn(withdrawal: Report, now: Int) -> Entry {
+  Entry { report: Report { ..withdrawal, count: -max(withdrawal.count, 0) }, added: now }
+}
+
 // Whether each report makes sense, and had been made and added by `now`.
 pub spec fn is_well_formed(entries: [Entry], now: Int) -> Bool {
+  has_no_negative_count(entries) and every entry in entries {
+    entry.report.happened <= entry.report.reported <= entry.added <= now
+  }
+}
+
+// Whether no more was withdrawn than was added, for any period at any delay.
+pub spec fn has_no_negative_count(entries: [Entry]) -> Bool {
+  opaque
+
   every entry in entries {
-    entry.report.count >= 0 and entry.report.happened <= entry.report.reported <= entry.added <= now
+    count_at(entries, entry.report.happened, entry.report.delay()) >= 0
   }
 }
 

@@ -80,6 +80,7 @@ pub proof fn cycle_keeps_overall_answers(a: Tracker, b: Tracker) {
   claim a.tally == b.tally
   claim every period: Int { a.observed(period) == b.observed(period) }
   claim every report: Report { a.refusal(report) == b.refusal(report) }
+  claim every report: Report { a.withdrawal_refusal(report) == b.withdrawal_refusal(report) }
   claim a.growth_factors() == b.growth_factors()
   claim identical(a.usual_completeness(), b.usual_completeness())
 }

@@ -96,7 +96,8 @@ pub type Tracker {
   folded_all: List<GrowthFactor>,
   // Indexed by `cycles.place_of`.
   places: List<Place>,
-  // Every report that was accepted, in order. Only proofs have this, so it takes no time or memory.
+  // Every report and withdrawal that was accepted, in order. Only proofs have this, so it takes no
+  // time or memory.
   accepted: ProofOnly<List<Entry>>,
 }
   claim @first_period <= @now
@@ -111,7 +112,7 @@ pub type Tracker {
   claim every factor in @folded_all { factor.later <= @tally.settled }
   claim cycles.are_within(@places, @settings.longest_delay, @tally.settled)
   claim cycles.scores_add_up(@places, @scores)
-  // All that it knows follows from the reports that it has accepted.
+  // All that it knows follows from the reports and withdrawals that it has accepted.
   claim history.is_well_formed(@accepted, @now)
   claim history.fills(@accepted, @rows, @now)
   claim every delay, factor in @folded {
@@ -272,6 +273,12 @@ pub fn Tracker.place_growth_factors(self, period: Int) -> List<GrowthFactor> {
     history.none_is_left_out(own, @now, @first_period, @now - delay - 1, delay, result.size)
   }
 
+  proof history.place_is_well_formed(
+    @accepted,
+    @now,
+    place_in(period, @settings.cycle),
+    @settings.cycle,
+  )
   @own_factors(period, :started)
 }
 
@@ -383,6 +390,7 @@ pub fn Tracker.add(edit self, report: Report) fails Refused {
 
   if @refusal(report) is some(reason) { fail Refused { report, reason } }
   proof adding_keeps_the_past(self, report)
+  proof history.stays_well_formed(@accepted, Entry { report, added: @now })
   if @is_too_late(report) {
     @tally.too_late += report.count
   } else if report.happened < @first_period {
@@ -399,15 +407,49 @@ pub fn Tracker.add(edit self, report: Report) fails Refused {
 // Takes back all or part of what was added for just these two periods. From then on it's as if that
 // count had never been added, except that forecasts already made are still scored as they were.
 pub fn Tracker.withdraw(edit self, withdrawal: Report) fails WithdrawalRefused {
+  spec entry = history.withdrawn(withdrawal, old @now)
+
+  claim fails == ((old self).withdrawal_refusal(withdrawal) is not none)
+  claim succeeds
+    == ((old self).allows(withdrawal, old @now)
+      and withdrawal.count <= (old self).held_for(withdrawal))
+  claim if fails { identical(self, old self) }
+  claim if fails WithdrawalRefused(refused) {
+    refused.withdrawal == withdrawal
+      and (old self).is_withdrawal_reason_true(withdrawal, refused.reason)
+  }
+
+  claim if succeeds { @accepted == old @accepted + [entry] }
+  claim if succeeds { @tally.recent == old @tally.recent - withdrawal.count }
+  claim @tally == Tally { ..old @tally, recent: @tally.recent }
+  claim identical(self, Tracker { ..old self, tally: @tally, rows: @rows, accepted: @accepted })
+
+  // It comes out of just its own period and delay, and no forecast changes.
+  claim if succeeds {
+    every age, row in @rows {
+      row.forecasts == (old @rows)[age].forecasts and every delay, count in row.counts {
+        count == (old @rows)[age].counts[delay] - withdrawal.count_at(@now - age, delay)
+      }
+    }
+  }
+
+  claim never allocates
+
   if @withdrawal_refusal(withdrawal) is some(reason) {
     fail WithdrawalRefused { withdrawal, reason }
   }
 
+  proof adding_keeps_the_past(self, entry.report)
+  proof history.stays_well_formed(@accepted, entry)
+
   // A count of 0 is accepted even for periods that the triangle doesn't have.
   Report { happened, reported, count } = withdrawal
-  if count == 0 { return }
-  @rows[@now - happened].counts[reported - happened] -= count
-  @tally.recent -= count
+  if count > 0 {
+    @rows[@now - happened].counts[reported - happened] -= count
+    @tally.recent -= count
+  }
+
+  @accepted = proof_only(@accepted + [entry])
 }
 
 fn Tracker.is_too_late(self, report: Report) -> Bool {
@@ -693,7 +735,7 @@ pub spec fn Report.delay(self) -> Int { @reported - @happened }
 // The oldest period in the triangle. Those from `first_period` up to it are settled.
 pub spec fn Tracker.oldest(self) -> Int { max(@first_period, @now - @settings.longest_delay) }
 
-// The sum of the reports that were accepted for a period, apart from those that were too late.
+// The sum of the reports that were accepted for a period in time, less what was withdrawn.
 pub spec fn Tracker.reported_for(self, period: Int) -> Int {
   history.count_by(@accepted, period, @settings.longest_delay)
 }
@@ -708,13 +750,26 @@ spec fn Tracker.learned_from(self, entries: [Entry], basis: Basis) -> [GrowthFac
   history.factors(entries, @first_period, @now, @settings.longest_delay, basis)
 }
 
-// Whether a report makes sense, has been made by `latest`, and leaves the settled periods as they
-// are.
+// Whether a report or a withdrawal makes sense, has been made by `latest`, and leaves the settled
+// periods as they are.
 pub spec fn Tracker.allows(self, report: Report, latest: Int) -> Bool {
-  report.count >= 0
-    and report.happened <= report.reported <= latest
+  report.count >= 0 and @allows_periods(report, latest)
+}
+
+spec fn Tracker.allows_periods(self, report: Report, latest: Int) -> Bool {
+  report.happened <= report.reported <= latest
     and (report.delay() > @settings.longest_delay
       or not (@first_period <= report.happened < @oldest()))
+}
+
+// What was added for a withdrawal's two periods and hasn't been withdrawn, unless it was too late
+// or before the start.
+pub spec fn Tracker.held_for(self, withdrawal: Report) -> Int {
+  if withdrawal.delay() > @settings.longest_delay or withdrawal.happened < @first_period {
+    return 0
+  }
+
+  history.count_at(@accepted, withdrawal.happened, withdrawal.delay())
 }
 
 // Whether `refused` names one of the reports that were offered, and gives a reason that's true.
@@ -728,6 +783,17 @@ pub spec fn Tracker.is_reason_true(self, refused: Refused, offered: [Report], la
       and @first_period <= report.happened < @oldest()
     :total_too_large => @tally.total() + offered.sum(each => max(each.count, 0)) > Int.max_value()
     :more_than_held => false
+  }
+}
+
+// Whether a reason is true of a withdrawal. Those that it shares with reports come first.
+pub spec fn Tracker.is_withdrawal_reason_true(self, withdrawal: Report, reason: Refusal) -> Bool {
+  if @allows(withdrawal, @now) {
+    reason is :more_than_held and withdrawal.count > @held_for(withdrawal)
+  } else {
+    reason is not :total_too_large
+      and @refusal(withdrawal) == reason
+      and @is_reason_true(Refused { report: withdrawal, reason }, [withdrawal], @now)
   }
 }
 

@@ -19,6 +19,47 @@ pub proof fn future_is_empty(entries: [Entry], now: Int) {
   }
 }
 
+pub proof fn count_is_not_negative(entries: [Entry], period: Int, delay: Int) {
+  require has_no_negative_count(entries)
+
+  claim count_at(entries, period, delay) >= 0 by {
+    cases any entry in entries {
+      entry.report.happened == period and entry.report.delay() == delay
+    }
+  }
+}
+
+proof fn one_more_delay(entries: [Entry], period: Int, delay: Int) {
+  claim count_by(entries, period, delay)
+    == count_by(entries, period, delay - 1) + count_at(entries, period, delay)
+}
+
+// Whatever was withdrawn, a period's count never falls from one delay to a later one.
+pub proof fn counts_grow(entries: [Entry], now: Int, period: Int, delay: Int, later: Int) {
+  require is_well_formed(entries, now), delay <= later
+  decreases later + 1
+
+  claim 0 <= count_by(entries, period, delay) <= count_by(entries, period, later)
+
+  if later >= 0 {
+    counts_grow(entries, now, period, min(delay, later - 1), later - 1)
+    one_more_delay(entries, period, later)
+    count_is_not_negative(entries, period, later)
+  }
+}
+
+pub proof fn stays_well_formed(entries: [Entry], entry: Entry) {
+  spec report = entry.report
+
+  require is_well_formed(entries, entry.added), report.happened <= report.reported <= entry.added
+  require report.count >= 0
+    or count_at(entries, report.happened, report.delay()) + report.count >= 0
+
+  claim is_well_formed(entries + [entry], entry.added)
+
+  count_is_not_negative(entries, report.happened, report.delay())
+}
+
 // A row's running total is what was reported by each delay.
 proof fn counts_add_up(entries: [Entry], now: Int, counts: [Int], period: Int, delay: Int) {
   require is_well_formed(entries, now), -1 <= delay < counts.size
@@ -43,10 +84,26 @@ pub proof fn row_is_exact(entries: [Entry], rows: [Row], now: Int, age: Int, lon
   counts_add_up(entries, now, rows[age].counts, now - age, age)
 }
 
-// Whether nothing was reported in time for the periods from `from` on.
+// Whether the periods from `from` on have no count that was reported in time.
 pub spec fn is_empty_from(entries: [Entry], from: Int, longest: Int) -> Bool {
-  every entry in entries {
-    entry.report.happened < from or entry.report.delay() > longest or entry.report.count == 0
+  every period: Int {
+    every delay in 0..=longest { period < from or count_by(entries, period, delay) == 0 }
+  }
+}
+
+// Rows of zeros are right for any of those periods.
+pub proof fn empty_fills(entries: [Entry], rows: [Row], now: Int, later: Int, longest: Int) {
+  require is_well_formed(entries, now), is_empty_from(entries, now - longest, longest), now <= later
+  require triangle.is_triangle(rows),
+    rows.size == longest + 1,
+    rows.sum(row => row.counts.sum()) == 0
+
+  claim fills(entries, rows, later)
+
+  prove every age, row in rows {
+    every delay, count in row.counts { count == count_at(entries, later - age, delay) }
+  } by {
+    one_more_delay(entries, later - age, delay)
   }
 }
 
@@ -113,6 +170,7 @@ pub proof fn empty_periods_teach_nothing(
   } by {
     if from < to {
       empty_periods_teach_nothing(entries, first, from, to - 1, longest)
+      one_more_period(entries, first, to - 1, delay, :started)
     }
   }
 }
@@ -198,6 +256,7 @@ proof fn total_is_less_steep(
 
   if from < to {
     total_is_less_steep(entries, now, from, to - 1, delay, earlier, later)
+    counts_grow(entries, now, to - 1, delay, delay)
     one_more_period(entries, from, to - 1, delay, :started)
   }
 }
@@ -239,6 +298,8 @@ pub proof fn none_is_left_out(
 
   if from < to {
     none_is_left_out(entries, now, from, to - 1, delay, longest)
+    counts_grow(entries, now, to - 1, 0, delay)
+    counts_grow(entries, now, to - 1, delay + 1, longest)
     one_more_period(entries, from, to - 1, delay, :started)
     one_more_period(entries, from, to - 1, delay, :every_period)
   }

@@ -183,14 +183,14 @@ proof fn rows_complete_factor(
   )
 }
 
-// A report that's allowed changes no folded factor, no score and no forecast already made.
+// A report or a withdrawal changes no folded factor, no score and no forecast already made.
 proof fn adding_keeps_the_past(tracker: Tracker, report: Report) {
   spec entry = Entry { report, added: tracker.now }
   spec entries = tracker.accepted + [entry]
   spec first = tracker.first_period
   spec settings = tracker.settings
 
-  require tracker.allows(report, tracker.now)
+  require tracker.allows_periods(report, tracker.now)
 
   claim every delay, factor in tracker.folded {
     history.is_learned(factor, entries, first, tracker.oldest(), delay, :started)
@@ -283,6 +283,12 @@ proof fn skipping_loses_nothing(tracker: Tracker, period: Int) {
     now < period
 
   claim history.is_empty_from(entries, tracker.oldest(), longest)
+  claim history.fills(entries, tracker.rows, period) by {
+    history.empty_fills(entries, tracker.rows, now, period, longest)
+  }
+
+  claim history.total_by(entries, period - longest, period + 1, longest) == 0
+  claim history.total_by(entries, first, period - longest, longest) == tracker.tally.settled
   claim every delay, factor in tracker.folded {
     history.is_learned(factor, entries, first, period - longest, delay, :started)
   }
@@ -315,6 +321,22 @@ proof fn skipping_loses_nothing(tracker: Tracker, period: Int) {
     settings,
   )
 
+  prove every later: Int {
+    every delay in 0..=longest {
+      if later >= tracker.oldest() { history.count_by(entries, later, delay) == 0 }
+    }
+  } by {
+    count_is_exact(tracker, later)
+    history.counts_grow(entries, now, later, delay, longest)
+  }
+
+  history.empty_periods_teach_nothing(
+    entries,
+    period - longest,
+    period - longest,
+    period + 1,
+    longest,
+  )
   history.empty_periods_teach_nothing(entries, first, tracker.oldest(), period - longest, longest)
   prove every later: Int {
     every delay in 0..longest {

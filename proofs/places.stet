@@ -20,6 +20,14 @@ pub proof fn place_is_well_formed(entries: [Entry], now: Int, place: Int, cycle:
   require is_well_formed(entries, now)
 
   claim is_well_formed(of_place(entries, place, cycle), now)
+
+  spec own = of_place(entries, place, cycle)
+  prove every entry in own {
+    count_at(own, entry.report.happened, entry.report.delay()) >= 0
+  } by {
+    place_has_its_periods(entries, place, cycle, entry.report.happened, entry.report.delay())
+    count_is_not_negative(entries, entry.report.happened, entry.report.delay())
+  }
 }
 
 pub proof fn only_place_has_all(entries: [Entry]) { claim of_place(entries, 0, 1) == entries }
@@ -128,6 +136,14 @@ pub proof fn skipping_keeps_places(
   prove every at, place in places {
     is_folded(place, of_place(entries, at, places.size), first, to)
   } by {
+    prove every period: Int {
+      every delay in 0..=longest {
+        period < from or count_by(of_place(entries, at, places.size), period, delay) == 0
+      }
+    } by {
+      place_has_its_periods(entries, at, places.size, period, delay)
+    }
+
     empty_periods_teach_nothing(of_place(entries, at, places.size), first, from, to, longest)
   }
 }
@@ -240,5 +256,8 @@ pub proof fn place_has_no_more_evidence(
   if from < to {
     place_has_no_more_evidence(entries, now, place, cycle, from, to - 1, delay)
     one_more_period(own, from, to - 1, delay, :started)
+    one_more_period(entries, from, to - 1, delay, :started)
+    place_has_its_periods(entries, place, cycle, to - 1, delay)
+    counts_grow(entries, now, to - 1, delay, delay)
   }
 }
