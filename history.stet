@@ -53,6 +53,13 @@ pub spec fn total_by(entries: [Entry], from: Int, to: Int, delay: Int) -> Int {
   })
 }
 
+// Whether each period in `first..=now` is left with the same count by the end of each delay.
+pub spec fn have_same_counts(a: [Entry], b: [Entry], first: Int, now: Int, longest: Int) -> Bool {
+  every period in first..=now {
+    every delay in 0..=longest { count_by(a, period, delay) == count_by(b, period, delay) }
+  }
+}
+
 pub spec fn too_late(entries: [Entry], longest: Int) -> Int {
   entries.sum(entry => if entry.report.delay() > longest { entry.report.count } else { 0 })
 }

@@ -1,4 +1,5 @@
-// What a cycle may and may not change. `Tracker.estimates` only returns estimates that are sound.
+// What a cycle or a withdrawal may and may not change. `Tracker.estimates` only returns estimates
+// that are sound.
 part of nowcast
 
 // A projection that borrows nothing is the same whatever was reported for the other places.
@@ -126,4 +127,49 @@ pub proof fn one_place_borrows_nothing(tracker: Tracker, estimate: Estimate) {
   spec overall = tracker.learned_from(tracker.accepted, :started)
   history.only_place_has_all(tracker.accepted)
   prove projection.chosen(overall, overall, tracker.settings.min_evidence) == overall
+}
+
+// Whether two trackers are left with the same counts, as they are if one had a count withdrawn that
+// the other was never given.
+spec fn differ_only_in_mistakes(a: Tracker, b: Tracker) -> Bool {
+  a.settings == b.settings
+    and a.first_period == b.first_period
+    and a.now == b.now
+    and history.have_same_counts(
+      a.accepted, b.accepted, a.first_period, a.now, a.settings.longest_delay,
+    )
+}
+
+pub proof fn mistakes_teach_nothing(a: Tracker, b: Tracker, period: Int) {
+  require differ_only_in_mistakes(a, b)
+
+  claim a.growth_factors() == b.growth_factors()
+  claim a.place_growth_factors(period) == b.place_growth_factors(period)
+  claim identical(a.usual_completeness(), b.usual_completeness())
+  claim identical(a.place_usual_completeness(period), b.place_usual_completeness(period))
+
+  same_counts_teach_alike(a, b, period, :started)
+  same_counts_teach_alike(a, b, period, :every_period)
+}
+
+pub proof fn mistakes_change_no_estimate(
+  a: Tracker,
+  b: Tracker,
+  from_a: Estimate,
+  from_b: Estimate,
+) {
+  require differ_only_in_mistakes(a, b)
+  require a.is_sound(from_a), b.is_sound(from_b), from_a.period == from_b.period
+
+  claim from_a.observed == from_b.observed
+  claim match from_a.outlook {
+    :withheld(reason) => from_b.outlook is :withheld(other) and other == reason
+    :projected(made) => from_b.outlook is :projected(other)
+      and other.final == made.final
+      and other.still_expected == made.still_expected
+      and other.borrowed == made.borrowed
+  }
+
+  same_counts_teach_alike(a, b, from_a.period, :started)
+  same_counts_fill_alike(a, b, from_a.period)
 }

@@ -288,6 +288,7 @@ pub fn Tracker.place_usual_completeness(self, period: Int) -> List<F64?> {
   spec of_every_period = @learned_from(@accepted_at(period), :every_period)
 
   claim projection.is_usual(result, of_every_period, @settings.min_evidence)
+  claim identical(result, projection.usual_completeness(of_every_period, @settings.min_evidence))
 
   projection.usual_completeness(@own_factors(period, :every_period), @settings.min_evidence)
 }

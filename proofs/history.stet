@@ -61,7 +61,7 @@ pub proof fn stays_well_formed(entries: [Entry], entry: Entry) {
 }
 
 // A row's running total is what was reported by each delay.
-proof fn counts_add_up(entries: [Entry], now: Int, counts: [Int], period: Int, delay: Int) {
+pub proof fn counts_add_up(entries: [Entry], now: Int, counts: [Int], period: Int, delay: Int) {
   require is_well_formed(entries, now), -1 <= delay < counts.size
   require every at, count in counts { count == count_at(entries, period, at) }
   decreases delay + 1
@@ -326,4 +326,46 @@ pub proof fn part_is_at_most_all(reports: [Report], in_order: [Report], at: Int)
     <= reports.sum(each => max(each.count, 0))
 
   prove in_order[..at].sum(each => each.count) <= in_order[..at].sum(each => max(each.count, 0))
+}
+
+pub proof fn same_counts_give_same_factors(
+  a: [Entry],
+  b: [Entry],
+  first: Int,
+  now: Int,
+  longest: Int,
+  basis: Basis,
+) {
+  require have_same_counts(a, b, first, now, longest)
+
+  claim factors(a, first, now, longest, basis) == factors(b, first, now, longest, basis)
+
+  prove every delay in 0..longest {
+    factor_from(a, first, now - delay - 1, delay, basis)
+      == factor_from(b, first, now - delay - 1, delay, basis)
+  } by {
+    same_counts_give_same_sums(a, b, first, now - delay - 1, delay, basis)
+  }
+}
+
+proof fn same_counts_give_same_sums(
+  a: [Entry],
+  b: [Entry],
+  from: Int,
+  to: Int,
+  delay: Int,
+  basis: Basis,
+) {
+  require delay >= 0, have_same_counts(a, b, from, to, delay + 1)
+  decreases to - from
+
+  claim total_by(a, from, to, delay) == total_by(b, from, to, delay)
+  claim later_by(a, from, to, delay, basis) == later_by(b, from, to, delay, basis)
+  claim periods_by(a, from, to, delay) == periods_by(b, from, to, delay)
+
+  if from < to {
+    same_counts_give_same_sums(a, b, from, to - 1, delay, basis)
+    one_more_period(a, from, to - 1, delay, basis)
+    one_more_period(b, from, to - 1, delay, basis)
+  }
 }

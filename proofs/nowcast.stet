@@ -428,3 +428,40 @@ proof fn overall_evidence_decides(tracker: Tracker, period: Int) {
     )
   }
 }
+
+proof fn same_counts_teach_alike(a: Tracker, b: Tracker, period: Int, basis: Basis) {
+  spec own_a = a.accepted_at(period)
+  spec own_b = b.accepted_at(period)
+  spec cycle = a.settings.cycle
+  spec longest = a.settings.longest_delay
+
+  require differ_only_in_mistakes(a, b)
+
+  claim a.learned_from(a.accepted, basis) == b.learned_from(b.accepted, basis)
+  claim a.learned_from(own_a, basis) == b.learned_from(own_b, basis)
+
+  prove every other in a.first_period..=a.now {
+    every delay in 0..=longest {
+      history.count_by(own_a, other, delay) == history.count_by(own_b, other, delay)
+    }
+  } by {
+    history.place_has_its_periods(a.accepted, place_in(period, cycle), cycle, other, delay)
+    history.place_has_its_periods(b.accepted, place_in(period, cycle), cycle, other, delay)
+  }
+
+  history.same_counts_give_same_factors(
+    a.accepted, b.accepted, a.first_period, a.now, longest, basis,
+  )
+  history.same_counts_give_same_factors(own_a, own_b, a.first_period, a.now, longest, basis)
+}
+
+proof fn same_counts_fill_alike(a: Tracker, b: Tracker, period: Int) {
+  spec age = a.now - period
+
+  require differ_only_in_mistakes(a, b), 0 <= age < a.rows.size
+
+  claim a.rows[age].counts[..age].sum() == b.rows[age].counts[..age].sum()
+
+  history.counts_add_up(a.accepted, a.now, a.rows[age].counts, period, age - 1)
+  history.counts_add_up(b.accepted, b.now, b.rows[age].counts, period, age - 1)
+}
