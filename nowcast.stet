@@ -512,6 +512,7 @@ pub fn Tracker.advance_to(edit self, period: Int) -> ignorable List<Settled> {
 
   var settled = List<Settled>()
   while @now < period {
+    // The claims above hold of the periods that have been passed so far.
     invariant old @now <= @now <= max(old @now, period)
     invariant @accepted == old @accepted
     invariant @settings == old @settings and @first_period == old @first_period

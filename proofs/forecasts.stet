@@ -39,8 +39,6 @@ pub proof fn empty_stays_unprojected(
   require period > now or are_as_made([], entries, first, settings, period, now - period)
 
   claim projected_then(entries, first, settings, period, delay) is none
-
-  prove if period + delay >= now { known_before(entries, period + delay + 1) == entries }
 }
 
 pub proof fn learned_factors_are_unique(

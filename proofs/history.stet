@@ -19,16 +19,6 @@ pub proof fn future_is_empty(entries: [Entry], now: Int) {
   }
 }
 
-pub proof fn count_is_not_negative(entries: [Entry], period: Int, delay: Int) {
-  require has_no_negative_count(entries)
-
-  claim count_at(entries, period, delay) >= 0 by {
-    cases any entry in entries {
-      entry.report.happened == period and entry.report.delay() == delay
-    }
-  }
-}
-
 proof fn one_more_delay(entries: [Entry], period: Int, delay: Int) {
   claim count_by(entries, period, delay)
     == count_by(entries, period, delay - 1) + count_at(entries, period, delay)
@@ -44,7 +34,6 @@ pub proof fn counts_grow(entries: [Entry], now: Int, period: Int, delay: Int, la
   if later >= 0 {
     counts_grow(entries, now, period, min(delay, later - 1), later - 1)
     one_more_delay(entries, period, later)
-    count_is_not_negative(entries, period, later)
   }
 }
 
@@ -56,8 +45,6 @@ pub proof fn stays_well_formed(entries: [Entry], entry: Entry) {
     or count_at(entries, report.happened, report.delay()) + report.count >= 0
 
   claim is_well_formed(entries + [entry], entry.added)
-
-  count_is_not_negative(entries, report.happened, report.delay())
 }
 
 // A row's running total is what was reported by each delay.
@@ -301,7 +288,6 @@ pub proof fn none_is_left_out(
     counts_grow(entries, now, to - 1, 0, delay)
     counts_grow(entries, now, to - 1, delay + 1, longest)
     one_more_period(entries, from, to - 1, delay, :started)
-    one_more_period(entries, from, to - 1, delay, :every_period)
   }
 }
 

@@ -29,8 +29,6 @@ proof fn same_reports_keep_counts(after: Tracker, before: Tracker, settled: [Set
 
   history.total_splits(after.accepted, after.first_period, after.oldest(), after.now + 1, longest)
   history.total_splits(after.accepted, after.first_period, before.oldest(), before.now + 1, longest)
-  prove history.total_by(after.accepted, after.first_period, after.now + 1, longest)
-    == history.total_by(after.accepted, after.first_period, before.now + 1, longest)
   prove every each in settled { each.count == before.count_for(each.period) } by {
     count_is_exact(before, each.period)
   }
@@ -345,6 +343,7 @@ proof fn skipping_loses_nothing(tracker: Tracker, period: Int) {
       }
     }
   } by {
+    // The delays that have ended left no forecast, and the rest have no count to project.
     prove later > now or tracker.rows[now - later].forecasts == []
     history.empty_stays_unprojected(entries, now, first, settings, later, delay)
   }

@@ -26,7 +26,6 @@ pub proof fn place_is_well_formed(entries: [Entry], now: Int, place: Int, cycle:
     count_at(own, entry.report.happened, entry.report.delay()) >= 0
   } by {
     place_has_its_periods(entries, place, cycle, entry.report.happened, entry.report.delay())
-    count_is_not_negative(entries, entry.report.happened, entry.report.delay())
   }
 }
 
@@ -140,8 +139,6 @@ pub proof fn skipping_keeps_places(
       every delay in 0..=longest {
         period < from or count_by(of_place(entries, at, places.size), period, delay) == 0
       }
-    } by {
-      place_has_its_periods(entries, at, places.size, period, delay)
     }
 
     empty_periods_teach_nothing(of_place(entries, at, places.size), first, from, to, longest)
@@ -257,7 +254,6 @@ pub proof fn place_has_no_more_evidence(
     place_has_no_more_evidence(entries, now, place, cycle, from, to - 1, delay)
     one_more_period(own, from, to - 1, delay, :started)
     one_more_period(entries, from, to - 1, delay, :started)
-    place_has_its_periods(entries, place, cycle, to - 1, delay)
     counts_grow(entries, now, to - 1, delay, delay)
   }
 }

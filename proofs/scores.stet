@@ -41,11 +41,6 @@ proof fn adding_keeps_scores_of(
           == scored_for(entries, first, settings, period, delay, sum)
       }
     }
-  } by {
-    prove known_before(entries + [entry], period + delay + 1)
-      == known_before(entries, period + delay + 1)
-    prove projected_then(entries + [entry], first, settings, period, delay)
-      == projected_then(entries, first, settings, period, delay)
   }
 }
 
@@ -95,11 +90,6 @@ proof fn skipping_keeps_scores_of(
 
   if from < to {
     skipping_keeps_scores_of(scores, entries, first, from, to - 1, settings, place, cycle)
-    prove every delay in 0..scores.size {
-      every sum: scoring.Sum {
-        scored_for(entries, first, settings, to - 1, delay, sum) == 0
-      }
-    }
   }
 }
 
@@ -205,7 +195,6 @@ pub proof fn settling_keeps_scores(
   claim are_scored(overall, places, entries, first, period + 1, settings)
 
   settling_keeps_scores_of(overall, old_overall, entries, first, settings, period, row, 0, 1)
-  prove places.size == old_places.size
   prove every at, place in places {
     are_scores_of(place.scores, entries, first, period + 1, settings, at, places.size)
   } by {
