@@ -40,6 +40,7 @@ A *period* is a day, a week or any other unit that you number consecutively, as 
 |-|-|
 | `Tracker.new(first_period, settings)` | Starts at the first period for which you have every report. |
 | `add(report)` | Counts a report, or fails with `Refused`. Counts add up, so send each one once. |
+| `withdraw(report)` | Takes back all or part of what was added for those two periods, or fails with `WithdrawalRefused`. |
 | `advance_to(period)` | Ends reporting for the periods before this one, so add their reports first. Returns those that settle with a count above 0, each with its final count and the projections that were made for it. |
 | `replay(reports, now: today)` | Adds a history in any order, as if it had come in live, so it's also a backtest. If one report is refused, nothing changes. |
 | `estimates()` | Returns each period in the triangle, with its observed count, and a projection or the reason that it has none. |
@@ -53,6 +54,38 @@ A *period* is a day, a week or any other unit that you number consecutively, as 
 A report is refused if its count is negative, if it was reported before it happened or after `now`, or if the total of all counts would overflow an Int. For `replay`, `now` is the later of the tracker's and the one that you pass. A report that's backdated is accepted, unless it's within the longest delay for a period that has settled, whose final count has been given. To have that one tallied as too late, add it with `reported: tracker.now`.
 
 Add a period's reports before you advance past it. A backdated report doesn't correct the forecasts that were made without it, so if you advance first, `scores` makes the projections look too low, even when the estimates that you read afterward were right.
+
+## Correcting a mistake
+To take back a count, `withdraw` it with the same `happened` and `reported` as it was added with, and not with today's date. It can be all or part of what was added for those two periods, by one report or several. If you typed too little, `add` the rest.
+
+```stet
+import local/nowcast { Report, Settings, Tracker }
+
+fn main() {
+  var sales = Tracker.new(0, Settings { longest_delay: 3 })
+  sales.add(Report { happened: 0, reported: 0, count: 50 })
+  sales.advance_to(1)
+  sales.add(Report { happened: 0, reported: 1, count: 3000 })  // This should have been 30.
+  sales.advance_to(2)
+
+  sales.withdraw(Report { happened: 0, reported: 1, count: 3000 - 30 })
+  Console.print("day 0: {sales.estimates()[0].observed} so far")
+}
+```
+```
+day 0: 80 so far
+```
+
+From then on, the counts, tallies, factors, usual completeness and estimates are as if that count had never been added, overall and by place. `withdraw` takes constant time and no memory, and doesn't move `now`. `add` and `replay` refuse a negative count, so if you keep your reports to replay them, correct those too.
+
+**What can't be taken back:**
+- A count in a period that has settled. That's refused as `already_settled`, so withdraw it before you advance past `happened + longest_delay`.
+- A count that was too late or before the start, since those aren't kept by period. That's refused as `more_than_held`, as is any more than is left for just those two periods.
+- The forecasts that were made while the mistake was in, for its own period or any other. They're scored as they were made, against the corrected final counts, so `scores` still shows what the mistake cost. A period that's left with 0 is scored too, though it isn't returned as settled. A score's `overcount` adds up how far the observed counts were above the final ones, and `error_without_projecting()` counts that as a miss.
+
+To be rid of any of these, `replay` your corrected reports into a new tracker.
+
+A withdrawal is also refused if its count is negative, or if it's reported before it happened or after `now`. Any other is accepted. One that's refused changes nothing, and nor does one of 0.
 
 ## How it projects
 It uses the chain-ladder method. A delay's growth factor is the total count by the end of the next delay over the total by the end of that one, for the periods that have finished both and had a count above 0 by the end of the earlier one. So a period that starts late is in the factors from its first count on. A period's count is multiplied by each factor that's still to come. This assumes that periods grow at about the same pace once they have a count, and it knows nothing of weekends unless you set a cycle. "Final" and "complete" leave out reports beyond the longest delay, so raise that setting if `tally.too_late` is large.
@@ -106,26 +139,27 @@ To ask about a place, name any period that has it, past or future. Its factors a
 **Cost.** With no cycle, it's as given above. A cycle takes about 140 bytes for each place and delay, however long the history, and all of it when the tracker is made, so a huge cycle can run the program out of memory. `estimates` and advancing one period can take up to `min(cycle, longest_delay)` times as long, though usually much less. With a longest delay of 365, a cycle of 7 took twice as long as none. With one of 168, a cycle of 24 took 4 times as long, and a cycle of 168 took 20 times. `add` still takes constant time, and a long empty stretch is still skipped at once.
 
 ## What's proved
-The proofs compare a tracker with a plain list of every report that it has accepted, which history.stet describes. So they hold after any series of calls, and with any cycle. laws.stet says what a cycle may change, and the lemmas are in proofs/.
+The proofs compare a tracker with a plain list of every report and withdrawal that it has accepted, which history.stet describes. So they hold after any series of calls, and with any cycle. laws.stet says what a cycle or a withdrawal may change, and the lemmas are in proofs/.
 
-- **Counts.** A period's observed count is exactly the sum of the reports accepted for it in time, each under its own delay. Each accepted count is in exactly one tally. A report beyond the longest delay changes nothing but `too_late`.
-- **Refusals.** `add` and `replay` refuse in just the cases listed above, and then change nothing. A refusal names a report that you gave, and its reason is true.
+- **Counts.** A period's observed count is exactly the sum of the reports accepted for it in time, less what was withdrawn, each under its own delay. No count at any delay is below 0. Each accepted count is in exactly one tally until it's withdrawn. A report beyond the longest delay changes nothing but `too_late`.
+- **Refusals.** `add`, `replay` and `withdraw` refuse in just the cases listed above, and then change nothing. A refusal names a report or withdrawal that you gave, and its reason is true.
+- **Withdrawals.** One lowers just its own period's count at its own delay, and `tally.recent`, and allocates no memory. Two trackers with the same settings, first period and `now` that are left with the same counts by period and delay have the same factors and usual completeness, overall and by place. Their estimates have the same observed, final and still expected counts, borrow as many factors, and are withheld for the same reasons.
 - **Replay.** It accepts each of its reports once, as if it had been added in the period that it was made in, or at once if that period had ended.
 - **Settling.** `advance_to` and `replay` return each period that they settle with a count above 0, once, oldest first and with its exact count.
 - **Growth factors.** Each comes from all of the periods that have finished both of its delays and had a count above 0 by the end of the earlier one, and from no others, however far the tracker has advanced. None is steeper than the steepest growth that one of those periods showed between the two delays. While every period that has a count had some of it at delay 0, no count is left out for starting late. All of that holds for a place's factors too, of its own periods.
 - **Evidence.** A period that has ended gets a projection exactly when it has the evidence that the settings ask for and isn't too large. Otherwise it gets the right reason. Too large means that the projection wouldn't fit in an Int.
 - **Projections.** A projection is the observed count plus what's still expected, so it's never below it. At any size, it's the nearest whole number to the count from before `now` times the factors still to come. Each of those is its place's if that has enough evidence, or else the overall one, and `borrowed` counts the overall ones. If reports made in `now` have already passed what was expected of it, the observed count is scaled up instead.
 - **Completeness.** It's from 0 to 1, and a projection's completeness times its final count is within a half of its observed count. `usual_completeness()` gives, to 18 places, the shares that would follow from the factors if the periods that had no count yet were left in. It's none just where a factor that it needs has too little evidence. `place_usual_completeness()` does the same from a place's own periods. `ratio()` gives a factor's later total over its earlier one. Each of these allows for a float's rounding, of at most 1 part in 10^12.
-- **No hindsight.** A settled period has a forecast for just the delays at whose end it could be projected, and each is what follows from the reports that had been added by then. The five fields of each score are the exact sums for those forecasts and their periods' final counts, and a place's scores have just its own periods.
+- **No hindsight.** A settled period has a forecast for just the delays at whose end it could be projected, and each is what follows from the reports and withdrawals that had been accepted by then. The six fields of each score are the exact sums for those forecasts and their periods' final counts, even where that's 0, and a place's scores have just its own periods.
 - **Cycles.** Two periods have the same place exactly when they're a whole number of cycles apart. If a projection borrows nothing, other places' reports make no difference to its final count or to what's still expected. The places' factors and scores add up to the overall ones, field by field. With the same reports, any two cycles give the same counts, tallies, refusals, overall factors and overall usual completeness, and withhold the same periods for the same reasons, apart from those that are too large. With a cycle of 1, projections use the overall factors and borrow nothing.
 - No index or sum goes out of range, apart from the counts and sums in the scores, which are checked at run time and would take over 2^56 periods to fill.
 
 ## What's only tested
-- A projection's completeness, more closely than that half, which leaves it loose for small counts. That includes its not depending on other places, when it borrows nothing.
+- A projection's completeness, more closely than that half, which leaves it loose for small counts. That includes its not depending on other places, when it borrows nothing, or on what was withdrawn.
 - The floats that `error()`, `bias()` and `error_without_projecting()` work out from the proved sums.
 - Which reason and report a refusal names, when several would do.
-- The default evidence and cycle.
+- The default evidence and cycle, and the wording of refusals.
 
-tests/model.tests compares the tracker with a slow model that keeps every report and uses exact fractions. It tries longest delays up to 12, cycles up to 7, first periods across nearly the whole range of an Int, and replays in batches, with counts up to 100,000. With counts of any size, it compares the counts, factors and projections. tests/late_starts.tests checks that periods which grow alike are projected exactly, however late they start. tests/cycles.tests has worked examples of places and borrowing.
+tests/model.tests compares the tracker with a slow model that keeps every report and uses exact fractions. It tries longest delays up to 12, cycles up to 7, first periods across nearly the whole range of an Int, withdrawals, and replays in batches, with counts up to 100,000. With counts of any size, it compares the counts, factors and projections. tests/late_starts.tests checks that periods which grow alike are projected exactly, however late they start. tests/cycles.tests has worked examples of places and borrowing, and tests/withdrawals.tests of mistakes that are taken back.
 
 Speed, memory and the figures for rare faults were only measured by hand, and nothing here shows that the chain-ladder method suits your data. That's what `scores` is for.
