@@ -698,6 +698,9 @@ fn Tracker.advance_once(edit self) -> Settled? {
 
   triangle.open_period(edit @rows)
   @now += 1
+
+  // The new period adds nothing to the recent total.
+  proof history.total_splits(@accepted, @oldest(), @now, @now + 1, @settings.longest_delay)
   spec opened = @rows
   factors = growth.with_rows(@folded, @rows, :started)
   proof factors_are_current(factors, @folded, @rows, @accepted, @first_period, @now)
