@@ -139,23 +139,27 @@ To ask about a place, name any period that has it, past or future. Its factors a
 **Cost.** With no cycle, it's as given above. A cycle takes about 140 bytes for each place and delay, however long the history, and all of it when the tracker is made, so a huge cycle can run the program out of memory. `estimates` and advancing one period can take up to `min(cycle, longest_delay)` times as long, though usually much less. With a longest delay of 365, a cycle of 7 took twice as long as none. With one of 168, a cycle of 24 took 4 times as long, and a cycle of 168 took 20 times. `add` still takes constant time, and a long empty stretch is still skipped at once.
 
 ## What's proved
-The proofs compare a tracker with a plain list of every report and withdrawal that it has accepted, which history.stet describes. So they hold after any series of calls, and with any cycle. laws.stet says what a cycle or a withdrawal may change, and the lemmas are in proofs/.
+These rules hold after any series of calls, with any cycle and with counts of any size. Those about floats allow for rounding, of at most 1 part in 10^12.
 
-- **Counts.** A period's observed count is exactly the sum of the reports accepted for it in time, less what was withdrawn, each under its own delay. No count at any delay is below 0. Each accepted count is in exactly one tally until it's withdrawn. A report beyond the longest delay changes nothing but `too_late`.
+- **Counts.** A period's observed count is exactly what was reported for it in time, less what was withdrawn. So is its count at each delay, which is never below 0. Every accepted count is in exactly one tally until it's withdrawn. A report beyond the longest delay changes nothing but `too_late`.
 - **Refusals.** `add`, `replay` and `withdraw` refuse in just the cases listed above, and then change nothing. A refusal names a report or withdrawal that you gave, and its reason is true.
-- **Withdrawals.** One lowers just its own period's count at its own delay, and `tally.recent`, and allocates no memory. Two trackers with the same settings, first period and `now` that are left with the same counts by period and delay have the same factors and usual completeness, overall and by place. Their estimates have the same observed, final and still expected counts, borrow as many factors, and are withheld for the same reasons.
-- **Replay.** It accepts each of its reports once, as if it had been added in the period that it was made in, or at once if that period had ended.
+- **Withdrawals.** A withdrawal lowers just the count that it names and `tally.recent`, and allocates no memory. The factors, usual completeness and estimates are then as if that count had never been added, overall and by place. Forecasts that were already made don't change, so the mistake can stay in the scores.
+- **Replay.** Each report is counted once, as if you had added it in the period that it was reported in. If that period had already ended, it's added as a backdated report.
 - **Settling.** `advance_to` and `replay` return each period that they settle with a count above 0, once, oldest first and with its exact count.
-- **Growth factors.** Each comes from all of the periods that have finished both of its delays and had a count above 0 by the end of the earlier one, and from no others, however far the tracker has advanced. None is steeper than the steepest growth that one of those periods showed between the two delays. While every period that has a count had some of it at delay 0, no count is left out for starting late. All of that holds for a place's factors too, of its own periods.
-- **Evidence.** A period that has ended gets a projection exactly when it has the evidence that the settings ask for and isn't too large. Otherwise it gets the right reason. Too large means that the projection wouldn't fit in an Int.
-- **Projections.** A projection is the observed count plus what's still expected, so it's never below it. At any size, it's the nearest whole number to the count from before `now` times the factors still to come. Each of those is its place's if that has enough evidence, or else the overall one, and `borrowed` counts the overall ones. If reports made in `now` have already passed what was expected of it, the observed count is scaled up instead.
-- **Completeness.** It's from 0 to 1, and a projection's completeness times its final count is within a half of its observed count. `usual_completeness()` gives, to 18 places, the shares that would follow from the factors if the periods that had no count yet were left in. It's none just where a factor that it needs has too little evidence. `place_usual_completeness()` does the same from a place's own periods. `ratio()` gives a factor's later total over its earlier one. Each of these allows for a float's rounding, of at most 1 part in 10^12.
-- **No hindsight.** A settled period has a forecast for just the delays at whose end it could be projected, and each is what follows from the reports and withdrawals that had been accepted by then. The six fields of each score are the exact sums for those forecasts and their periods' final counts, even where that's 0, and a place's scores have just its own periods.
-- **Cycles.** Two periods have the same place exactly when they're a whole number of cycles apart. If a projection borrows nothing, other places' reports make no difference to its final count or to what's still expected. The places' factors and scores add up to the overall ones, field by field. With the same reports, any two cycles give the same counts, tallies, refusals, overall factors and overall usual completeness, and withhold the same periods for the same reasons, apart from those that are too large. With a cycle of 1, projections use the overall factors and borrow nothing.
-- No index or sum goes out of range, apart from the counts and sums in the scores, which are checked at run time and would take over 2^56 periods to fill.
+- **Growth factors.** A factor uses exactly the periods that have finished both of its delays and had a count by the end of the earlier one. So if every period with a count had some of it at delay 0, nothing is left out for starting late. A factor is never steeper than the steepest growth that one of its periods showed between those delays, and `ratio()` is its later total over its earlier one. The same goes for a place's factors, which use just its own periods.
+- **Evidence.** A period in the triangle gets a projection exactly when it has ended, it has the evidence that the settings ask for, and the projection fits in an Int. Otherwise it gets the right reason.
+- **Projections.** A projection is the observed count plus what's still expected, so it's never below what has arrived. It's the count reported before `now`, times the factors still to come, rounded to the nearest whole number. If reports made in `now` have already passed what was expected of it, the observed count is scaled up instead. Each factor is the place's own if that has enough evidence, or else the overall one, and `borrowed` counts the overall ones.
+- **Completeness.** A projection's completeness is from 0 to 1, and multiplying the final count by it gives the observed count, to within a half.
+- **Usual completeness.** It's 1 over the product of the factors still to come, to 18 decimal places, except that here the factors also take in the periods that had no count yet. It's none exactly when one of them has too little evidence. A place's comes from just its own periods.
+- **No hindsight.** A settled period has one forecast for each delay at whose end it could be projected, and no others. Each uses only the reports and withdrawals that had been accepted by then. A score's six fields are the exact sums for those forecasts and their periods' final counts, even a final count of 0. A place's scores have just its own periods.
+- **Places.** Two periods have the same place exactly when they're a whole number of cycles apart. The places' factors and scores add up to the overall ones, field by field. If a projection borrows nothing, other places' reports make no difference to it.
+- **Choosing a cycle.** The cycle changes no count, tally, refusal, overall factor or overall usual completeness. Nor does it change which periods are withheld or why, apart from projections too large for an Int. With a cycle of 1, projections use the overall factors and borrow nothing.
+- **No overflow.** No index or sum goes out of range, apart from the scores' fields. Those are checked at run time, and would take over 2^56 periods to fill.
+
+The proofs compare a tracker with a plain list of every report and withdrawal that it has accepted, which history.stet describes. laws.stet says what a cycle or a withdrawal may change, and the lemmas are in proofs/.
 
 ## What's only tested
-- A projection's completeness, more closely than that half, which leaves it loose for small counts. That includes its not depending on other places, when it borrows nothing, or on what was withdrawn.
+- The exact value of a projection's completeness. "Within a half" is all that's proved of it, which is loose for small counts. So where the rules above say that withdrawn counts or other places make no difference, that's only tested for this one field.
 - The floats that `error()`, `bias()` and `error_without_projecting()` work out from the proved sums.
 - Which reason and report a refusal names, when several would do.
 - The default evidence and cycle, and the wording of refusals.
