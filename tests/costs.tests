@@ -1,5 +1,7 @@
 // How much time and memory a call may take.
 import nowcast { Refusal, Refused, Report, Settings, Tally, Tracker }
+import random
+import sim
 import tasks
 
 const one_second = tasks.Limits { cpu: :total(1s) }
@@ -35,4 +37,49 @@ test "a year of hours with a mistyped report is refused in under a second" {
     expect tracker.replay(reports, now: 8760) fails Refused { report: bad, reason }
     expect tracker.now == 0 and tracker.tally == Tally {}
   })
+}
+
+type Longest = Int where 0 <= it <= 30
+type ShortCycle = Int where 1 <= it <= 7
+
+// Draws up to 200 sound reports that are made after `now`, with gaps of any size between them.
+fn draw_reports(now: Int, longest: Int, edit rng: random.Rng) -> List<Report> {
+  var reports = List<Report>(), reported = now
+  for _ in 0..rng.between(1, 200) {
+    reported += if rng.below(20) == 0 { rng.below(1 << 50) } else { rng.below(3) }
+    reports.push(report(reported - rng.below(longest + 2), reported, rng.between(1, 100)))
+  }
+
+  rng.shuffle(edit reports)
+  reports
+}
+
+// Bytes stand in for time, since they're exact, and copying a tracker or projecting takes some. Any
+// other work for each period would never get through the gaps.
+test "a refused replay costs no more than sorting its reports" (
+  seed: u64,
+  longest: Longest,
+  cycle: ShortCycle,
+) {
+  var tracker = Tracker.new(0, Settings { longest_delay: longest, cycle })
+  tracker.replay(the_hours(40), now: 40)
+  var rng = random.new(seed)
+  var reports = draw_reports(tracker.now, longest, edit rng)
+  now = reports.map(each => each.reported).max() else never
+  then = reports[0].reported
+  (bad, reason) = each(
+    (report(then, then, -1), Refusal.negative_count),
+    (report(then + 1, then, 1), Refusal.reported_too_soon),
+    (report(then, now + 1, 1), Refusal.in_the_future),
+    (report(0, 0, 1), Refusal.already_settled),
+    (report(then, then, Int.max_value()), Refusal.total_too_large),
+  )
+
+  reports.insert(rng.below(reports.size + 1), bad)
+  sorting = sim.bytes_allocated(() => { _ = reports.sorted_by(each => each.reported) })
+  refusing = sim.bytes_allocated(() => {
+    expect tracker.replay(reports, now) fails Refused { report: bad, reason }
+  })
+
+  expect refusing <= sorting
 }
