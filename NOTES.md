@@ -5,7 +5,7 @@
 
 ## What must always hold
 1. A period's observed count is exactly what was reported for it in time, less what was withdrawn. Its count at each delay is never below 0.
-2. Nothing that was accepted is lost or counted twice: each tally is exactly what was added to it, less what was withdrawn. A refused report or withdrawal changes nothing.
+2. Nothing that was accepted is lost or counted twice: each tally is exactly what was added to it, less what was withdrawn. A refused report, withdrawal or replay changes nothing.
 3. A report beyond the longest delay goes in its own tally, and changes no period and no growth factor.
 4. A projection is never below what has already arrived.
 5. A growth factor uses only periods that are old enough to have shown both of its delays in full.
@@ -35,4 +35,5 @@ Rules 3, 5, 8, 9 and 10 also hold for each place, of its own periods.
 - A withdrawal of 0 is refused where a report of 0 would be. Otherwise it's accepted, even for periods whose counts would be too late or before the start.
 - Old periods don't fade. If reporting habits change for good, the caller starts a new tracker.
 - A report that's both beyond the longest delay and from before the first period is tallied as too late.
+- A refused replay names the first bad report in the order that they were made, and of those made in one period, the first in the list.
 - Advancing to a period that has already been reached does nothing.

@@ -42,7 +42,7 @@ A *period* is a day, a week or any other unit that you number consecutively, as 
 | `add(report)` | Counts a report, or fails with `Refused`. Counts add up, so send each one once. |
 | `withdraw(report)` | Takes back all or part of what was added for those two periods, or fails with `WithdrawalRefused`. |
 | `advance_to(period)` | Ends reporting for the periods before this one, so add their reports first. Returns those that settle with a count above 0, each with its final count and the projections that were made for it. |
-| `replay(reports, now: today)` | Adds a history in any order, as if it had come in live, so it's also a backtest. If one report is refused, nothing changes. |
+| `replay(reports, now: today)` | Adds a history in any order, as if it had come in live, so it's also a backtest. If one report is refused, nothing changes, and you're told in about the time that it takes to sort them. |
 | `estimates()` | Returns each period in the triangle, with its observed count, and a projection or the reason that it has none. |
 | `observed(period)` | Returns one such period's count. |
 | `scores[delay]` | Says how the projections made at that delay held up. Compare its `error()` and `bias()` with `error_without_projecting()`. |

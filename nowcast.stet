@@ -457,13 +457,13 @@ fn Tracker.is_too_late(self, report: Report) -> Bool {
   i128(report.reported) - report.happened > @settings.longest_delay
 }
 
-// The reasons that reports and withdrawals have in common.
-fn Tracker.common_refusal(self, report: Report) -> Refusal? {
+// The reasons that reports and withdrawals have in common. None may be made after `latest`.
+fn Tracker.common_refusal(self, report: Report, latest: Int) -> Refusal? {
   if report.count < 0 { return :negative_count }
   if report.reported < report.happened { return :reported_too_soon }
 
   // If a report could move the clock, one mistyped date would settle every period.
-  if report.reported > @now { return :in_the_future }
+  if report.reported > latest { return :in_the_future }
 
   is_settled =
     report.happened >= @first_period and i128(@now) - report.happened > @settings.longest_delay
@@ -471,15 +471,33 @@ fn Tracker.common_refusal(self, report: Report) -> Refusal? {
   none
 }
 
+// How much more can be counted before the total of all counts overflows.
+fn Tracker.room(self) -> Count {
+  Int.max_value() - (@tally.recent + @tally.settled + @tally.too_late + @tally.before_start)
+}
+
 fn Tracker.refusal(self, report: Report) -> Refusal? {
-  if @common_refusal(report) is some(reason) { return reason }
-  total = @tally.recent + @tally.settled + @tally.too_late + @tally.before_start
-  if report.count > Int.max_value() - total { return :total_too_large }
+  if @common_refusal(report, @now) is some(reason) { return reason }
+  if report.count > @room() { return :total_too_large }
+  none
+}
+
+// Returns the first report that would be refused if each were added as it was made. That can be
+// told without advancing, since a period that settles before one of its reports is made only makes
+// that report too late.
+fn Tracker.replay_refusal(self, in_order: [Report], now: Int) -> Refused? {
+  var room = @room()
+  for report in in_order {
+    if @common_refusal(report, max(@now, now)) is some(reason) { return Refused { report, reason } }
+    if report.count > room { return Refused { report, reason: :total_too_large } }
+    room -= report.count
+  }
+
   none
 }
 
 fn Tracker.withdrawal_refusal(self, withdrawal: Report) -> Refusal? {
-  if @common_refusal(withdrawal) is some(reason) { return reason }
+  if @common_refusal(withdrawal, @now) is some(reason) { return reason }
 
   // Counts that were too late or before the start are only kept as totals.
   Report { happened, reported, count } = withdrawal
@@ -580,36 +598,34 @@ pub fn Tracker.replay(edit self, reports: [Report], now: Int) -> ignorable List<
 
   claim if succeeds { @has_forecasts_of(result) }
 
-  var draft = copy self, settled = List<Settled>()
   in_order = in_order_made(reports)
+  if @replay_refusal(in_order, now) is some(refused) { fail refused }
+
+  var settled = List<Settled>()
   for at, report in in_order {
-    invariant draft.now == if at == 0 { @now } else { max(@now, in_order[at - 1].reported) }
-    invariant draft.now <= last
-    invariant every each in in_order[..at] { @allows(each, last) }
-    invariant draft.accepted == @accepted + history.as_if_live(in_order[..at], @now)
-    invariant draft.tally.total() == @tally.total() + in_order[..at].sum(each => each.count)
-    invariant history.lists_settled(settled, draft.accepted, @oldest(), draft.oldest(), longest)
+    invariant @now == if at == 0 { old @now } else { max(old @now, in_order[at - 1].reported) }
+    invariant @settings == old @settings and @first_period == old @first_period
+    invariant @accepted == old @accepted + history.as_if_live(in_order[..at], old @now)
+    invariant @tally.total() == (old @tally).total() + in_order[..at].sum(each => each.count)
+    invariant history.lists_settled(settled, @accepted, (old self).oldest(), @oldest(), longest)
 
     // Later reports don't change the forecasts of the periods that have already settled.
-    invariant draft.has_forecasts_of(settled)
+    invariant @has_forecasts_of(settled)
 
-    // No report moves the clock past `now`, so `add` refuses one that's from the future.
-    settled.append(draft.advance_to(min(report.reported, now)))
-    spec before = draft
-    proof history.part_is_at_most_all(reports, in_order, at)
-    draft.add(report)
-    proof adding_keeps_the_settled(before, report, settled, @oldest())
+    settled.append(@advance_to(report.reported))
+    spec before = self
+    @add(report)
+    proof adding_keeps_the_settled(before, report, settled, (old self).oldest())
   }
 
-  settled.append(draft.advance_to(now))
+  settled.append(@advance_to(now))
   prove every period: Int {
-    draft.reported_for(period)
-      == @reported_for(period) + reports.sum(report => report.count_by(period, longest))
+    @reported_for(period)
+      == (old self).reported_for(period) + reports.sum(report => report.count_by(period, longest))
   } by {
-    history.order_is_ignored(@accepted, reports, in_order, @now, period, longest)
+    history.order_is_ignored(old @accepted, reports, in_order, old @now, period, longest)
   }
 
-  self = draft
   settled
 }
 

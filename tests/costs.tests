@@ -76,10 +76,10 @@ test "a refused replay costs no more than sorting its reports" (
   )
 
   reports.insert(rng.below(reports.size + 1), bad)
-  sorting = sim.bytes_allocated(() => { _ = reports.sorted_by(each => each.reported) })
-  refusing = sim.bytes_allocated(() => {
-    expect tracker.replay(reports, now) fails Refused { report: bad, reason }
-  })
+  expect tracker.replay(reports, now) fails Refused { report: bad, reason }
 
-  expect refusing <= sorting
+  sorting = sim.bytes_allocated(() => { _ = reports.sorted_by(each => each.reported) })
+  expect sim.bytes_allocated(() => {
+    _ = tracker.replay(reports, now) catch _ {}
+  }) <= sorting
 }
