@@ -83,3 +83,18 @@ test "a refused replay costs no more than sorting its reports" (
     _ = tracker.replay(reports, now) catch _ {}
   }) <= sorting
 }
+
+// What a program does as it starts, when it has no use for the settled periods.
+fn restart(settings: Settings, reports: [Report], now: Int) -> Tracker {
+  var tracker = Tracker.new(0, settings)
+  tracker.replay(reports, now)
+  tracker
+}
+
+test "restarting from three months of hours takes under 3 MB" {
+  reports = the_hours(2190)
+  tasks.isolated(limits: tasks.Limits { memory: 3 << 20 }, () => {
+    tracker = restart(Settings { longest_delay: 168 }, reports, now: 2190)
+    expect tracker.tally == Tally { recent: 14_610, settled: 202_200 }
+  })
+}
