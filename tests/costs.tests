@@ -98,3 +98,26 @@ test "restarting from three months of hours takes under 3 MB" {
     expect tracker.tally == Tally { recent: 14_610, settled: 202_200 }
   })
 }
+
+// The limit has room for the sorted reports, and the rest of it depends only on the settings.
+test "a restart's memory doesn't grow with the history" (
+  seed: u64,
+  longest: Longest,
+  cycle: ShortCycle,
+) {
+  var rng = random.new(seed), reports = List<Report>(), now = 0
+  spacing = rng.between(1, longest + 2)
+  for _ in 0..rng.below(1000) {
+    for delay in [0, rng.below(longest + 2)] {
+      reports.push(report(now, now + delay, rng.between(1, 100)))
+    }
+
+    now += if rng.below(100) == 0 { rng.below(1 << 50) } else { spacing }
+  }
+
+  last = now + longest + 1
+  memory = 64 * reports.size + 256 * (longest + 4) * (longest + cycle + 4)
+  tasks.isolated(limits: tasks.Limits { memory }, () => {
+    expect restart(Settings { longest_delay: longest, cycle }, reports, last).now == last
+  })
+}
