@@ -18,6 +18,7 @@
 12. The places' factors add up exactly to the overall factors, field by field, and their scores to the overall scores.
 13. A cycle changes no count, tally, refusal, overall factor or overall usual completeness, nor which periods are withheld and why, apart from those that are too large. With a cycle of 1, projections use the overall factors, and nothing is borrowed.
 14. After a withdrawal, the tracker works as if that count had never been added, overall and by place, apart from the forecasts already made and their scores (rule 7).
+15. `catch_up` leaves a tracker exactly as `replay` would, with the same scores and the same forecasts still to be scored, overall and by place. It refuses in just the same cases.
 
 Rules 3, 5, 8, 9 and 10 also hold for each place, of its own periods.
 

@@ -42,7 +42,8 @@ A *period* is a day, a week or any other unit that you number consecutively, as 
 | `add(report)` | Counts a report, or fails with `Refused`. Counts add up, so send each one once. |
 | `withdraw(report)` | Takes back all or part of what was added for those two periods, or fails with `WithdrawalRefused`. |
 | `advance_to(period)` | Ends reporting for the periods before this one, so add their reports first. Returns those that settle with a count above 0, each with its final count and the projections that were made for it. |
-| `replay(reports, now: today)` | Adds a history in any order, as if it had come in live, so it's also a backtest. If one report is refused, nothing changes, and you're told in about the time that it takes to sort them. |
+| `replay(reports, now: today)` | Adds a history in any order, as if it had come in live, so it's also a backtest. Returns the periods that settle, as `advance_to` does. If one report is refused, nothing changes. |
+| `catch_up(reports, now: today)` | Does just what `replay` does, but returns nothing, so it needs far less memory. Use it to restart. |
 | `estimates()` | Returns each period in the triangle, with its observed count, and a projection or the reason that it has none. |
 | `observed(period)` | Returns one such period's count. |
 | `scores[delay]` | Says how the projections made at that delay held up. Compare its `error()` and `bias()` with `error_without_projecting()`. |
@@ -51,9 +52,22 @@ A *period* is a day, a week or any other unit that you number consecutively, as 
 | `usual_completeness()` | Returns the share of all reports that has usually arrived by the end of each delay. |
 | `place_growth_factors(period)`, `place_usual_completeness(period)`, `place_scores(period)` | Return the factors, usual completeness and scores of one place in a cycle. |
 
-A report is refused if its count is negative, if it was reported before it happened or after `now`, or if the total of all counts would overflow an Int. For `replay`, `now` is the later of the tracker's and the one that you pass. A report that's backdated is accepted, unless it's within the longest delay for a period that has settled, whose final count has been given. To have that one tallied as too late, add it with `reported: tracker.now`.
+A report is refused if its count is negative, if it was reported before it happened or after `now`, or if the total of all counts would overflow an Int. For `replay` and `catch_up`, `now` is the later of the tracker's and the one that you pass. A report that's backdated is accepted, unless it's within the longest delay for a period that has settled, whose final count has been given. To have that one tallied as too late, add it with `reported: tracker.now`.
 
 Add a period's reports before you advance past it. A backdated report doesn't correct the forecasts that were made without it, so if you advance first, `scores` makes the projections look too low, even when the estimates that you read afterward were right.
+
+## Restarting
+A tracker can't be saved, so keep your reports, and give them to a new tracker with `catch_up`. Use `replay` only if you want the settled periods back, since it keeps them all, with their forecasts, even if you ignore its result. Both leave the tracker exactly the same, with the same scores and the same forecasts still to be scored.
+
+Both need room for a sorted copy of the reports. Beyond that, `catch_up`'s memory doesn't grow with the history, while `replay` takes 24 to 48 bytes for each forecast, of which a period can have `longest_delay`. They take the same time, which is that of sorting the reports and advancing through each period. These are a whole program's figures, with 4 reports an hour:
+
+| History | `longest_delay` | Peak with `catch_up` | Peak with `replay` | Time for either |
+|-|-|-|-|-|
+| A year of hours | 168 | 3 MB | 40 MB | 2 s |
+| Ten years | 168 | 27 MB | 380 MB | 18 s |
+| Ten years | 720 | 36 MB | 2.8 GB | 4 minutes |
+
+Both check every report before they advance, so a refusal takes about as long as sorting the reports, however many periods they span.
 
 ## Correcting a mistake
 To take back a count, `withdraw` it with the same `happened` and `reported` as it was added with, and not with today's date. It can be all or part of what was added for those two periods, by one report or several. If you typed too little, `add` the rest.
@@ -76,14 +90,14 @@ fn main() {
 day 0: 80 so far
 ```
 
-From then on, the counts, tallies, factors, usual completeness and estimates are as if that count had never been added, overall and by place. `withdraw` takes constant time and no memory, and doesn't move `now`. `add` and `replay` refuse a negative count, so if you keep your reports to replay them, correct those too.
+From then on, the counts, tallies, factors, usual completeness and estimates are as if that count had never been added, overall and by place. `withdraw` takes constant time and no memory, and doesn't move `now`. `add`, `replay` and `catch_up` refuse a negative count, so if you keep your reports to replay them, correct those too.
 
 **What can't be taken back:**
 - A count in a period that has settled. That's refused as `already_settled`, so withdraw it before you advance past `happened + longest_delay`.
 - A count that was too late or before the start, since those aren't kept by period. That's refused as `more_than_held`, as is any more than is left for just those two periods.
 - The forecasts that were made while the mistake was in, for its own period or any other. They're scored as they were made, against the corrected final counts, so `scores` still shows what the mistake cost. A period that's left with 0 is scored too, though it isn't returned as settled. A score's `overcount` adds up how far the observed counts were above the final ones, and `error_without_projecting()` counts that as a miss.
 
-To be rid of any of these, `replay` your corrected reports into a new tracker.
+To be rid of any of these, restart from your corrected reports.
 
 A withdrawal is also refused if its count is negative, or if it's reported before it happened or after `now`. Any other is accepted. One that's refused changes nothing, and nor does one of 0.
 
@@ -96,7 +110,7 @@ A period gets no projection until it has ended. By default, it also needs a coun
 
 With counts as small as rare faults, projections are rough, and may be no closer than the observed counts. Rounding to a whole count matters then, since a 1 that should grow to 1.6 is always projected at 2. In simulations with 30% of faults reported at once, yesterday's projections averaged about 17% too high at one fault a day, 17% too low at one in three days, and 2% too high at ten a day. Projections also run high if a period's reports trickle in over many delays, since periods that start late and small then steepen the later factors. In one simulation, with about 100 reports a period over 2,160 delays, those made at delay 0 were 42% too high. Asking for a larger `observed` can push them higher, since then only the periods that started well are projected. Check `scores[delay].bias()`, and use longer periods if it's large.
 
-Memory, and the time for `estimates` or for advancing one period, grow with the square of `longest_delay`, and not with the length of the history. `add` takes constant time. Replaying a million reports over ten years of days took about 1.2 s with a longest delay of 365, but a year of hours took 80 s with a longest delay of 2,160. So don't use a huge `longest_delay` to mean no limit: the program can run out of memory. A tracker can't be saved, so keep your reports and `replay` them.
+A tracker's memory, and the time for `estimates` or for advancing one period, grow with the square of `longest_delay`, and not with the length of the history. `add` takes constant time. Replaying a million reports over ten years of days took about 1.2 s with a longest delay of 365, but a year of hours took 80 s with a longest delay of 2,160. So don't use a huge `longest_delay` to mean no limit: the program can run out of memory.
 
 ## Weekly patterns and other cycles
 If a Saturday grows differently from a Tuesday, set `cycle` to the pattern's length in periods, such as 7 for days or 24 for hours. It's 1 by default. Periods that are a whole number of cycles apart have the same *place*, and a report goes by the period that it happened in.

@@ -563,7 +563,8 @@ pub fn Tracker.advance_to(edit self, period: Int) -> ignorable List<Settled> {
 // be in any order. This makes and scores the projections that would have been made along the way,
 // so it's also a backtest. If any report is refused, nothing changes.
 //
-// Returns the periods that this settles, as `advance_to` does.
+// Returns the periods that this settles, as `advance_to` does. They take memory in proportion to
+// the history, so use `catch_up` if you don't need them.
 pub fn Tracker.replay(edit self, reports: [Report], now: Int) -> ignorable List<Settled>
     fails Refused {
   spec longest = old @settings.longest_delay
@@ -627,6 +628,20 @@ pub fn Tracker.replay(edit self, reports: [Report], now: Int) -> ignorable List<
   }
 
   settled
+}
+
+// Does just what `replay` does, but keeps none of the periods that settle, so it's the way to
+// restart from a long history.
+pub fn Tracker.catch_up(edit self, reports: [Report], now: Int) fails Refused {
+  in_order = in_order_made(reports)
+  if @replay_refusal(in_order, now) is some(refused) { fail refused }
+
+  for report in in_order {
+    @advance_to(report.reported)
+    @add(report)
+  }
+
+  @advance_to(now)
 }
 
 fn in_order_made(reports: [Report]) -> List<Report> {

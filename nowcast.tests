@@ -340,8 +340,8 @@ test "a small miss still shows in the scores of a count too large for a float" {
 
 test "replaying shuffled reports is the same as having added them as they came" (seed: u64) {
   var rng = random.new(seed), reports = List<Report>(), settled = List<Settled>()
-  var live = Tracker.new(0, Settings { longest_delay: 3 })
-  var replayed = copy live
+  var live = Tracker.new(0, Settings { longest_delay: 3, cycle: each(1, 3) })
+  var replayed = copy live, caught_up = copy live
   for now in 0..20 {
     for _ in 0..rng.below(8) {
       next = report(now - rng.below(5), now, rng.below(30))
@@ -355,13 +355,38 @@ test "replaying shuffled reports is the same as having added them as they came" 
   rng.shuffle(edit reports)
   expect replayed.replay(reports, now: 20) == settled
   expect replayed.state() == live.state()
+  caught_up.catch_up(reports, now: 20)
+  expect caught_up.state() == live.state()
+}
+
+test "catching up keeps the forecasts that are still to be scored" {
+  var reports: List<Report> = [report(5, 5, 50), report(5, 6, 30), report(6, 6, 50)]
+  for day in 0..5 {
+    for delay, count in [50, 30, 20] { reports.push(report(day, day + delay, count)) }
+  }
+
+  var tracker = Tracker.new(0, Settings { longest_delay: 2 })
+  tracker.catch_up(reports, now: 7)
+  tracker.add(report(5, 7, 20))
+  expect tracker.advance_to(8) == [
+    Settled {
+      period: 5,
+      count: 100,
+      forecasts: [
+        Forecast { delay: 0, observed: 50, projected: 100 },
+        Forecast { delay: 1, observed: 80, projected: 100 },
+      ],
+    },
+  ]
 }
 
 test "a replay with one bad report changes nothing" {
   var tracker = trained([50, 50])
   before = tracker.state()
   mistyped = report(5, 5000, 1)
-  expect tracker.replay([report(4, 4, 9), mistyped, report(4, 5, 9)], now: 6) fails Refused {
+  reports = [report(4, 4, 9), mistyped, report(4, 5, 9)]
+  expect tracker.replay(reports, now: 6) fails Refused { report: mistyped, reason: :in_the_future }
+  expect tracker.catch_up(reports, now: 6) fails Refused {
     report: mistyped,
     reason: :in_the_future,
   }

@@ -35,6 +35,7 @@ test "a year of hours with a mistyped report is refused in under a second" {
   tasks.isolated(limits: one_second, () => {
     var tracker = Tracker.new(0, Settings { longest_delay: 720, cycle: 168 })
     expect tracker.replay(reports, now: 8760) fails Refused { report: bad, reason }
+    expect tracker.catch_up(reports, now: 8760) fails Refused { report: bad, reason }
     expect tracker.now == 0 and tracker.tally == Tally {}
   })
 }
@@ -77,17 +78,23 @@ test "a refused replay costs no more than sorting its reports" (
 
   reports.insert(rng.below(reports.size + 1), bad)
   expect tracker.replay(reports, now) fails Refused { report: bad, reason }
+  expect tracker.catch_up(reports, now) fails Refused { report: bad, reason }
 
   sorting = sim.bytes_allocated(() => { _ = reports.sorted_by(each => each.reported) })
-  expect sim.bytes_allocated(() => {
+  replaying = sim.bytes_allocated(() => {
     _ = tracker.replay(reports, now) catch _ {}
-  }) <= sorting
+  })
+
+  catching_up = sim.bytes_allocated(() => {
+    tracker.catch_up(reports, now) catch _ {}
+  })
+
+  expect replaying <= sorting and catching_up <= sorting
 }
 
-// What a program does as it starts, when it has no use for the settled periods.
 fn restart(settings: Settings, reports: [Report], now: Int) -> Tracker {
   var tracker = Tracker.new(0, settings)
-  tracker.replay(reports, now)
+  tracker.catch_up(reports, now)
   tracker
 }
 

@@ -400,7 +400,7 @@ test "it agrees with a cycle" (
 // Batches overlap, so some reports are backdated, and some batches end before the tracker's `now`.
 fn compare_batches(take start: Model, seed: u64) {
   var model = start, history = List<Settled>()
-  var tracker = model.new_tracker(), rng = random.new(seed)
+  var tracker = model.new_tracker(), caught_up = model.new_tracker(), rng = random.new(seed)
   for _ in 0..8 {
     now = model.now + rng.between(-1, 6)
     var batch = List<Report>()
@@ -423,14 +423,17 @@ fn compare_batches(take start: Model, seed: u64) {
 
     if refused is some(Refused { report, reason }) {
       expect tracker.replay(batch, now) fails Refused { report, reason }
+      expect caught_up.catch_up(batch, now) fails Refused { report, reason }
     } else {
       settled.append(after.advance_to(now))
       expect tracker.replay(batch, now) == settled.filter(period => period.count > 0)
+      caught_up.catch_up(batch, now)
       history.append(settled)
       model = after
     }
 
     expect_same(tracker, model, history)
+    expect_same(caught_up, model, history)
   }
 }
 
