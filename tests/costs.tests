@@ -1,5 +1,5 @@
 // How much time and memory a call may take.
-import nowcast { Refusal, Refused, Report, Settings, Tally, Tracker }
+import nowcast { Estimate, Outlook, Refusal, Refused, Report, Settings, Settled, Tally, Tracker }
 import random
 import sim
 import tasks
@@ -127,4 +127,32 @@ test "a restart's memory doesn't grow with the history" (
   tasks.isolated(limits: tasks.Limits { memory }, () => {
     expect restart(Settings { longest_delay: longest, cycle }, reports, last).now == last
   })
+}
+
+const long_and_weekly = Settings { longest_delay: 2160, cycle: 168 }
+
+test "a new tracker skips a million periods in under a second" {
+  var tracker = tasks.isolated(limits: one_second, () => {
+    var skipped = Tracker.new(0, long_and_weekly)
+    expect skipped.advance_to(1_000_000).is_empty()
+    skipped
+  })
+
+  expect tracker.estimates() == List.filled_by(2161, at => {
+    outlook: Outlook = :withheld(if at == 2160 { :in_progress } else { :too_little_history })
+    Estimate { period: 997_840 + at, observed: 0, outlook }
+  })
+
+  expect tracker.add(report(997_839, 999_999, 1)) fails Refused { reason: :already_settled, .. }
+  tracker.add(report(997_840, 1_000_000, 5))
+  expect tracker.advance_to(1_000_001) == [Settled { period: 997_840, count: 5, forecasts: [] }]
+}
+
+test "a skip that's shorter than the longest delay keeps the first period open" {
+  var tracker = Tracker.new(0, long_and_weekly)
+  tracker.advance_to(1000)
+  expect tracker.estimates().size == 1001
+  tracker.add(report(0, 1000, 7))
+  tracker.add(report(-1, 1000, 3))
+  expect tracker.observed(0) == 7 and tracker.tally == Tally { recent: 7, before_start: 3 }
 }
