@@ -156,3 +156,52 @@ test "a skip that's shorter than the longest delay keeps the first period open" 
   tracker.add(report(-1, 1000, 3))
   expect tracker.observed(0) == 7 and tracker.tally == Tally { recent: 7, before_start: 3 }
 }
+
+type WayToEmpty = is_new | was_withdrawn | has_settled
+
+// Returns a tracker whose triangle has no count, and no forecast waiting to be scored.
+fn emptied(way: WayToEmpty, settings: Settings, edit rng: random.Rng) -> Tracker {
+  var tracker = Tracker.new(0, settings)
+  match way {
+    :is_new => {}
+    :was_withdrawn => {
+      tracker.replay([report(0, 0, 5)], now: rng.between(0, settings.longest_delay))
+      tracker.withdraw(report(0, 0, 5))
+    }
+    :has_settled => {
+      tracker.replay(the_hours(40), now: 41 + settings.longest_delay)
+    }
+  }
+
+  tracker
+}
+
+test "an empty stretch costs no more than one empty triangle, however it's crossed" (
+  seed: u64,
+  longest: Longest,
+  cycle: ShortCycle,
+) {
+  var rng = random.new(seed)
+  var tracker = emptied(each(WayToEmpty.all), Settings { longest_delay: longest, cycle }, edit rng)
+
+  // These are too late, from before the start or of 0, so the triangle stays empty.
+  reports = draw_reports(tracker.now, longest, edit rng).map(drawn => {
+    is_counted = drawn.happened >= 0 and drawn.reported - drawn.happened <= longest
+    if is_counted { Report { ..drawn, count: 0 } } else { drawn }
+  })
+
+  stops = reports.map(drawn => drawn.reported).sorted()
+  last = stops.last() else never
+  sorting = sim.bytes_allocated(() => { _ = reports.sorted_by(each => each.reported) })
+  crossing = match each(0..4) {
+    0 => sim.bytes_allocated(() => { tracker.advance_to(last) })
+    1 => sim.bytes_allocated(() => {
+      for stop in stops { tracker.advance_to(stop) }
+    })
+    2 => sim.bytes_allocated(() => { tracker.replay(reports, last) }) - sorting
+    else => sim.bytes_allocated(() => { tracker.catch_up(reports, last) }) - sorting
+  }
+
+  // A triangle has 8 bytes for each count, and a list of rows that doubles as it grows.
+  expect tracker.now == last and crossing <= 4 * (longest + 1) * (longest + 2) + 256 * (longest + 1)
+}
