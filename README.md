@@ -112,6 +112,8 @@ With counts as small as rare faults, projections are rough, and may be no closer
 
 A tracker's memory, and the time for `estimates` or for advancing one period, grow with the square of `longest_delay`, and not with the length of the history. `add` takes constant time. Replaying a million reports over ten years of days took about 1.2 s with a longest delay of 365, but a year of hours took 80 s with a longest delay of 2,160. So don't use a huge `longest_delay` to mean no limit: the program can run out of memory.
 
+An empty stretch is skipped at once, with or without a cycle, and within a replay too. While the triangle has no count, and no forecast waiting to be scored, advancing any distance takes no longer than making an empty triangle once, which is a few milliseconds with a longest delay of 2,160. Until then each period has its usual cost, so a gap that follows a report is worked through until that report's period has settled, which can take `longest_delay + 1` periods.
+
 ## Weekly patterns and other cycles
 If a Saturday grows differently from a Tuesday, set `cycle` to the pattern's length in periods, such as 7 for days or 24 for hours. It's 1 by default. Periods that are a whole number of cycles apart have the same *place*, and a report goes by the period that it happened in.
 
@@ -150,7 +152,7 @@ To ask about a place, name any period that has it, past or future. Its factors a
 
 **Holidays and month ends aren't a fixed cycle of days.** Months and years differ in length, so a cycle of 30 or 365 drifts away from them. A holiday Monday is projected like any other Monday, and what it shows is learned for all Mondays.
 
-**Cost.** With no cycle, it's as given above. A cycle takes about 140 bytes for each place and delay, however long the history, and all of it when the tracker is made, so a huge cycle can run the program out of memory. `estimates` and advancing one period can take up to `min(cycle, longest_delay)` times as long, though usually much less. With a longest delay of 365, a cycle of 7 took twice as long as none. With one of 168, a cycle of 24 took 4 times as long, and a cycle of 168 took 20 times. `add` still takes constant time, and a long empty stretch is still skipped at once.
+**Cost.** With no cycle, it's as given above. A cycle takes about 140 bytes for each place and delay, however long the history, and all of it when the tracker is made, so a huge cycle can run the program out of memory. `estimates` and advancing one period can take up to `min(cycle, longest_delay)` times as long, though usually much less. With a longest delay of 365, a cycle of 7 took twice as long as none. With one of 168, a cycle of 24 took 4 times as long, and a cycle of 168 took 20 times. `add` still takes constant time.
 
 ## What's proved
 These rules hold after any series of calls, with any cycle and with counts of any size. Those about floats allow for rounding, of at most 1 part in 10^12.

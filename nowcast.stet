@@ -545,10 +545,12 @@ pub fn Tracker.advance_to(edit self, period: Int) -> ignorable List<Settled> {
     invariant @has_forecasts_of(settled)
     decreases period - @now
 
-    // Once the triangle is full and has only zeros, each further step would leave it the same,
-    // unless a period whose count was withdrawn still has forecasts to score.
-    if @tally.recent == 0 and not @has_unscored and @rows.size > @settings.longest_delay {
+    // A triangle of zeros has nothing to project or learn from. But a period whose count was
+    // withdrawn may still have forecasts to score.
+    if @tally.recent == 0 and not @has_unscored {
       proof skipping_loses_nothing(self, period)
+      oldest_age = min(i128(period) - @first_period, @settings.longest_delay)
+      triangle.extend_to(edit @rows, Size(oldest_age))
       @now = period
     } else if @advance_once() is some(oldest) and oldest.count > 0 {
       settled.push(oldest)

@@ -38,3 +38,8 @@ pub fn open_period(edit rows: List<Row>) {
   for edit row in rows { row.counts.push(0) }
   rows.insert(0, Row {})
 }
+
+// Adds rows of zeros at the old end, until there's one of this age.
+pub fn extend_to(edit rows: List<Row>, age: Size) {
+  while rows.size <= age { rows.push(Row { counts: List.filled(rows.size + 1, 0) }) }
+}
