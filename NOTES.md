@@ -34,7 +34,6 @@ Rules 3, 5, 8, 9 and 10 also hold for each place, of its own periods.
 - A period whose whole count was withdrawn settles at 0, so it isn't returned as settled. Any forecasts that were made for it are still scored, against 0.
 - The error without projecting counts an observed count that was too high as a miss, just like one that was too low.
 - A withdrawal of 0 is refused where a report of 0 would be. Otherwise it's accepted, even for periods whose counts would be too late or before the start.
-- Old periods don't fade. If reporting habits change for good, the caller starts a new tracker.
 - A report that's both beyond the longest delay and from before the first period is tallied as too late.
 - A refused replay names the first bad report in the order that they were made, and of those made in one period, the first in the list.
 - Advancing to a period that has already been reached does nothing.

@@ -114,6 +114,45 @@ A tracker's memory, and the time for `estimates` or for advancing one period, gr
 
 An empty stretch is skipped at once, with or without a cycle, and within a replay too. While the triangle has no count, and no forecast waiting to be scored, advancing any distance takes no longer than making an empty triangle once, which is a few milliseconds with a longest delay of 2,160. Until then each period has its usual cost, so a gap that follows a report is worked through until that report's period has settled, which can take `longest_delay + 1` periods.
 
+## When reporting habits change
+**Old periods don't fade, so a lasting change spoils projections for years.** Say that for two years 30 of each day's 100 were reported at once, and since then 90 have been. A month later a day is projected at 279, and a year later at 180. `scores` is slow to show it, since it covers the whole history too.
+
+To get the error of just the recent periods, keep a score from earlier, and subtract its fields from today's. That leaves the periods that settled in between, and works for `place_scores` too. After a restart, get the earlier score by catching up in two parts: first the reports made before that period, and then the rest.
+
+To start afresh, make a new tracker whose first period is that of the change, and give it your reports. Any for earlier periods are only tallied. Like any new tracker, it has no projections until it has enough evidence.
+
+```stet
+import local/nowcast { Report, Score, Settings, Tracker }
+
+fn main() {
+  var reports = List<Report>()
+  for day in 0..760 {
+    at_once = if day < 730 { 30 } else { 90 }
+    reports.push(Report { happened: day, reported: day, count: at_once })
+    if day < 759 { reports.push(Report { happened: day, reported: day + 1, count: 100 - at_once }) }
+  }
+
+  var sales = Tracker.new(0, Settings { longest_delay: 1 })
+  sales.catch_up(reports.filter(report => report.reported < 730), now: 730)
+  before = sales.scores[0]
+  sales.catch_up(reports.filter(report => report.reported >= 730), now: 760)
+  today = sales.scores[0]
+
+  recent = Score { missed_by: today.missed_by - before.missed_by, final: today.final - before.final }
+  if today.error() is some(overall) and recent.error() is some(lately) {
+    Console.print("error: {overall.to_fixed(2)} overall, {lately.to_fixed(2)} in the last 30 days")
+  }
+
+  var afresh = Tracker.new(730, sales.settings)
+  afresh.catch_up(reports, now: 760)
+  if afresh.estimates()[0].outlook is :projected(p) { Console.print("day 759: {p.final} in all") }
+}
+```
+```
+error: 0.07 overall, 1.83 in the last 30 days
+day 759: 100 in all
+```
+
 ## Weekly patterns and other cycles
 If a Saturday grows differently from a Tuesday, set `cycle` to the pattern's length in periods, such as 7 for days or 24 for hours. It's 1 by default. Periods that are a whole number of cycles apart have the same *place*, and a report goes by the period that it happened in.
 
