@@ -41,7 +41,7 @@ A *period* is a day, a week or any other unit that you number consecutively, as 
 | `Tracker.new(first_period, settings)` | Starts at the first period for which you have every report. |
 | `add(report)` | Counts a report, or fails with `Refused`. Counts add up, so send each one once. |
 | `withdraw(report)` | Takes back all or part of what was added for those two periods, or fails with `WithdrawalRefused`. |
-| `advance_to(period)` | Ends reporting for the periods before this one, so add their reports first. Returns those that settle with a count above 0, each with its final count and the projections that were made for it. |
+| `advance_to(period)` | Ends reporting for the periods before this one, so add their reports first. It can't be undone. Returns those that settle with a count above 0, each with its final count and the projections that were made for it. |
 | `replay(reports, now: today)` | Adds a history in any order, as if it had come in live, so it's also a backtest. Returns the periods that settle, as `advance_to` does. If one report is refused, nothing changes. |
 | `catch_up(reports, now: today)` | Does just what `replay` does, but returns nothing, so it needs far less memory. Use it to restart. |
 | `estimates()` | Returns each period in the triangle, with its observed count, and a projection or the reason that it has none. |
@@ -100,6 +100,11 @@ From then on, the counts, tallies, factors, usual completeness and estimates are
 To be rid of any of these, restart from your corrected reports.
 
 A withdrawal is also refused if its count is negative, or if it's reported before it happened or after `now`. Any other is accepted. One that's refused changes nothing, and nor does one of 0.
+
+## Advancing too far
+**Advancing can't be undone,** whether by `advance_to` or by the `now` of `replay` or `catch_up`. The tracker can't tell a typo from a real gap. If on day 30 you advance to 300 in place of 31, the recent days settle with just what had arrived, and go into the factors and scores like that. Advancing to 31 then does nothing, and day 31's report is refused as `already_settled`.
+
+To recover, make a new tracker with the same first period and settings, and `catch_up` on all of your reports, even those that were just refused, with the right `now`. Throw away the settled periods that the mistaken call returned, since their counts may be short. Use `replay` instead if you need those that really have settled. If the period comes from someone's typing, check it against your own clock before you advance.
 
 ## How it projects
 It uses the chain-ladder method. A delay's growth factor is the total count by the end of the next delay over the total by the end of that one, for the periods that have finished both and had a count above 0 by the end of the earlier one. So a period that starts late is in the factors from its first count on. A period's count is multiplied by each factor that's still to come. This assumes that periods grow at about the same pace once they have a count, and it knows nothing of weekends unless you set a cycle. "Final" and "complete" leave out reports beyond the longest delay, so raise that setting if `tally.too_late` is large.

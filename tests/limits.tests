@@ -41,3 +41,30 @@ test "a tracker that starts at the change learns just the new habits, even from 
   tracker.catch_up(changing_habits(0, 760).filter(report => report.happened >= since), now: 760)
   expect tracker.estimates()[0].outlook is :projected(Projection { final: 100, .. })
 }
+
+test "a mistyped advance can't be undone, but a restart recovers from it" {
+  var reports = List<Report>()
+  for day in 0..30 {
+    for delay, count in [50, 30, 20] {
+      if day + delay < 30 {
+        reports.push(Report { happened: day, reported: day + delay, count })
+      }
+    }
+  }
+
+  var tracker = Tracker.new(0, Settings { longest_delay: 2 })
+  tracker.replay(reports, now: 30)
+  var intended = copy tracker
+  intended.advance_to(31)
+
+  settled = tracker.advance_to(300)
+  expect settled.map(day => (day.period, day.count)) == [(28, 80), (29, 50)]
+  expect tracker.advance_to(31).is_empty() and tracker.now == 300
+  next = Report { happened: 31, reported: 31, count: 50 }
+  expect tracker.add(next) fails Refused { report: next, reason: :already_settled }
+
+  tracker = Tracker.new(tracker.first_period, tracker.settings)
+  tracker.catch_up(reports, now: 31)
+  expect tracker.estimates() == intended.estimates() and tracker.scores == intended.scores
+  expect tracker.add(next) succeeds
+}
