@@ -1,7 +1,7 @@
 # Notes
 
 ## Open questions
-- Should a withdrawal also take a mistake out of the scores? The owner asked that the tracker work as if a withdrawn count had never been added, but remaking or dropping the forecasts that were made with it would break rule 7. So rule 7 is kept: those forecasts stay, and are scored against the corrected final counts. Replaying the corrected reports into a new tracker gives scores without the mistake.
+None.
 
 ## What must always hold
 1. A period's observed count is exactly what was reported for it in time, less what was withdrawn. Its count at each delay is never below 0.
@@ -17,7 +17,7 @@
 11. A projection that borrows nothing depends only on reports for periods of its own place.
 12. The places' factors add up exactly to the overall factors, field by field, and their scores to the overall scores.
 13. A cycle changes no count, tally, refusal, overall factor or overall usual completeness, nor which periods are withheld and why, apart from those that are too large. With a cycle of 1, projections use the overall factors, and nothing is borrowed.
-14. After a withdrawal, the tracker works as if that count had never been added, overall and by place, apart from the forecasts already made and their scores (rule 7).
+14. After a withdrawal, the tracker works as if that count had never been added, overall and by place, apart from the forecasts already made. Those stay as they were (rule 7), and are scored against the corrected final counts.
 15. `catch_up` leaves a tracker exactly as `replay` would, with the same scores and the same forecasts still to be scored, overall and by place. It refuses in just the same cases.
 
 Rules 3, 5, 8, 9 and 10 also hold for each place, of its own periods.
