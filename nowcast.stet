@@ -486,8 +486,16 @@ fn Tracker.refusal(self, report: Report) -> Refusal? {
 // told without advancing, since a period that settles before one of its reports is made only makes
 // that report too late.
 fn Tracker.replay_refusal(self, in_order: [Report], now: Int) -> Refused? {
+  spec last = max(@now, now)
+
+  claim (result is none) == @accepts(in_order, last)
+  claim if result is some(refused) { @is_reason_true(refused, in_order, last) }
+
   var room = @room()
-  for report in in_order {
+  for at, report in in_order {
+    invariant room == @room() - in_order[..at].sum(each => each.count)
+    invariant every each in in_order[..at] { @allows(each, last) }
+
     if @common_refusal(report, max(@now, now)) is some(reason) { return Refused { report, reason } }
     if report.count > room { return Refused { report, reason: :total_too_large } }
     room -= report.count
@@ -548,10 +556,7 @@ pub fn Tracker.advance_to(edit self, period: Int) -> ignorable List<Settled> {
     // A triangle of zeros has nothing to project or learn from. But a period whose count was
     // withdrawn may still have forecasts to score.
     if @tally.recent == 0 and not @has_unscored {
-      proof skipping_loses_nothing(self, period)
-      oldest_age = min(i128(period) - @first_period, @settings.longest_delay)
-      triangle.extend_to(edit @rows, Size(oldest_age))
-      @now = period
+      @skip_to(period)
     } else if @advance_once() is some(oldest) and oldest.count > 0 {
       settled.push(oldest)
     }
@@ -574,10 +579,11 @@ pub fn Tracker.replay(edit self, reports: [Report], now: Int) -> ignorable List<
 
   claim if fails { identical(self, old self) } else { @now == last }
   claim @settings == old @settings and @first_period == old @first_period
-  claim succeeds
-    == ((every report in reports { (old self).allows(report, last) })
-      and (old @tally).total() + reports.sum(report => report.count) <= Int.max_value())
+  claim succeeds == (old self).accepts(reports, last)
   claim if fails Refused(refused) { (old self).is_reason_true(refused, reports, last) }
+  claim if fails Refused(refused) {
+    (old self).replay_refusal(in_order_made(reports), now) == refused
+  }
 
   // Each report is accepted once, in the period that it was made in, unless that one had ended.
   claim if succeeds {
@@ -635,10 +641,29 @@ pub fn Tracker.replay(edit self, reports: [Report], now: Int) -> ignorable List<
 // Does just what `replay` does, but keeps none of the periods that settle, so it's the way to
 // restart from a long history.
 pub fn Tracker.catch_up(edit self, reports: [Report], now: Int) fails Refused {
+  spec last = max(old @now, now)
+
+  claim if fails { identical(self, old self) } else { @now == last }
+  claim @settings == old @settings and @first_period == old @first_period
+  claim succeeds == (old self).accepts(reports, last)
+  claim if fails Refused(refused) { (old self).is_reason_true(refused, reports, last) }
+  claim if fails Refused(refused) {
+    (old self).replay_refusal(in_order_made(reports), now) == refused
+  }
+
+  claim if succeeds {
+    @accepted == old @accepted + history.as_if_live(in_order_made(reports), old @now)
+  }
+
   in_order = in_order_made(reports)
   if @replay_refusal(in_order, now) is some(refused) { fail refused }
 
-  for report in in_order {
+  for at, report in in_order {
+    invariant @now == if at == 0 { old @now } else { max(old @now, in_order[at - 1].reported) }
+    invariant @settings == old @settings and @first_period == old @first_period
+    invariant @accepted == old @accepted + history.as_if_live(in_order[..at], old @now)
+    invariant @tally.total() == (old @tally).total() + in_order[..at].sum(each => each.count)
+
     @advance_to(report.reported)
     @add(report)
   }
@@ -651,6 +676,19 @@ fn in_order_made(reports: [Report]) -> List<Report> {
   claim every at in 1..result.size { result[at - 1].reported <= result[at].reported }
 
   reports.sorted_by(each => each.reported)
+}
+
+fn Tracker.skip_to(edit self, period: Int) {
+  proved require @tally.recent == 0, not @has_unscored, @now < period
+
+  claim identical(self, Tracker { ..old self, now: period, rows: @rows })
+  claim history.is_empty_from(@accepted, (old self).oldest(), @settings.longest_delay)
+
+  spec before = self
+  oldest_age = min(i128(period) - @first_period, @settings.longest_delay)
+  triangle.extend_to(edit @rows, Size(oldest_age))
+  @now = period
+  proof skipping_loses_nothing(before, period, @rows)
 }
 
 fn Tracker.advance_once(edit self) -> Settled? {
@@ -792,6 +830,12 @@ spec fn Tracker.learned_from(self, entries: [Entry], basis: Basis) -> [GrowthFac
 // periods as they are.
 pub spec fn Tracker.allows(self, report: Report, latest: Int) -> Bool {
   report.count >= 0 and @allows_periods(report, latest)
+}
+
+// Whether all of these reports are allowed, and there's room for their counts together.
+pub spec fn Tracker.accepts(self, reports: [Report], latest: Int) -> Bool {
+  (every report in reports { @allows(report, latest) })
+    and @tally.total() + reports.sum(report => report.count) <= Int.max_value()
 }
 
 spec fn Tracker.allows_periods(self, report: Report, latest: Int) -> Bool {

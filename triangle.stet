@@ -41,5 +41,15 @@ pub fn open_period(edit rows: List<Row>) {
 
 // Adds rows of zeros at the old end, until there's one of this age.
 pub fn extend_to(edit rows: List<Row>, age: Size) {
+  proved require is_triangle(rows)
+
+  claim rows.size == max(old rows.size, age + 1) and is_triangle(rows)
+  claim rows.sum(row => row.counts.sum()) == (old rows).sum(row => row.counts.sum())
+  claim every at, row in rows {
+    if at < old rows.size { row == (old rows)[at] } else { row.forecasts == [] }
+  }
+
+  claim terminates
+
   while rows.size <= age { rows.push(Row { counts: List.filled(rows.size + 1, 0) }) }
 }

@@ -79,11 +79,17 @@ pub spec fn is_empty_from(entries: [Entry], from: Int, longest: Int) -> Bool {
 }
 
 // Rows of zeros are right for any of those periods.
-pub proof fn empty_fills(entries: [Entry], rows: [Row], now: Int, later: Int, longest: Int) {
-  require is_well_formed(entries, now), is_empty_from(entries, now - longest, longest), now <= later
-  require triangle.is_triangle(rows),
-    rows.size == longest + 1,
-    rows.sum(row => row.counts.sum()) == 0
+pub proof fn empty_fills(
+  entries: [Entry],
+  rows: [Row],
+  now: Int,
+  from: Int,
+  later: Int,
+  longest: Int,
+) {
+  require is_well_formed(entries, now), is_empty_from(entries, from, longest)
+  require rows.size <= min(later - from, longest) + 1
+  require triangle.is_triangle(rows), rows.sum(row => row.counts.sum()) == 0
 
   claim fills(entries, rows, later)
 

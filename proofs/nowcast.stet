@@ -266,58 +266,44 @@ proof fn adding_keeps_the_settled(tracker: Tracker, report: Report, settled: [Se
   }
 }
 
-// A full triangle with no counts or forecasts is still right at any later period, and so are the
-// folded factors and the scores.
-proof fn skipping_loses_nothing(tracker: Tracker, period: Int) {
+// After a triangle with no counts or forecasts, rows of zeros are right at any later period, and so
+// are the same folded factors and scores.
+proof fn skipping_loses_nothing(tracker: Tracker, period: Int, rows: [Row]) {
   spec entries = tracker.accepted
   spec first = tracker.first_period
   spec now = tracker.now
   spec settings = tracker.settings
   spec longest = settings.longest_delay
+  spec oldest = max(first, period - longest)
 
-  require tracker.tally.recent == 0,
-    not tracker.has_unscored,
-    tracker.rows.size > longest,
-    now < period
+  require tracker.tally.recent == 0, not tracker.has_unscored, now < period
+  require triangle.is_triangle(rows), rows.size == period - oldest + 1
+  require rows.sum(row => row.counts.sum()) == 0, every row in rows { row.forecasts == [] }
 
   claim history.is_empty_from(entries, tracker.oldest(), longest)
-  claim history.fills(entries, tracker.rows, period) by {
-    history.empty_fills(entries, tracker.rows, now, period, longest)
+  claim history.fills(entries, rows, period) by {
+    history.empty_fills(entries, rows, now, tracker.oldest(), period, longest)
   }
 
-  claim history.total_by(entries, period - longest, period + 1, longest) == 0
-  claim history.total_by(entries, first, period - longest, longest) == tracker.tally.settled
+  claim history.total_by(entries, oldest, period + 1, longest) == 0
+  claim history.total_by(entries, first, oldest, longest) == tracker.tally.settled
   claim every delay, factor in tracker.folded {
-    history.is_learned(factor, entries, first, period - longest, delay, :started)
+    history.is_learned(factor, entries, first, oldest, delay, :started)
   }
 
   claim every delay, factor in tracker.folded_all {
-    history.is_learned(factor, entries, first, period - longest, delay, :every_period)
+    history.is_learned(factor, entries, first, oldest, delay, :every_period)
   }
 
-  claim history.are_folded(tracker.places, entries, first, period - longest) by {
-    history.skipping_keeps_places(
-      tracker.places,
-      entries,
-      first,
-      tracker.oldest(),
-      period - longest,
-      longest,
-    )
+  claim history.are_folded(tracker.places, entries, first, oldest) by {
+    history.skipping_keeps_places(tracker.places, entries, first, tracker.oldest(), oldest, longest)
   }
 
-  claim every age, row in tracker.rows {
+  claim every age, row in rows {
     history.are_as_made(row.forecasts, entries, first, settings, period - age, age)
   }
 
-  claim history.are_scored(
-    tracker.scores,
-    tracker.places,
-    entries,
-    first,
-    period - longest,
-    settings,
-  )
+  claim history.are_scored(tracker.scores, tracker.places, entries, first, oldest, settings)
 
   prove every later: Int {
     every delay in 0..=longest {
@@ -328,14 +314,8 @@ proof fn skipping_loses_nothing(tracker: Tracker, period: Int) {
     history.counts_grow(entries, now, later, delay, longest)
   }
 
-  history.empty_periods_teach_nothing(
-    entries,
-    period - longest,
-    period - longest,
-    period + 1,
-    longest,
-  )
-  history.empty_periods_teach_nothing(entries, first, tracker.oldest(), period - longest, longest)
+  history.empty_periods_teach_nothing(entries, oldest, oldest, period + 1, longest)
+  history.empty_periods_teach_nothing(entries, first, tracker.oldest(), oldest, longest)
   prove every later: Int {
     every delay in 0..longest {
       if later >= tracker.oldest() {
@@ -354,7 +334,7 @@ proof fn skipping_loses_nothing(tracker: Tracker, period: Int) {
     entries,
     first,
     tracker.oldest(),
-    period - longest,
+    oldest,
     settings,
   )
 }
