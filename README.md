@@ -202,9 +202,10 @@ To ask about a place, name any period that has it, past or future. Its factors a
 These rules hold after any series of calls, with any cycle and with counts of any size. Those about floats allow for rounding, of at most 1 part in 10^12.
 
 - **Counts.** A period's observed count is exactly what was reported for it in time, less what was withdrawn. So is its count at each delay, which is never below 0. Every accepted count is in exactly one tally until it's withdrawn. A report beyond the longest delay changes nothing but `too_late`.
-- **Refusals.** `add`, `replay` and `withdraw` refuse in just the cases listed above, and then change nothing. A refusal names a report or withdrawal that you gave, and its reason is true.
+- **Refusals.** `add`, `replay`, `catch_up` and `withdraw` refuse in just the cases listed above, and then change nothing. A refusal names a report or withdrawal that you gave, and its reason is true.
 - **Withdrawals.** A withdrawal lowers just the count that it names and `tally.recent`, and allocates no memory. The factors, usual completeness and estimates are then as if that count had never been added, overall and by place. Forecasts that were already made don't change, so the mistake can stay in the scores.
 - **Replay.** Each report is counted once, as if you had added it in the period that it was reported in. If that period had already ended, it's added as a backdated report.
+- **Catching up.** `catch_up` leaves a tracker exactly as `replay` would, with the same scores and the same forecasts still to be scored, overall and by place. It refuses in the same cases, and names the same report and reason.
 - **Settling.** `advance_to` and `replay` return each period that they settle with a count above 0, once, oldest first and with its exact count.
 - **Growth factors.** A factor uses exactly the periods that have finished both of its delays and had a count by the end of the earlier one. So if every period with a count had some of it at delay 0, nothing is left out for starting late. A factor is never steeper than the steepest growth that one of its periods showed between those delays, and `ratio()` is its later total over its earlier one. The same goes for a place's factors, which use just its own periods.
 - **Evidence.** A period in the triangle gets a projection exactly when it has ended, it has the evidence that the settings ask for, and the projection fits in an Int. Otherwise it gets the right reason.
@@ -216,14 +217,15 @@ These rules hold after any series of calls, with any cycle and with counts of an
 - **Choosing a cycle.** The cycle changes no count, tally, refusal, overall factor or overall usual completeness. Nor does it change which periods are withheld or why, apart from projections too large for an Int. With a cycle of 1, projections use the overall factors and borrow nothing.
 - **No overflow.** No index or sum goes out of range, apart from the scores' fields. Those are checked at run time, and would take over 2^56 periods to fill.
 
-The proofs compare a tracker with a plain list of every report and withdrawal that it has accepted, which history.stet describes. laws.stet says what a cycle or a withdrawal may change, and the lemmas are in proofs/.
+The proofs compare a tracker with a plain list of every report and withdrawal that it has accepted, which history.stet describes. laws.stet says what a cycle, a withdrawal or the way of replaying may change, and the lemmas are in proofs/.
 
 ## What's only tested
 - The exact value of a projection's completeness. "Within a half" is all that's proved of it, which is loose for small counts. So where the rules above say that withdrawn counts or other places make no difference, that's only tested for this one field.
 - The floats that `error()`, `bias()` and `error_without_projecting()` work out from the proved sums.
 - Which reason and report a refusal names, when several would do.
 - The default evidence and cycle, and the wording of refusals.
+- The limits on a restart's memory, and on the cost of a refused replay or an empty stretch.
 
-tests/model.tests compares the tracker with a slow model that keeps every report and uses exact fractions. It tries longest delays up to 12, cycles up to 7, first periods across nearly the whole range of an Int, withdrawals, and replays in batches, with counts up to 100,000. With counts of any size, it compares the counts, factors and projections. tests/late_starts.tests checks that periods which grow alike are projected exactly, however late they start. tests/cycles.tests has worked examples of places and borrowing, and tests/withdrawals.tests of mistakes that are taken back.
+tests/model.tests compares the tracker with a slow model that keeps every report and uses exact fractions. It tries longest delays up to 12, cycles up to 7, first periods across nearly the whole range of an Int, withdrawals, and replays in batches, with counts up to 100,000. With counts of any size, it compares the counts, factors and projections. tests/late_starts.tests checks that periods which grow alike are projected exactly, however late they start. tests/cycles.tests has worked examples of places and borrowing, and tests/withdrawals.tests of mistakes that are taken back. tests/costs.tests tries those three limits on drawn histories, tests/limits.tests has the change of habits and the mistyped advance, and test/ten_years.stet restarts from ten years of hours.
 
-Speed, memory and the figures for rare faults were only measured by hand, and nothing here shows that the chain-ladder method suits your data. That's what `scores` is for.
+The figures for speed, memory and rare faults were only measured by hand, and nothing here shows that the chain-ladder method suits your data. That's what `scores` is for.

@@ -1,5 +1,5 @@
-// What a cycle or a withdrawal may and may not change. `Tracker.estimates` only returns estimates
-// that are sound.
+// What a cycle, a withdrawal or the way of replaying may and may not change. `Tracker.estimates`
+// only returns estimates that are sound.
 part of nowcast
 
 // A projection that borrows nothing is the same whatever was reported for the other places.
@@ -172,4 +172,16 @@ pub proof fn mistakes_change_no_estimate(
 
   same_counts_teach_alike(a, b, from_a.period, :started)
   same_counts_fill_alike(a, b, from_a.period)
+}
+
+// `catch_up` refuses just as `replay` does, and leaves every field of a tracker the same.
+fn catching_up_is_replaying(tracker: Tracker, reports: [Report], now: Int) -> ProofOnly<Bool> {
+  claim result
+
+  var replayed = copy tracker, caught_up = copy tracker
+  var from_replay: Refused? = none, from_catch_up: Refused? = none
+  _ = replayed.replay(reports, now) catch refused { from_replay = refused }
+  caught_up.catch_up(reports, now) catch refused { from_catch_up = refused }
+  proof history_decides(replayed, caught_up)
+  proof_only(from_replay == from_catch_up and identical(replayed, caught_up))
 }

@@ -81,3 +81,51 @@ pub proof fn one_more_forecast(
 
   prove known_before(entries, period + delay + 1) == entries
 }
+
+// Two lists that are in order of delay, and have the same forecasts, are the same list.
+proof fn order_decides(a: [Forecast], b: [Forecast]) {
+  require every at in 1..a.size { a[at - 1].delay < a[at].delay }
+  require every at in 1..b.size { b[at - 1].delay < b[at].delay }
+  require (every made in a { b.has(made) }) and every made in b { a.has(made) }
+  decreases a.size
+
+  claim a == b
+
+  if a.size > 0 and b.size > 0 {
+    last_is_latest(a)
+    last_is_latest(b)
+    prove a[a.size - 1] == b[b.size - 1]
+    order_decides(a[..a.size - 1], b[..b.size - 1])
+  } else {
+    prove a.size == 0 or b.has(a[0])
+    prove b.size == 0 or a.has(b[0])
+  }
+}
+
+proof fn last_is_latest(forecasts: [Forecast]) {
+  spec last = forecasts.size - 1
+
+  require every at in 1..forecasts.size { forecasts[at - 1].delay < forecasts[at].delay }
+  decreases forecasts.size
+
+  claim every at in 0..last { forecasts[at].delay < forecasts[last].delay }
+
+  if last > 0 { last_is_latest(forecasts[..last]) }
+}
+
+pub proof fn forecasts_are_unique(
+  a: [Forecast],
+  b: [Forecast],
+  entries: [Entry],
+  first: Int,
+  settings: Settings,
+  period: Int,
+  delays: Int,
+) {
+  require are_as_made(a, entries, first, settings, period, delays)
+  require are_as_made(b, entries, first, settings, period, delays)
+
+  claim a == b
+
+  order_decides(a, b)
+}

@@ -444,3 +444,52 @@ proof fn same_counts_fill_alike(a: Tracker, b: Tracker, period: Int) {
   history.counts_add_up(a.accepted, a.now, a.rows[age].counts, period, age - 1)
   history.counts_add_up(b.accepted, b.now, b.rows[age].counts, period, age - 1)
 }
+
+// Nothing in a tracker depends on which calls gave it its history.
+proof fn history_decides(a: Tracker, b: Tracker) {
+  spec entries = a.accepted
+  spec first = a.first_period
+  spec settings = a.settings
+
+  require settings == b.settings, first == b.first_period, a.now == b.now, entries == b.accepted
+
+  claim identical(a, b)
+
+  prove every age, row in a.rows { row == b.rows[age] } by {
+    prove row.counts == b.rows[age].counts
+    history.forecasts_are_unique(
+      row.forecasts,
+      b.rows[age].forecasts,
+      entries,
+      first,
+      settings,
+      a.now - age,
+      age,
+    )
+  }
+
+  prove a.rows == b.rows
+  prove a.folded == b.folded and a.folded_all == b.folded_all
+  history.scores_are_unique(a.scores, b.scores, entries, first, a.oldest(), settings, 0, 1)
+  prove every at, place in a.places { place == b.places[at] } by {
+    history.folded_are_unique(
+      place,
+      b.places[at],
+      history.of_place(entries, at, settings.cycle),
+      first,
+      a.oldest(),
+    )
+    history.scores_are_unique(
+      place.scores,
+      b.places[at].scores,
+      entries,
+      first,
+      a.oldest(),
+      settings,
+      at,
+      settings.cycle,
+    )
+  }
+
+  prove a.places == b.places
+}

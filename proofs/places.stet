@@ -257,3 +257,13 @@ pub proof fn place_has_no_more_evidence(
     counts_grow(entries, now, to - 1, delay, delay)
   }
 }
+
+pub proof fn folded_are_unique(a: Place, b: Place, own: [Entry], from: Int, to: Int) {
+  require a.has_delays(b.folded.size), b.has_delays(b.folded.size)
+  require is_folded(a, own, from, to), is_folded(b, own, from, to)
+
+  claim a.folded == b.folded and a.folded_all == b.folded_all
+
+  prove a.folded_on(:started) == b.folded_on(:started)
+  prove a.folded_on(:every_period) == b.folded_on(:every_period)
+}

@@ -211,3 +211,24 @@ pub proof fn settling_keeps_scores(
     )
   }
 }
+
+pub proof fn scores_are_unique(
+  a: [Score],
+  b: [Score],
+  entries: [Entry],
+  first: Int,
+  to: Int,
+  settings: Settings,
+  place: Int,
+  cycle: Int,
+) {
+  require a.size == b.size, are_scores_of(a, entries, first, to, settings, place, cycle)
+  require are_scores_of(b, entries, first, to, settings, place, cycle)
+
+  claim a == b
+
+  prove every delay, score in a { score == b[delay] } by {
+    prove every sum: scoring.Sum { scoring.sum_in(score, sum) == scoring.sum_in(b[delay], sum) }
+    scoring.sums_decide(score, b[delay])
+  }
+}
