@@ -613,7 +613,6 @@ pub fn Tracker.replay(edit self, reports: [Report], now: Int) -> ignorable List<
   var settled = List<Settled>()
   for at, report in in_order {
     invariant @now == if at == 0 { old @now } else { max(old @now, in_order[at - 1].reported) }
-    invariant @settings == old @settings and @first_period == old @first_period
     invariant @accepted == old @accepted + history.as_if_live(in_order[..at], old @now)
     invariant @tally.total() == (old @tally).total() + in_order[..at].sum(each => each.count)
     invariant history.lists_settled(settled, @accepted, (old self).oldest(), @oldest(), longest)
@@ -660,8 +659,6 @@ pub fn Tracker.catch_up(edit self, reports: [Report], now: Int) fails Refused {
 
   for at, report in in_order {
     invariant @now == if at == 0 { old @now } else { max(old @now, in_order[at - 1].reported) }
-    invariant @settings == old @settings and @first_period == old @first_period
-    invariant @accepted == old @accepted + history.as_if_live(in_order[..at], old @now)
     invariant @tally.total() == (old @tally).total() + in_order[..at].sum(each => each.count)
 
     @advance_to(report.reported)

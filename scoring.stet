@@ -128,16 +128,3 @@ pub spec fn worth(sum: Sum, observed: Int, projected: Int, final: Int) -> Int {
     :overcount => max(observed - final, 0)
   }
 }
-
-pub proof fn sums_decide(a: Score, b: Score) {
-  require every sum: Sum { sum_in(a, sum) == sum_in(b, sum) }
-
-  claim a == b
-
-  prove sum_in(a, :periods) == sum_in(b, :periods)
-  prove sum_in(a, :observed) == sum_in(b, :observed)
-  prove sum_in(a, :projected) == sum_in(b, :projected)
-  prove sum_in(a, :final) == sum_in(b, :final)
-  prove sum_in(a, :missed_by) == sum_in(b, :missed_by)
-  prove sum_in(a, :overcount) == sum_in(b, :overcount)
-}

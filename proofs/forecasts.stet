@@ -92,13 +92,10 @@ proof fn order_decides(a: [Forecast], b: [Forecast]) {
   claim a == b
 
   if a.size > 0 and b.size > 0 {
+    // Each ends with the latest of the same forecasts.
     last_is_latest(a)
     last_is_latest(b)
-    prove a[a.size - 1] == b[b.size - 1]
     order_decides(a[..a.size - 1], b[..b.size - 1])
-  } else {
-    prove a.size == 0 or b.has(a[0])
-    prove b.size == 0 or a.has(b[0])
   }
 }
 

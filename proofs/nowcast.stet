@@ -456,7 +456,6 @@ proof fn history_decides(a: Tracker, b: Tracker) {
   claim identical(a, b)
 
   prove every age, row in a.rows { row == b.rows[age] } by {
-    prove row.counts == b.rows[age].counts
     history.forecasts_are_unique(
       row.forecasts,
       b.rows[age].forecasts,
@@ -468,8 +467,6 @@ proof fn history_decides(a: Tracker, b: Tracker) {
     )
   }
 
-  prove a.rows == b.rows
-  prove a.folded == b.folded and a.folded_all == b.folded_all
   history.scores_are_unique(a.scores, b.scores, entries, first, a.oldest(), settings, 0, 1)
   prove every at, place in a.places { place == b.places[at] } by {
     history.folded_are_unique(
@@ -490,6 +487,4 @@ proof fn history_decides(a: Tracker, b: Tracker) {
       settings.cycle,
     )
   }
-
-  prove a.places == b.places
 }

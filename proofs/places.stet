@@ -74,6 +74,7 @@ pub proof fn own_factors_are_learned(
 
   claim learned == factors(own, first, now, longest, basis)
 
+  // A place is like a whole tracker that was given just its own reports.
   place_is_well_formed(entries, now, place, places.size)
   place_fills_its_rows(entries, rows, now, place, places.size)
   prove every delay, factor in learned {
@@ -263,7 +264,4 @@ pub proof fn folded_are_unique(a: Place, b: Place, own: [Entry], from: Int, to: 
   require is_folded(a, own, from, to), is_folded(b, own, from, to)
 
   claim a.folded == b.folded and a.folded_all == b.folded_all
-
-  prove a.folded_on(:started) == b.folded_on(:started)
-  prove a.folded_on(:every_period) == b.folded_on(:every_period)
 }

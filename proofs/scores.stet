@@ -226,9 +226,4 @@ pub proof fn scores_are_unique(
   require are_scores_of(b, entries, first, to, settings, place, cycle)
 
   claim a == b
-
-  prove every delay, score in a { score == b[delay] } by {
-    prove every sum: scoring.Sum { scoring.sum_in(score, sum) == scoring.sum_in(b[delay], sum) }
-    scoring.sums_decide(score, b[delay])
-  }
 }
