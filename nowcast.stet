@@ -390,6 +390,13 @@ pub fn Tracker.add(edit self, report: Report) fails Refused {
   }
 
   if @refusal(report) is some(reason) { fail Refused { report, reason } }
+  @accept(report)
+}
+
+// This is inline so that `add` doesn't pay for a second call.
+inline fn Tracker.accept(edit self, report: Report) {
+  proved require @refusal(report) is none
+
   proof adding_keeps_the_past(self, report)
   proof history.stays_well_formed(@accepted, Entry { report, added: @now })
   if @is_too_late(report) {
@@ -537,7 +544,7 @@ pub fn Tracker.advance_to(edit self, period: Int) -> ignorable List<Settled> {
   claim terminates
 
   var settled = List<Settled>()
-  while @now < period {
+  while @now < period and not @is_idle() {
     // The claims above hold of the periods that have been passed so far.
     invariant old @now <= @now <= max(old @now, period)
     invariant @accepted == old @accepted
@@ -553,15 +560,10 @@ pub fn Tracker.advance_to(edit self, period: Int) -> ignorable List<Settled> {
     invariant @has_forecasts_of(settled)
     decreases period - @now
 
-    // A triangle of zeros has nothing to project or learn from. But a period whose count was
-    // withdrawn may still have forecasts to score.
-    if @tally.recent == 0 and not @has_unscored {
-      @skip_to(period)
-    } else if @advance_once() is some(oldest) and oldest.count > 0 {
-      settled.push(oldest)
-    }
+    if @advance_once() is some(oldest) and oldest.count > 0 { settled.push(oldest) }
   }
 
+  if @now < period { @skip_to(period) }
   proof same_reports_keep_counts(self, old self, settled)
   settled
 }
@@ -620,9 +622,9 @@ pub fn Tracker.replay(edit self, reports: [Report], now: Int) -> ignorable List<
     // Later reports don't change the forecasts of the periods that have already settled.
     invariant @has_forecasts_of(settled)
 
-    settled.append(@advance_to(report.reported))
+    if report.reported > @now { settled.append(@advance_to(report.reported)) }
     spec before = self
-    @add(report)
+    @accept(report)
     proof adding_keeps_the_settled(before, report, settled, (old self).oldest())
   }
 
@@ -662,7 +664,7 @@ pub fn Tracker.catch_up(edit self, reports: [Report], now: Int) fails Refused {
     invariant @tally.total() == (old @tally).total() + in_order[..at].sum(each => each.count)
 
     @advance_to(report.reported)
-    @add(report)
+    @accept(report)
   }
 
   @advance_to(now)
@@ -675,15 +677,22 @@ fn in_order_made(reports: [Report]) -> List<Report> {
   reports.sorted_by(each => each.reported)
 }
 
+// A triangle of zeros has nothing to project or learn from, unless a period whose count was
+// withdrawn still has forecasts to score.
+fn Tracker.is_idle(self) -> Bool { @tally.recent == 0 and not @has_unscored }
+
 fn Tracker.skip_to(edit self, period: Int) {
-  proved require @tally.recent == 0, not @has_unscored, @now < period
+  proved require @is_idle(), @now < period
 
   claim identical(self, Tracker { ..old self, now: period, rows: @rows })
   claim history.is_empty_from(@accepted, (old self).oldest(), @settings.longest_delay)
 
   spec before = self
-  oldest_age = min(i128(period) - @first_period, @settings.longest_delay)
-  triangle.extend_to(edit @rows, Size(oldest_age))
+  if @rows.size <= @settings.longest_delay {
+    oldest_age = min(i128(period) - @first_period, @settings.longest_delay)
+    triangle.extend_to(edit @rows, Size(oldest_age))
+  }
+
   @now = period
   proof skipping_loses_nothing(before, period, @rows)
 }

@@ -276,7 +276,7 @@ proof fn skipping_loses_nothing(tracker: Tracker, period: Int, rows: [Row]) {
   spec longest = settings.longest_delay
   spec oldest = max(first, period - longest)
 
-  require tracker.tally.recent == 0, not tracker.has_unscored, now < period
+  require tracker.is_idle(), now < period
   require triangle.is_triangle(rows), rows.size == period - oldest + 1
   require rows.sum(row => row.counts.sum()) == 0, every row in rows { row.forecasts == [] }
 
