@@ -311,15 +311,6 @@ pub proof fn order_is_ignored(
     == count_by(entries, period, delay) + reports.sum(report => report.count_by(period, delay))
 }
 
-pub proof fn part_is_at_most_all(reports: [Report], in_order: [Report], at: Int) {
-  require is_permutation(in_order, reports), 0 <= at < in_order.size
-
-  claim in_order[..at].sum(each => each.count) + max(in_order[at].count, 0)
-    <= reports.sum(each => max(each.count, 0))
-
-  prove in_order[..at].sum(each => each.count) <= in_order[..at].sum(each => max(each.count, 0))
-}
-
 pub proof fn same_counts_give_same_factors(
   a: [Entry],
   b: [Entry],
