@@ -59,14 +59,14 @@ fn main() {
   first_day = today - 365
   reports = made_up_reports(first_day, today, chance_on)
   var weekly = Tracker.new(first_day, Settings { longest_delay, cycle: 7 })
-  weekly.replay(reports, now: today)
+  weekly.catch_up(reports, now: today)
 
   Console.print(columns(["day", "observed", "to come", "final", "complete", "borrowed"]))
   for estimate in weekly.estimates() { Console.print(describe(estimate)) }
   Console.print("\nReported over {longest_delay} days late: {weekly.tally.too_late}")
 
   var plain = Tracker.new(first_day, Settings { longest_delay })
-  plain.replay(reports, now: today)
+  plain.catch_up(reports, now: today)
   print_scores("With a weekly cycle:", weekly.scores)
   print_scores("With no cycle:", plain.scores)
 }
