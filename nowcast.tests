@@ -1,8 +1,6 @@
 import random
-
-fn report(happened: Int, reported: Int, count: Int) -> Report {
-  Report { happened, reported, count }
-}
+import ./tests/helpers { outlook_for, report }
+import ./tests/histories { the_days }
 
 // A Tracker has a field that's only for proofs, so it has no `==`. This returns all of the others,
 // and stops compiling if one is added.
@@ -159,8 +157,6 @@ fn Tracker.end_period_with(edit self, count: Int) {
   @advance_to(@now + 1)
 }
 
-fn Tracker.outlook_at_age(self, age: Int) -> Outlook { @estimates().reversed()[age].outlook }
-
 fn projected(final: Count, still_expected: Count, completeness: F64) -> Outlook {
   :projected(Projection { final, still_expected, completeness })
 }
@@ -183,9 +179,9 @@ test "today's reports only raise a projection once they pass what was expected" 
   var tracker = trained([50, 30, 20])
   tracker.end_period_with(100)
   tracker.add(report(5, 6, 50))
-  expect tracker.outlook_at_age(1) == projected(200, 50, 0.75)
+  expect outlook_for(tracker, tracker.now - 1) == projected(200, 50, 0.75)
   tracker.add(report(5, 6, 250))
-  expect tracker.outlook_at_age(1) == projected(500, 100, 0.8)
+  expect outlook_for(tracker, tracker.now - 1) == projected(500, 100, 0.8)
 }
 
 test "each kind of evidence is needed, and just enough of it will do" {
@@ -198,7 +194,7 @@ test "each kind of evidence is needed, and just enough of it will do" {
 
   var tracker = trained([50, 50], min_evidence: least)
   tracker.end_period_with(10)
-  expect tracker.outlook_at_age(1) == expected
+  expect outlook_for(tracker, tracker.now - 1) == expected
 }
 
 test "by default, a factor needs a count of 10 and a period needs a count of 1" {
@@ -207,29 +203,29 @@ test "by default, a factor needs a count of 10 and a period needs a count of 1" 
   var tracker = trained([1, 1], periods)
   expect tracker.settings == Settings { longest_delay: 1 }
   tracker.end_period_with(1)
-  expect tracker.outlook_at_age(1) == expected
+  expect outlook_for(tracker, tracker.now - 1) == expected
 }
 
 test "today's reports aren't evidence until today has ended" {
   var tracker = trained([50, 30, 20])
   tracker.end_period_with(0)
   tracker.add(report(5, 6, 400))
-  expect tracker.outlook_at_age(1) == :withheld(:too_few_reports)
+  expect outlook_for(tracker, tracker.now - 1) == :withheld(:too_few_reports)
   tracker.advance_to(7)
-  expect tracker.outlook_at_age(2) == projected(500, 100, 0.8)
+  expect outlook_for(tracker, tracker.now - 2) == projected(500, 100, 0.8)
 }
 
 test "empty periods aren't evidence" {
   var tracker = trained([50, 50], periods: 2)
   tracker.advance_to(100)
   tracker.end_period_with(10)
-  expect tracker.outlook_at_age(1) == :withheld(:too_little_history)
+  expect outlook_for(tracker, tracker.now - 1) == :withheld(:too_little_history)
 }
 
 test "a period with nothing yet isn't projected to end with nothing" {
   var tracker = trained([50, 50])
   tracker.end_period_with(0)
-  expect tracker.outlook_at_age(1) == :withheld(:too_few_reports)
+  expect outlook_for(tracker, tracker.now - 1) == :withheld(:too_few_reports)
 }
 
 test "older periods are projected even if nothing is ever reported at once" {
@@ -238,43 +234,43 @@ test "older periods are projected even if nothing is ever reported at once" {
   tracker.advance_to(6)
   tracker.add(report(5, 6, 30))
   tracker.advance_to(7)
-  expect tracker.outlook_at_age(2) == projected(50, 20, 0.6)
+  expect outlook_for(tracker, tracker.now - 2) == projected(50, 20, 0.6)
 }
 
 test "small growth isn't rounded away at each delay, and a half rounds up" {
   var tracker = trained([10, 1, 1, 1, 1, 1])
   tracker.end_period_with(3)
-  expect tracker.outlook_at_age(1) is :projected(Projection { final: 5, .. })
+  expect outlook_for(tracker, tracker.now - 1) is :projected(Projection { final: 5, .. })
 }
 
 test "a count too large for a float keeps all of its digits" {
   var tracker = trained([50, 50])
   tracker.end_period_with((1 << 60) + 1)
-  expect tracker.outlook_at_age(1) == projected((1 << 61) + 2, (1 << 60) + 1, 0.5)
+  expect outlook_for(tracker, tracker.now - 1) == projected((1 << 61) + 2, (1 << 60) + 1, 0.5)
 }
 
 test "steep growth is projected exactly" {
   growth = each(3_000_000_000, 600_000_000_000_000_000)
   var tracker = trained([1, growth - 1], periods: 10)
   tracker.end_period_with(1)
-  expect tracker.outlook_at_age(1) is :projected(made) and made.final == growth
+  expect outlook_for(tracker, tracker.now - 1) is :projected(made) and made.final == growth
 }
 
 test "a projection that's too large is withheld" {
   var tracker = trained([50, 50])
   tracker.end_period_with(1 << 62)
-  expect tracker.outlook_at_age(1) == :withheld(:too_large)
+  expect outlook_for(tracker, tracker.now - 1) == :withheld(:too_large)
 
   var sudden = trained([50, 25, 25])
   sudden.end_period_with(1)
   sudden.add(report(5, 6, 7 << 60))
-  expect sudden.outlook_at_age(1) == :withheld(:too_large)
+  expect outlook_for(sudden, sudden.now - 1) == :withheld(:too_large)
 
   var steep = trained([1, 1 << 62], periods: 1, min_evidence: Evidence { periods: 1, count: 1 })
   steep.end_period_with(1)
-  expect steep.outlook_at_age(1) is :projected(made) and made.final == (1 << 62) + 1
+  expect outlook_for(steep, steep.now - 1) is :projected(made) and made.final == (1 << 62) + 1
   steep.add(report(2, 2, 1))
-  expect steep.outlook_at_age(1) == :withheld(:too_large)
+  expect outlook_for(steep, steep.now - 1) == :withheld(:too_large)
 }
 
 test "very steep growth and the largest count that fits are still projected" {
@@ -282,12 +278,12 @@ test "very steep growth and the largest count that fits are still projected" {
   growth = Int(10).pow(18)
   var steep = trained([1, growth - 1], periods: 1, min_evidence: least)
   steep.end_period_with(1)
-  expect steep.outlook_at_age(1) == projected(growth, growth - 1, 1e-18)
+  expect outlook_for(steep, steep.now - 1) == projected(growth, growth - 1, 1e-18)
 
   half = Int.max_value() / 2
   var large = trained([50, 50])
   large.end_period_with(half)
-  expect large.outlook_at_age(1) == projected(2 * half, half, 0.5)
+  expect outlook_for(large, large.now - 1) == projected(2 * half, half, 0.5)
 }
 
 test "projections are scored as they were made, once their periods settle" {
@@ -360,13 +356,8 @@ test "replaying shuffled reports is the same as having added them as they came" 
 }
 
 test "catching up keeps the forecasts that are still to be scored" {
-  var reports: List<Report> = [report(5, 5, 50), report(5, 6, 30), report(6, 6, 50)]
-  for day in 0..5 {
-    for delay, count in [50, 30, 20] { reports.push(report(day, day + delay, count)) }
-  }
-
   var tracker = Tracker.new(0, Settings { longest_delay: 2 })
-  tracker.catch_up(reports, now: 7)
+  tracker.catch_up(the_days(7), now: 7)
   tracker.add(report(5, 7, 20))
   expect tracker.advance_to(8) == [
     Settled {

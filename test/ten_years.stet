@@ -1,20 +1,13 @@
 // Restarts from ten years of hours. To see its peak memory, which should be under 60 MB, build it
 // and run it under `time -v`.
-import nowcast { Projection, Report, Score, Settings, Tally, Tracker }
+import nowcast { Projection, Score, Settings, Tally, Tracker }
+import /tests/histories { the_hours }
 
 const now = 87_600
 
 fn main() -> u8 {
-  var reports = List<Report>()
-  for hour in 0..now {
-    for (delay, count) in [(0, 40), (1, 30), (24, 20), (168, 10)] {
-      reported = hour + delay
-      if reported < now { reports.push(Report { happened: hour, reported, count }) }
-    }
-  }
-
   var tracker = Tracker.new(0, Settings { longest_delay: 168 })
-  tracker.catch_up(reports, now)
+  tracker.catch_up(the_hours(now), now)
 
   latest = tracker.estimates()[167]
   score = tracker.scores[0]

@@ -3,24 +3,10 @@ import nowcast { Estimate, Outlook, Refusal, Refused, Report, Settings, Settled,
 import random
 import sim
 import tasks
+import ./helpers { report }
+import ./histories { the_hours }
 
 const one_second = tasks.Limits { cpu: :total(1s) }
-
-fn report(happened: Int, reported: Int, count: Int) -> Report {
-  Report { happened, reported, count }
-}
-
-// Each period has 40, 30, 20 and 10 at delays 0, 1, 24 and 168, as far as they come before `now`.
-fn the_hours(now: Int) -> List<Report> {
-  var reports = List<Report>()
-  for hour in 0..now {
-    for (delay, count) in [(0, 40), (1, 30), (24, 20), (168, 10)] {
-      if hour + delay < now { reports.push(report(hour, hour + delay, count)) }
-    }
-  }
-
-  reports
-}
 
 test "a year of hours with a mistyped report is refused in under a second" {
   future = report(5, 9000, 1)

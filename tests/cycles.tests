@@ -1,23 +1,7 @@
 // Histories whose periods grow differently at each place in a cycle.
-import nowcast { Cycle, Forecast, GrowthFactor, Outlook, Report, Score, Settings, Settled, Tracker }
+import nowcast { Cycle, Forecast, Report, Score, Settings, Settled, Tracker }
 import random
-
-fn factor(earlier: Size, later: Size, periods: Size) -> GrowthFactor {
-  GrowthFactor { earlier, later, periods }
-}
-
-// Gives each of the periods these counts, by delay.
-fn reports_of(periods: [Int], counts: [Int]) -> List<Report> {
-  periods.flat_map(happened => List.filled_by(counts.size, delay => {
-    Report { happened, reported: happened + delay, count: counts[delay] }
-  }))
-}
-
-fn replayed(first: Int, settings: Settings, reports: [Report], now: Int) -> Tracker {
-  var tracker = Tracker.new(first, settings)
-  tracker.replay(reports, now)
-  tracker
-}
+import ./helpers { factor, outlook_for, projection_for, replayed, reports_of }
 
 // Day 0 is a Monday, and the fourth Saturday has just ended.
 fn weekly_sales() -> List<Report> {
@@ -72,17 +56,13 @@ test "the first and last Ints share a place only if they're whole cycles apart" 
   expect tracker.place_growth_factors(last) == [expected]
 }
 
-fn outlook(tracker: Tracker, period: Int) -> Outlook? {
-  tracker.estimates().first_where(each => each.period == period)?.outlook
-}
-
 fn final_and_borrowed(tracker: Tracker, period: Int) -> (Int, Int)? {
-  :projected(made) = (try outlook(tracker, period)) else return none
+  made = try projection_for(tracker, period)
   (made.final, made.borrowed)
 }
 
 fn expect_completeness(tracker: Tracker, period: Int, expected: F64) {
-  expect outlook(tracker, period) is some(:projected(made))
+  expect projection_for(tracker, period) is some(made)
     and (made.completeness - expected).abs() < 1e-15
 }
 
@@ -140,7 +120,7 @@ test "a place stops borrowing when it gains evidence, but its forecasts stay as 
     + reports_of([4, 6], [0, 8])
     + reports_of([8], [5])
   var tracker = replayed(0, Settings { longest_delay: 3, cycle: 2 }, reports, now: 9)
-  expect outlook(tracker, 7) == :withheld(:too_few_reports)
+  expect outlook_for(tracker, 7) == :withheld(:too_few_reports)
   expect final_and_borrowed(tracker, 8) == (6, 1)
   expect tracker.place_growth_factors(8)[0] == factor(8, 16, 2)
 
@@ -178,7 +158,7 @@ test "other places' reports don't change a projection that borrows nothing" (
       period = estimate.period
       own = reports.filter(report => (report.happened - period) % cycle == 0)
       others = drawn_reports(edit rng).filter(report => (report.happened - period) % cycle != 0)
-      expect outlook(replayed(0, settings, own + others, now: 60), period) == estimate.outlook
+      expect outlook_for(replayed(0, settings, own + others, now: 60), period) == estimate.outlook
     }
   }
 }

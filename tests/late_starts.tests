@@ -1,27 +1,13 @@
 // Histories in which many periods start with nothing, as rare counts do.
-import nowcast { Forecast, GrowthFactor, Report, Settings, Settled, Tracker }
+import nowcast { Forecast, Report, Settings, Settled, Tracker }
 import random
-
-fn factor(earlier: Size, later: Size, periods: Size) -> GrowthFactor {
-  GrowthFactor { earlier, later, periods }
-}
+import ./helpers { estimate_for, factor, outlook_for, projection_for, replayed }
 
 // A day's observed count, what's still expected and its final count, if it's projected.
-fn projected(tracker: Tracker, day: Int) -> (Int, Int, Int)? {
-  estimate = try tracker.estimates().first_where(each => each.period == day)
+fn projected_counts(tracker: Tracker, day: Int) -> (Int, Int, Int)? {
+  estimate = try estimate_for(tracker, day)
   :projected(made) = estimate.outlook else return none
   (estimate.observed, made.still_expected, made.final)
-}
-
-fn completeness(tracker: Tracker, day: Int) -> F64? {
-  estimate = try tracker.estimates().first_where(each => each.period == day)
-  :projected(made) = estimate.outlook else return none
-  made.completeness
-}
-
-fn has_too_few_reports(tracker: Tracker, day: Int) -> Bool {
-  tracker.estimates()
-    .any(each => each.period == day and each.outlook is :withheld(:too_few_reports))
 }
 
 // A share is cut off at 18 places, and is then a float.
@@ -39,15 +25,13 @@ fn seldom_on_time() -> Tracker {
     reports.push(Report { happened: day, reported: day, count: 1 })
   }
 
-  var tracker = Tracker.new(0, Settings { longest_delay: 1 })
-  tracker.replay(reports, now: 301)
-  tracker
+  replayed(0, Settings { longest_delay: 1 }, reports, now: 301)
 }
 
 test "a day with an early report is projected from the other days that had one" {
   tracker = seldom_on_time()
-  expect projected(tracker, 300) == (1, 100, 101)
-  expect completeness(tracker, 300) == 1.0 / 101.0
+  expect projected_counts(tracker, 300) == (1, 100, 101)
+  expect projection_for(tracker, 300)?.completeness == 1.0 / 101.0
   expect tracker.growth_factors() == [factor(10, 1010, 10)]
 }
 
@@ -72,17 +56,15 @@ fn mixed_starts() -> Tracker {
     }
   }
 
-  var tracker = Tracker.new(0, Settings { longest_delay: 2 })
-  tracker.replay(reports, now: 8)
-  tracker
+  replayed(0, Settings { longest_delay: 2 }, reports, now: 8)
 }
 
 test "a day that starts late is in the factors from its first count on" {
   tracker = mixed_starts()
   expect tracker.growth_factors() == [factor(12, 18, 3), factor(38, 54, 5)]
-  expect projected(tracker, 7) == (6, 7, 13)
-  expect_near([completeness(tracker, 7)], [38.0 / 81.0])
-  expect has_too_few_reports(tracker, 6)
+  expect projected_counts(tracker, 7) == (6, 7, 13)
+  expect_near([projection_for(tracker, 7)?.completeness], [38.0 / 81.0])
+  expect outlook_for(tracker, 6) == :withheld(:too_few_reports)
 }
 
 test "the usual completeness describes every report, even on days that started with nothing" {
@@ -93,7 +75,7 @@ test "the usual completeness describes every report, even on days that started w
 test "today's reports raise a projection by the same factors" {
   var tracker = mixed_starts()
   tracker.add(Report { happened: 7, reported: 8, count: 13 })
-  expect projected(tracker, 7) == (19, 8, 27)
+  expect projected_counts(tracker, 7) == (19, 8, 27)
 }
 
 test "a backdated report brings a day into an earlier factor, unless its count is 0" {
@@ -101,18 +83,18 @@ test "a backdated report brings a day into an earlier factor, unless its count i
   tracker.add(Report { happened: 6, reported: 7, count: 20 })
   tracker.add(Report { happened: 6, reported: 6, count: 0 })
   expect tracker.growth_factors() == [factor(12, 18, 3), factor(38, 54, 5)]
-  expect projected(tracker, 6) == (20, 8, 28) and projected(tracker, 7) == (6, 7, 13)
+  expect projected_counts(tracker, 6) == (20, 8, 28) and projected_counts(tracker, 7) == (6, 7, 13)
 
   tracker.add(Report { happened: 6, reported: 6, count: 2 })
   expect tracker.growth_factors() == [factor(14, 40, 4), factor(38, 54, 5)]
-  expect projected(tracker, 6) == (22, 9, 31) and projected(tracker, 7) == (6, 18, 24)
+  expect projected_counts(tracker, 6) == (22, 9, 31) and projected_counts(tracker, 7) == (6, 18, 24)
 }
 
 test "a large count that comes late is projected, and isn't in the factor before it" {
   var tracker = mixed_starts()
   tracker.advance_to(9)
   tracker.add(Report { happened: 8, reported: 9, count: 500 })
-  expect tracker.observed(8) == 500 and has_too_few_reports(tracker, 8)
+  expect tracker.observed(8) == 500 and outlook_for(tracker, 8) == :withheld(:too_few_reports)
 
   forecasts: List<Forecast> = [
     Forecast { delay: 0, observed: 6, projected: 13 },
@@ -121,7 +103,7 @@ test "a large count that comes late is projected, and isn't in the factor before
 
   expect tracker.advance_to(10) == [Settled { period: 7, count: 6, forecasts }]
   expect tracker.growth_factors() == [factor(18, 24, 4), factor(44, 60, 6)]
-  expect projected(tracker, 8) == (500, 182, 682)
+  expect projected_counts(tracker, 8) == (500, 182, 682)
 }
 
 type Multiple = Int where 1 <= it <= 5

@@ -1,5 +1,7 @@
 // What README.md warns of, and the ways out that it gives.
-import nowcast { Projection, Refused, Report, Score, Settings, Tracker }
+import nowcast { Refused, Report, Score, Settings, Tracker }
+import ./helpers { projection_for }
+import ./histories { the_days }
 
 // The reports made in `from..to`. Of each day's 100, 30 come at once until day 730, and then 90.
 fn changing_habits(from: Int, to: Int) -> List<Report> {
@@ -29,29 +31,21 @@ test "a change of habits spoils projections for years, which only the recent sco
   }
 
   expect recent.final == 3000 and recent.error() == 1.83
-  expect tracker.estimates()[0].outlook is :projected(Projection { final: 279, .. })
+  expect projection_for(tracker, 759)?.final == 279
 
   tracker.catch_up(changing_habits(760, 1095), now: 1095)
-  expect tracker.estimates()[0].outlook is :projected(Projection { final: 180, .. })
+  expect projection_for(tracker, 1094)?.final == 180
 }
 
 test "a tracker that starts at the change learns just the new habits, even from all reports" {
   var tracker = Tracker.new(730, Settings { longest_delay: 1 })
   since = each(730, 0)
   tracker.catch_up(changing_habits(0, 760).filter(report => report.happened >= since), now: 760)
-  expect tracker.estimates()[0].outlook is :projected(Projection { final: 100, .. })
+  expect projection_for(tracker, 759)?.final == 100
 }
 
 test "a mistyped advance can't be undone, but a restart recovers from it" {
-  var reports = List<Report>()
-  for day in 0..30 {
-    for delay, count in [50, 30, 20] {
-      if day + delay < 30 {
-        reports.push(Report { happened: day, reported: day + delay, count })
-      }
-    }
-  }
-
+  reports = the_days(30)
   var tracker = Tracker.new(0, Settings { longest_delay: 2 })
   tracker.replay(reports, now: 30)
   var intended = copy tracker

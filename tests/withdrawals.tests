@@ -1,26 +1,14 @@
 // Histories with a mistake that's taken back.
 import nowcast {
-  Forecast, GrowthFactor, Projection, Refusal, Refused, Report, Score, Settings, Settled, Tally,
-  Tracker, WithdrawalRefused,
+  Forecast, GrowthFactor, Projection, Refusal, Refused, Score, Settings, Settled, Tally, Tracker,
+  WithdrawalRefused,
 }
-
-fn report(happened: Int, reported: Int, count: Int) -> Report {
-  Report { happened, reported, count }
-}
-
-fn factor(earlier: Size, later: Size, periods: Size) -> GrowthFactor {
-  GrowthFactor { earlier, later, periods }
-}
+import ./helpers { factor, projection_for, report, reports_of }
+import ./histories { the_days }
 
 // Carries on until `now`, with each day getting 50, 30 and 20 at delays 0, 1 and 2.
 fn sell_until(edit tracker: Tracker, now: Int) {
-  var reports = List<Report>()
-  for day in tracker.now..now {
-    for delay, count in [50, 30, 20] {
-      if delay <= day { reports.push(report(day - delay, day, count)) }
-    }
-  }
-
+  reports = the_days(now).filter(each => each.reported >= tracker.now)
   tracker.replay(reports, now)
 }
 
@@ -34,12 +22,12 @@ test "a mistyped count is corrected, and isn't learned from" {
   var tracker = the_week()
   tracker.add(report(6, 7, 3000))
   expect tracker.observed(6) == 3050
-  expect tracker.estimates()[1].outlook is :projected(Projection { final: 3813, .. })
+  expect projection_for(tracker, 6)?.final == 3813
 
   tracker.withdraw(report(6, 7, 2970))
   expect tracker.observed(6) == 80 and tracker.now == 7
-  expect tracker.estimates()[1].outlook
-    == :projected(Projection { final: 100, still_expected: 20, completeness: 0.8 })
+  expect projection_for(tracker, 6)
+    == Projection { final: 100, still_expected: 20, completeness: 0.8 }
   expect tracker.tally == Tally { recent: 160, settled: 500 }
 
   tracker.add(report(5, 7, 20))
@@ -125,9 +113,7 @@ test "a mistake that's noticed a day later stays only in the forecasts already m
 
 test "a period that's withdrawn whole is scored against 0, even if nothing else is recent" {
   var tracker = Tracker.new(0, Settings { longest_delay: 1, cycle: 7 })
-  days = [0, 1, 2]
-  at_once = days.map(day => report(day, day, 50))
-  tracker.replay(at_once + days.map(day => report(day, day + 1, 50)), now: 4)
+  tracker.replay(reports_of([0, 1, 2], [50, 50]), now: 4)
   tracker.replay([report(4, 4, 10)], now: 5)
   tracker.withdraw(report(4, 4, 10))
   expect tracker.tally.recent == 0 and tracker.scores == [Score {}]
