@@ -2,7 +2,7 @@
 
 part proofs/cycles
 
-import ./growth { Basis, GrowthFactor }
+import ./growth { Basis, Folded, GrowthFactor }
 import ./projection { Evidence, Outlook }
 import ./scoring { Score }
 import ./triangle { Row }
@@ -17,31 +17,49 @@ pub fn place_of(period: Int, cycle: Cycle) -> Size {
   period.floor_mod(cycle)
 }
 
-// What's kept of one place's settled periods. A tracker keeps the same of all of them together.
-pub data Place { folded: List<GrowthFactor>, folded_all: List<GrowthFactor>, scores: List<Score> }
+// What's kept of one place's settled periods.
+pub data Place { folded: Folded, scores: List<Score> }
 
 pub fn Place.new(longest_delay: Size) -> Place {
-  Place {
-    folded: List.filled(longest_delay, GrowthFactor {}),
-    folded_all: List.filled(longest_delay, GrowthFactor {}),
-    scores: List.filled(longest_delay, Score {}),
-  }
+  Place { folded: Folded.new(longest_delay), scores: List.filled(longest_delay, Score {}) }
 }
 
-// Adds a period that's leaving the triangle to its place.
-pub fn settle(edit places: List<Place>, period: Int, row: Row) {
+// Adds a period that's leaving the triangle to the overall factors and scores, and to its place's.
+pub fn settle(
+  edit folded: Folded,
+  edit scores: List<Score>,
+  edit places: List<Place>,
+  period: Int,
+  row: Row,
+) {
   spec longest = row.counts.size - 1
+  spec room = Int.max_value() - row.counts.sum()
 
-  proved require row.counts.sum() <= Int.max_value()
-  proved require are_within(places, longest, Int.max_value() - row.counts.sum())
+  proved require room >= 0, folded.is_within(longest, room), are_within(places, longest, room)
+  proved require scores.size == longest
   proved require every forecast in row.forecasts { forecast.delay < longest }
 
+  claim folded.has_added(old folded, row.counts)
+  claim scoring.has_recorded(scores, old scores, row.forecasts, row.counts.sum())
   claim has_settled(places, old places, period, row)
 
+  add_period(edit folded, edit scores, row)
   edit place = places[place_of(period, places.size)]
-  growth.learn(edit place.folded, row.counts, :started)
-  growth.learn(edit place.folded_all, row.counts, :every_period)
-  scoring.record(edit place.scores, row.forecasts, row.total())
+  add_period(edit place.folded, edit place.scores, row)
+}
+
+inline fn add_period(edit folded: Folded, edit scores: List<Score>, row: Row) {
+  spec room = Int.max_value() - row.counts.sum()
+
+  proved require room >= 0, folded.is_within(row.counts.size - 1, room)
+  proved require every forecast in row.forecasts { forecast.delay < scores.size }
+
+  claim folded.has_added(old folded, row.counts)
+  claim scoring.has_recorded(scores, old scores, row.forecasts, row.counts.sum())
+
+  growth.learn(edit folded.started, row.counts, :started)
+  growth.learn(edit folded.every_period, row.counts, :every_period)
+  scoring.record(edit scores, row.forecasts, row.total())
 }
 
 // Returns a place's factors, from its settled periods and its rows together.
@@ -52,17 +70,18 @@ pub fn own_factors(
   place: Size,
   basis: Basis,
 ) -> List<GrowthFactor> {
-  proved require place < places.size, can_add_rows(places, rows, now, places[place].folded.size)
+  proved require place < places.size,
+    can_add_rows(places, rows, now, places[place].folded.started.size)
 
-  claim result.size == places[place].folded.size
+  claim result.size == places[place].folded.started.size
   claim adds_own_rows(result, places, rows, now, place, basis)
 
   var factors = match basis {
-    :started => places[place].folded
-    :every_period => places[place].folded_all
+    :started => places[place].folded.started
+    :every_period => places[place].folded.every_period
   }
 
-  spec settled = places[place].folded_on(basis)
+  spec settled = places[place].folded.on(basis)
   spec own_rows = rows_of(rows, now, place, places.size)
   for age, row in rows {
     invariant factors.size == settled.size
@@ -169,20 +188,14 @@ spec fn youngest_at(age: Int, cycle: Int) -> Int {
   if cycle < 1 { 0 } else { (age - 1).floor_mod(cycle) + 1 }
 }
 
-pub spec fn Place.folded_on(self, basis: Basis) -> [GrowthFactor] {
-  if basis is :started { @folded } else { @folded_all }
-}
-
 pub spec fn Place.has_delays(self, longest: Int) -> Bool {
-  @folded.size == longest and @folded_all.size == longest and @scores.size == longest
+  @folded.has_delays(longest) and @scores.size == longest
 }
 
 // Whether there are places, each with this many delays and no total above `most`.
 pub spec fn are_within(places: [Place], longest: Int, most: Int) -> Bool {
   places.size >= 1 and every place in places {
-    place.has_delays(longest)
-      and (every factor in place.folded { factor.later <= most })
-      and every factor in place.folded_all { factor.later <= most }
+    place.scores.size == longest and place.folded.is_within(longest, most)
   }
 }
 
@@ -230,11 +243,11 @@ pub spec fn adds_own_rows(
   basis: Basis,
 ) -> Bool {
   0 <= place < places.size
-    and factors.size == places[place].folded_on(basis).size
+    and factors.size == places[place].folded.on(basis).size
     and every delay, factor in factors {
       growth.adds_rows(
         factor,
-        places[place].folded_on(basis)[delay],
+        places[place].folded.on(basis)[delay],
         rows_of(rows, now, place, places.size),
         delay,
         basis,
@@ -255,13 +268,7 @@ pub spec fn has_settled(after: [Place], before: [Place], period: Int, row: Row) 
 
 pub spec fn Place.has_added(self, before: Place, row: Row) -> Bool {
   @has_delays(row.counts.size - 1)
-    and before.has_delays(row.counts.size - 1)
-    and (every delay, factor in @folded {
-      growth.is_sum(factor, before.folded[delay], row.counts, delay, :started)
-    })
-    and (every delay, factor in @folded_all {
-      growth.is_sum(factor, before.folded_all[delay], row.counts, delay, :every_period)
-    })
+    and @folded.has_added(before.folded, row.counts)
     and scoring.has_recorded(@scores, before.scores, row.forecasts, row.counts.sum())
 }
 

@@ -24,6 +24,17 @@ pub type Basis =
   | started       // Those that had a count above 0 by the earlier one, as any projected period has.
   | every_period  // Also those that had nothing by then, and so add only to `later`.
 
+// The factors of settled periods alone, on each basis. Projections use the first, and the usual
+// completeness uses the second.
+pub data Folded { started: List<GrowthFactor>, every_period: List<GrowthFactor> }
+
+pub fn Folded.new(longest_delay: Size) -> Folded {
+  Folded {
+    started: List.filled(longest_delay, GrowthFactor {}),
+    every_period: List.filled(longest_delay, GrowthFactor {}),
+  }
+}
+
 // Adds one period to the factors, which are indexed by their earlier delay. `counts` has just the
 // delays that have ended, and a factor is left alone unless both of its delays are among them.
 pub fn learn(edit factors: List<GrowthFactor>, counts: [Count], basis: Basis) {
@@ -77,6 +88,30 @@ pub fn with_rows(settled: [GrowthFactor], rows: [Row], basis: Basis) -> List<Gro
   }
 
   factors
+}
+
+pub spec fn Folded.on(self, basis: Basis) -> [GrowthFactor] {
+  if basis is :started { @started } else { @every_period }
+}
+
+pub spec fn Folded.has_delays(self, longest: Int) -> Bool {
+  @started.size == longest and @every_period.size == longest
+}
+
+// Whether it has this many delays, and no total above `most`.
+pub spec fn Folded.is_within(self, longest: Int, most: Int) -> Bool {
+  @has_delays(longest) and every basis: Basis {
+    every factor in @on(basis) { factor.later <= most }
+  }
+}
+
+// Whether it's `before` plus one settled period.
+pub spec fn Folded.has_added(self, before: Folded, counts: [Count]) -> Bool {
+  @has_delays(counts.size - 1) and before.has_delays(counts.size - 1) and every basis: Basis {
+    every delay, factor in @on(basis) {
+      is_sum(factor, before.on(basis)[delay], counts, delay, basis)
+    }
+  }
 }
 
 // Whether `factor` is `before` plus one period, if that period has shown both delays and is in

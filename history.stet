@@ -5,7 +5,7 @@
 part proofs/history, proofs/forecasts, proofs/places, proofs/scores
 
 import ./cycles { Place, place_in }
-import ./growth { Basis, GrowthFactor }
+import ./growth { Basis, Folded, GrowthFactor }
 import ./nowcast { Report, Settings, Settled }
 import ./projection
 import ./scoring { Forecast, Score }
@@ -197,20 +197,19 @@ pub spec fn of_place(entries: [Entry], place: Int, cycle: Int) -> [Entry] {
   entries.filter(entry => place_in(entry.report.happened, cycle) == place)
 }
 
+// Whether `folded` has the periods in `from..to`, and no others.
+pub spec fn is_folded(folded: Folded, entries: [Entry], from: Int, to: Int) -> Bool {
+  every basis: Basis {
+    every delay, factor in folded.on(basis) { is_learned(factor, entries, from, to, delay, basis) }
+  }
+}
+
 // Whether each place has folded its own periods in `from..to`, and no others.
 pub spec fn are_folded(places: [Place], entries: [Entry], from: Int, to: Int) -> Bool {
   opaque
 
   every at, place in places {
-    is_folded(place, of_place(entries, at, places.size), from, to)
-  }
-}
-
-spec fn is_folded(place: Place, own: [Entry], from: Int, to: Int) -> Bool {
-  every basis: Basis {
-    every delay, factor in place.folded_on(basis) {
-      is_learned(factor, own, from, to, delay, basis)
-    }
+    is_folded(place.folded, of_place(entries, at, places.size), from, to)
   }
 }
 

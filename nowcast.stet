@@ -10,7 +10,7 @@ must only panic explicitly
 part laws, proofs/nowcast
 
 import ./cycles { Place, place_in }
-import ./growth { Basis }
+import ./growth { Basis, Folded }
 import ./history { Entry }
 import ./projection
 import ./scoring
@@ -90,10 +90,9 @@ pub type Tracker {
   rows: List<Row>,
   // Whether any row has a forecast. It's kept so that skipping an empty stretch reads no rows.
   has_unscored: Bool,
-  // The growth factors of the settled periods alone.
-  folded: List<GrowthFactor>,
-  // The same, but with the periods that started late left in, for `usual_completeness`.
-  folded_all: List<GrowthFactor>,
+  // With `scores`, this is for all settled periods what a `Place` is for its own. They can't be
+  // kept as one, since callers read `scores` as a field of the tracker.
+  folded: Folded,
   // Indexed by `cycles.place_of`.
   places: List<Place>,
   // Every report and withdrawal that was accepted, in order. Only proofs have this, so it takes no
@@ -106,21 +105,14 @@ pub type Tracker {
   claim @has_unscored == @rows.any(row => not row.forecasts.is_empty())
   claim @tally.recent == @rows.sum(row => row.counts.sum())
   claim @tally.total() <= Int.max_value()
-  claim @folded.size == @settings.longest_delay and @scores.size == @settings.longest_delay
-  claim @folded_all.size == @settings.longest_delay and @places.size == @settings.cycle
-  claim every factor in @folded { factor.later <= @tally.settled }
-  claim every factor in @folded_all { factor.later <= @tally.settled }
+  claim @scores.size == @settings.longest_delay and @places.size == @settings.cycle
+  claim @folded.is_within(@settings.longest_delay, @tally.settled)
   claim cycles.are_within(@places, @settings.longest_delay, @tally.settled)
   claim cycles.scores_add_up(@places, @scores)
   // All that it knows follows from the reports and withdrawals that it has accepted.
   claim history.is_well_formed(@accepted, @now)
   claim history.fills(@accepted, @rows, @now)
-  claim every delay, factor in @folded {
-    history.is_learned(factor, @accepted, @first_period, @oldest(), delay, :started)
-  }
-  claim every delay, factor in @folded_all {
-    history.is_learned(factor, @accepted, @first_period, @oldest(), delay, :every_period)
-  }
+  claim history.is_folded(@folded, @accepted, @first_period, @oldest())
   claim history.are_folded(@places, @accepted, @first_period, @oldest())
   claim every age, row in @rows {
     history.are_as_made(row.forecasts, @accepted, @first_period, @settings, @now - age, age)
@@ -149,8 +141,7 @@ pub fn Tracker.new(first_period: Int, settings: Settings) -> Tracker {
     scores: List.filled(settings.longest_delay, Score {}),
     rows: [Row {}],
     has_unscored: false,
-    folded: List.filled(settings.longest_delay, GrowthFactor {}),
-    folded_all: List.filled(settings.longest_delay, GrowthFactor {}),
+    folded: Folded.new(settings.longest_delay),
     places: List.filled(settings.cycle, Place.new(settings.longest_delay)),
     accepted: proof_only([]),
   }
@@ -177,7 +168,7 @@ pub fn Tracker.observed(self, period: Int) -> Count? {
 pub fn Tracker.growth_factors(self) -> List<GrowthFactor> {
   claim result.size == @settings.longest_delay
   claim every delay, factor in result {
-    growth.adds_rows(factor, @folded[delay], @rows, delay, :started)
+    growth.adds_rows(factor, @folded.on(:started)[delay], @rows, delay, :started)
   }
 
   // A period is used from when its delay `delay + 1` has ended, whether or not it's been folded.
@@ -185,7 +176,7 @@ pub fn Tracker.growth_factors(self) -> List<GrowthFactor> {
     history.is_learned(factor, @accepted, @first_period, @now - delay - 1, delay, :started)
   } by {
     // The rows add just the periods that come after the folded ones.
-    rows_complete_factor(self, factor, @folded[delay], delay, :started)
+    rows_complete_factor(self, factor, @folded.on(:started)[delay], delay, :started)
   }
 
   claim result == @learned_from(@accepted, :started)
@@ -213,7 +204,7 @@ pub fn Tracker.growth_factors(self) -> List<GrowthFactor> {
     )
   }
 
-  growth.with_rows(@folded, @rows, :started)
+  growth.with_rows(@folded.started, @rows, :started)
 }
 
 // Returns the share of a final count that has usually arrived by the end of each delay, from 0 to
@@ -238,11 +229,11 @@ pub fn Tracker.usual_completeness(self) -> List<F64?> {
   // So not even its rounding depends on anything else, such as the cycle.
   claim identical(result, projection.usual_completeness(of_every_period, @settings.min_evidence))
 
-  factors = growth.with_rows(@folded_all, @rows, :every_period)
+  factors = growth.with_rows(@folded.every_period, @rows, :every_period)
   prove every delay, factor in factors {
     history.is_learned(factor, @accepted, @first_period, @now - delay - 1, delay, :every_period)
   } by {
-    rows_complete_factor(self, factor, @folded_all[delay], delay, :every_period)
+    rows_complete_factor(self, factor, @folded.on(:every_period)[delay], delay, :every_period)
   }
 
   proof history.learned_factors_are_unique(factors, @accepted, @first_period, @now, :every_period)
@@ -717,15 +708,8 @@ fn Tracker.advance_once(edit self) -> Settled? {
   claim if result is none {
     @folded == old @folded
   } else {
-    old @rows.size == @settings.longest_delay + 1 and every delay, factor in @folded {
-      growth.is_sum(
-        factor,
-        (old @folded)[delay],
-        (old @rows)[@settings.longest_delay].counts,
-        delay,
-        :started,
-      )
-    }
+    old @rows.size == @settings.longest_delay + 1
+      and @folded.has_added(old @folded, (old @rows)[@settings.longest_delay].counts)
   }
 
   // The delays that open here start at 0, since no report is from the future.
@@ -733,27 +717,20 @@ fn Tracker.advance_once(edit self) -> Settled? {
   settled = if @rows.size > @settings.longest_delay {
     proof oldest_is_complete(self)
     row = @rows.remove(@settings.longest_delay)
-    growth.learn(edit @folded, row.counts, :started)
-    prove every delay, factor in @folded {
-      history.is_learned(factor, @accepted, @first_period, @oldest() + 1, delay, :started)
-    } by {
-      history.one_more_period(@accepted, @first_period, @oldest(), delay, :started)
-    }
-
-    growth.learn(edit @folded_all, row.counts, :every_period)
-    prove every delay, factor in @folded_all {
-      history.is_learned(factor, @accepted, @first_period, @oldest() + 1, delay, :every_period)
-    } by {
-      history.one_more_period(@accepted, @first_period, @oldest(), delay, :every_period)
-    }
-
     period = @now - @settings.longest_delay
-    cycles.settle(edit @places, period, row)
+    cycles.settle(edit @folded, edit @scores, edit @places, period, row)
+    proof history.settling_keeps_folded(
+      @folded,
+      old @folded,
+      @accepted,
+      @first_period,
+      period,
+      row.counts,
+    )
     proof cycles.settling_stays_within(@places, old @places, period, row, @tally.settled)
     proof history.settling_keeps_places(@places, old @places, @accepted, @first_period, period, row)
 
     count = row.total()
-    scoring.record(edit @scores, row.forecasts, count)
     proof cycles.scores_still_add_up(@places, old @places, @scores, old @scores, period, row)
     proof history.settling_keeps_scores(
       @scores,
@@ -779,8 +756,8 @@ fn Tracker.advance_once(edit self) -> Settled? {
   // The new period adds nothing to the recent total.
   proof history.total_splits(@accepted, @oldest(), @now, @now + 1, @settings.longest_delay)
   spec opened = @rows
-  factors = growth.with_rows(@folded, @rows, :started)
-  proof factors_are_current(factors, @folded, @rows, @accepted, @first_period, @now)
+  factors = growth.with_rows(@folded.started, @rows, :started)
+  proof factors_are_current(factors, @folded.started, @rows, @accepted, @first_period, @now)
   proof places_are_learned(@places, @rows, @accepted, @first_period, @now, @settings)
   outlooks = cycles.outlooks(@places, @rows, @now, factors, @settings.min_evidence)
   record_forecasts(edit @rows, outlooks)

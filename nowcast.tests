@@ -14,12 +14,11 @@ fn Tracker.state(self) -> (Settings, Int, Int, Tally, List<Row>, Bool, Place, Li
     rows,
     has_unscored,
     folded,
-    folded_all,
     places,
     accepted: _,
   } = self
 
-  overall = Place { folded, folded_all, scores }
+  overall = Place { folded, scores }
   (settings, first_period, now, tally, rows, has_unscored, overall, places)
 }
 

@@ -115,6 +115,32 @@ pub proof fn one_more_period(entries: [Entry], from: Int, to: Int, delay: Int, b
     == periods_by(entries, from, to, delay) + (if count_by(entries, to, delay) > 0 { 1 } else { 0 })
 }
 
+pub proof fn settling_keeps_folded(
+  after: Folded,
+  before: Folded,
+  entries: [Entry],
+  first: Int,
+  period: Int,
+  counts: [triangle.Count],
+) {
+  require first <= period,
+    is_folded(before, entries, first, period),
+    after.has_added(before, counts)
+  require every delay in 0..counts.size {
+    counts[..delay + 1].sum() == count_by(entries, period, delay)
+  }
+
+  claim is_folded(after, entries, first, period + 1)
+
+  prove every basis: Basis {
+    every delay, factor in after.on(basis) {
+      is_learned(factor, entries, first, period + 1, delay, basis)
+    }
+  } by {
+    one_more_period(entries, first, period, delay, basis)
+  }
+}
+
 // A report that's too late, or for another period, changes nothing about those in `from..to`.
 pub proof fn keeps_settled(entries: [Entry], entry: Entry, from: Int, to: Int, longest: Int) {
   require entry.report.delay() > longest or not (from <= entry.report.happened < to)
@@ -351,4 +377,13 @@ proof fn same_counts_give_same_sums(
     one_more_period(a, from, to - 1, delay, basis)
     one_more_period(b, from, to - 1, delay, basis)
   }
+}
+
+pub proof fn folded_are_unique(a: Folded, b: Folded, entries: [Entry], from: Int, to: Int) {
+  require a.has_delays(b.started.size), b.has_delays(b.started.size)
+  require is_folded(a, entries, from, to), is_folded(b, entries, from, to)
+
+  claim a == b
+
+  prove a.on(:started) == b.on(:started) and a.on(:every_period) == b.on(:every_period)
 }

@@ -190,14 +190,7 @@ proof fn adding_keeps_the_past(tracker: Tracker, report: Report) {
 
   require tracker.allows_periods(report, tracker.now)
 
-  claim every delay, factor in tracker.folded {
-    history.is_learned(factor, entries, first, tracker.oldest(), delay, :started)
-  }
-
-  claim every delay, factor in tracker.folded_all {
-    history.is_learned(factor, entries, first, tracker.oldest(), delay, :every_period)
-  }
-
+  claim history.is_folded(tracker.folded, entries, first, tracker.oldest())
   claim history.are_folded(tracker.places, entries, first, tracker.oldest()) by {
     history.adding_keeps_places(
       tracker.places,
@@ -287,14 +280,7 @@ proof fn skipping_loses_nothing(tracker: Tracker, period: Int, rows: [Row]) {
 
   claim history.total_by(entries, oldest, period + 1, longest) == 0
   claim history.total_by(entries, first, oldest, longest) == tracker.tally.settled
-  claim every delay, factor in tracker.folded {
-    history.is_learned(factor, entries, first, oldest, delay, :started)
-  }
-
-  claim every delay, factor in tracker.folded_all {
-    history.is_learned(factor, entries, first, oldest, delay, :every_period)
-  }
-
+  claim history.is_folded(tracker.folded, entries, first, oldest)
   claim history.are_folded(tracker.places, entries, first, oldest) by {
     history.skipping_keeps_places(tracker.places, entries, first, tracker.oldest(), oldest, longest)
   }
@@ -467,11 +453,12 @@ proof fn history_decides(a: Tracker, b: Tracker) {
     )
   }
 
+  history.folded_are_unique(a.folded, b.folded, entries, first, a.oldest())
   history.scores_are_unique(a.scores, b.scores, entries, first, a.oldest(), settings, 0, 1)
   prove every at, place in a.places { place == b.places[at] } by {
     history.folded_are_unique(
-      place,
-      b.places[at],
+      place.folded,
+      b.places[at].folded,
       history.of_place(entries, at, settings.cycle),
       first,
       a.oldest(),

@@ -82,7 +82,7 @@ pub proof fn own_factors_are_learned(
   } by {
     rows_complete_factor(
       factor,
-      places[place].folded_on(basis)[delay],
+      places[place].folded.on(basis)[delay],
       own,
       own_rows,
       first,
@@ -109,7 +109,7 @@ pub proof fn adding_keeps_places(
   claim are_folded(places, entries + [entry], from, to)
 
   prove every at, place in places {
-    is_folded(place, of_place(entries + [entry], at, places.size), from, to)
+    is_folded(place.folded, of_place(entries + [entry], at, places.size), from, to)
   } by {
     spec own = of_place(entries, at, places.size)
     prove of_place(entries + [entry], at, places.size)
@@ -134,7 +134,7 @@ pub proof fn skipping_keeps_places(
   claim are_folded(places, entries, first, to)
 
   prove every at, place in places {
-    is_folded(place, of_place(entries, at, places.size), first, to)
+    is_folded(place.folded, of_place(entries, at, places.size), first, to)
   } by {
     prove every period: Int {
       every delay in 0..=longest {
@@ -166,13 +166,13 @@ pub proof fn settling_keeps_places(
 
   prove every at, place in after {
     every basis: Basis {
-      every delay, factor in place.folded_on(basis) {
+      every delay, factor in place.folded.on(basis) {
         is_learned(factor, of_place(entries, at, after.size), first, period + 1, delay, basis)
       }
     }
   } by {
     prove is_learned(
-      before[at].folded_on(basis)[delay],
+      before[at].folded.on(basis)[delay],
       of_place(entries, at, after.size),
       first,
       period,
@@ -257,11 +257,4 @@ pub proof fn place_has_no_more_evidence(
     one_more_period(entries, from, to - 1, delay, :started)
     counts_grow(entries, now, to - 1, delay, delay)
   }
-}
-
-pub proof fn folded_are_unique(a: Place, b: Place, own: [Entry], from: Int, to: Int) {
-  require a.has_delays(b.folded.size), b.has_delays(b.folded.size)
-  require is_folded(a, own, from, to), is_folded(b, own, from, to)
-
-  claim a.folded == b.folded and a.folded_all == b.folded_all
 }
