@@ -62,7 +62,16 @@ inline fn add_period(edit folded: Folded, edit scores: List<Score>, row: Row) {
   scoring.record(edit scores, row.forecasts, row.total())
 }
 
-// Returns a place's factors, from its settled periods and its rows together.
+// Returns the factors of all periods, as the only place in a cycle of 1 would have them.
+pub fn overall_factors(folded: Folded, rows: [Row], now: Int, basis: Basis) -> List<GrowthFactor> {
+  proved require can_add_rows(folded, rows, now, folded.started.size)
+
+  claim adds_own_rows(result, folded, rows, now, 0, 1, basis)
+
+  with_rows(folded, rows, now, place: 0, cycle: 1, basis: basis)
+}
+
+// Returns the factors of one place's periods.
 pub fn own_factors(
   places: [Place],
   rows: [Row],
@@ -70,19 +79,36 @@ pub fn own_factors(
   place: Size,
   basis: Basis,
 ) -> List<GrowthFactor> {
-  proved require place < places.size,
-    can_add_rows(places, rows, now, places[place].folded.started.size)
+  spec folded = places[place].folded
 
-  claim result.size == places[place].folded.started.size
-  claim adds_own_rows(result, places, rows, now, place, basis)
+  proved require place < places.size, can_add_rows(folded, rows, now, folded.started.size)
+
+  claim adds_own_rows(result, folded, rows, now, place, places.size, basis)
+
+  with_rows(places[place].folded, rows, now, place, places.size, basis)
+}
+
+// Returns the factors that come from `folded` and one place's rows together. It's inline so that
+// the overall factors don't pay for working out each row's place.
+inline fn with_rows(
+  folded: Folded,
+  rows: [Row],
+  now: Int,
+  place: Size,
+  cycle: Cycle,
+  basis: Basis,
+) -> List<GrowthFactor> {
+  proved require can_add_rows(folded, rows, now, folded.started.size)
+
+  claim adds_own_rows(result, folded, rows, now, place, cycle, basis)
 
   var factors = match basis {
-    :started => places[place].folded.started
-    :every_period => places[place].folded.every_period
+    :started => folded.started
+    :every_period => folded.every_period
   }
 
-  spec settled = places[place].folded.on(basis)
-  spec own_rows = rows_of(rows, now, place, places.size)
+  spec settled = folded.on(basis)
+  spec own_rows = rows_of(rows, now, place, cycle)
   for age, row in rows {
     invariant factors.size == settled.size
     invariant every delay, factor in factors {
@@ -93,8 +119,10 @@ pub fn own_factors(
       growth.adds_rows(factor, settled[delay], own_rows[..age], delay, basis)
     }
 
-    if place_of(now - age, places.size) == place {
+    if place_of(now - age, cycle) == place {
       prove own_rows[age] == row
+
+      // The last delay is only partly reported, and would make growth look smaller than it is.
       growth.learn(edit factors, row.counts[..age], basis)
     }
   }
@@ -110,7 +138,8 @@ pub fn outlooks(
   overall: [GrowthFactor],
   least: Evidence,
 ) -> List<Outlook> {
-  proved require can_add_rows(places, rows, now, overall.size)
+  proved require places.size >= 1
+  proved require every place in places { can_add_rows(place.folded, rows, now, overall.size) }
   proved require places.size > 1 or overall == own_factors(places, rows, now, 0, :started)
 
   claim result.size == rows.size
@@ -199,14 +228,14 @@ pub spec fn are_within(places: [Place], longest: Int, most: Int) -> Bool {
   }
 }
 
-// Whether the rows can be added to any place, with no index or sum out of range.
-pub spec fn can_add_rows(places: [Place], rows: [Row], now: Int, longest: Int) -> Bool {
+// Whether the rows can be added to `folded`, with no index or sum out of range.
+pub spec fn can_add_rows(folded: Folded, rows: [Row], now: Int, longest: Int) -> Bool {
   room = Int.max_value() - rows.sum(row => row.counts.sum())
   triangle.is_triangle(rows)
     and 1 <= rows.size <= longest + 1
     and now - rows.size + 1 >= Int.min_value()
     and room >= 0
-    and are_within(places, longest, room)
+    and folded.is_within(longest, room)
 }
 
 // The triangle as one place sees it, with only zeros in the other places' rows.
@@ -233,26 +262,20 @@ pub spec fn emptied(row: Row) -> Row {
   Row { counts: row.counts.map(_ => 0) }
 }
 
-// Whether `factors` are a place's folded ones, plus just its own rows.
+// Whether `factors` are the folded ones, plus just the rows of one place.
 pub spec fn adds_own_rows(
   factors: [GrowthFactor],
-  places: [Place],
+  folded: Folded,
   rows: [Row],
   now: Int,
   place: Int,
+  cycle: Int,
   basis: Basis,
 ) -> Bool {
-  0 <= place < places.size
-    and factors.size == places[place].folded.on(basis).size
-    and every delay, factor in factors {
-      growth.adds_rows(
-        factor,
-        places[place].folded.on(basis)[delay],
-        rows_of(rows, now, place, places.size),
-        delay,
-        basis,
-      )
-    }
+  own_rows = rows_of(rows, now, place, cycle)
+  factors.size == folded.on(basis).size and every delay, factor in factors {
+    growth.adds_rows(factor, folded.on(basis)[delay], own_rows, delay, basis)
+  }
 }
 
 // Whether a period's row has been added to its own place, and to no other.

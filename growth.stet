@@ -63,33 +63,6 @@ pub fn learn(edit factors: List<GrowthFactor>, counts: [Count], basis: Basis) {
   }
 }
 
-// Returns the factors that come from the settled periods and the triangle together.
-pub fn with_rows(settled: [GrowthFactor], rows: [Row], basis: Basis) -> List<GrowthFactor> {
-  proved require triangle.is_triangle(rows), rows.size <= settled.size + 1
-  proved require every factor in settled {
-    factor.later + rows.sum(row => row.counts.sum()) <= Int.max_value()
-  }
-
-  claim result.size == settled.size
-  claim every delay, factor in result { adds_rows(factor, settled[delay], rows, delay, basis) }
-
-  var factors = copy settled
-  for age, row in rows {
-    invariant every delay, factor in factors {
-      factor.later <= settled[delay].later + rows[..age].sum(each => each.counts.sum())
-    }
-
-    invariant every delay, factor in factors {
-      adds_rows(factor, settled[delay], rows[..age], delay, basis)
-    }
-
-    // The last delay is only partly reported, and would make growth look smaller than it is.
-    learn(edit factors, row.counts[..age], basis)
-  }
-
-  factors
-}
-
 pub spec fn Folded.on(self, basis: Basis) -> [GrowthFactor] {
   if basis is :started { @started } else { @every_period }
 }

@@ -167,16 +167,10 @@ pub fn Tracker.observed(self, period: Int) -> Count? {
 // leaves out the periods that had no count yet, since those aren't projected.
 pub fn Tracker.growth_factors(self) -> List<GrowthFactor> {
   claim result.size == @settings.longest_delay
-  claim every delay, factor in result {
-    growth.adds_rows(factor, @folded.on(:started)[delay], @rows, delay, :started)
-  }
 
   // A period is used from when its delay `delay + 1` has ended, whether or not it's been folded.
   claim every delay, factor in result {
     history.is_learned(factor, @accepted, @first_period, @now - delay - 1, delay, :started)
-  } by {
-    // The rows add just the periods that come after the folded ones.
-    rows_complete_factor(self, factor, @folded.on(:started)[delay], delay, :started)
   }
 
   claim result == @learned_from(@accepted, :started)
@@ -204,7 +198,7 @@ pub fn Tracker.growth_factors(self) -> List<GrowthFactor> {
     )
   }
 
-  growth.with_rows(@folded.started, @rows, :started)
+  @overall_factors(:started)
 }
 
 // Returns the share of a final count that has usually arrived by the end of each delay, from 0 to
@@ -229,15 +223,7 @@ pub fn Tracker.usual_completeness(self) -> List<F64?> {
   // So not even its rounding depends on anything else, such as the cycle.
   claim identical(result, projection.usual_completeness(of_every_period, @settings.min_evidence))
 
-  factors = growth.with_rows(@folded.every_period, @rows, :every_period)
-  prove every delay, factor in factors {
-    history.is_learned(factor, @accepted, @first_period, @now - delay - 1, delay, :every_period)
-  } by {
-    rows_complete_factor(self, factor, @folded.on(:every_period)[delay], delay, :every_period)
-  }
-
-  proof history.learned_factors_are_unique(factors, @accepted, @first_period, @now, :every_period)
-  projection.usual_completeness(factors, @settings.min_evidence)
+  projection.usual_completeness(@overall_factors(:every_period), @settings.min_evidence)
 }
 
 // Like `growth_factors`, but from just the periods that have the same place as `period`, which can
@@ -284,6 +270,28 @@ pub fn Tracker.place_usual_completeness(self, period: Int) -> List<F64?> {
   projection.usual_completeness(@own_factors(period, :every_period), @settings.min_evidence)
 }
 
+fn Tracker.overall_factors(self, basis: Basis) -> List<GrowthFactor> {
+  claim result == @learned_from(@accepted, basis)
+  claim every delay, factor in result {
+    history.is_learned(factor, @accepted, @first_period, @now - delay - 1, delay, basis)
+  }
+
+  factors = cycles.overall_factors(@folded, @rows, @now, basis)
+  proof history.only_place_has_all(@accepted)
+  proof history.own_factors_are_learned(
+    factors,
+    @folded,
+    @accepted,
+    @rows,
+    @first_period,
+    @now,
+    0,
+    1,
+    basis,
+  )
+  factors
+}
+
 fn Tracker.own_factors(self, period: Int, basis: Basis) -> List<GrowthFactor> {
   spec own = @accepted_at(period)
 
@@ -295,7 +303,15 @@ fn Tracker.own_factors(self, period: Int, basis: Basis) -> List<GrowthFactor> {
   place = cycles.place_of(period, @settings.cycle)
   factors = cycles.own_factors(@places, @rows, @now, place, basis)
   proof history.own_factors_are_learned(
-    factors, @places, @accepted, @rows, @first_period, @now, place, basis,
+    factors,
+    @places[place].folded,
+    @accepted,
+    @rows,
+    @first_period,
+    @now,
+    place,
+    @places.size,
+    basis,
   )
   factors
 }
@@ -756,8 +772,19 @@ fn Tracker.advance_once(edit self) -> Settled? {
   // The new period adds nothing to the recent total.
   proof history.total_splits(@accepted, @oldest(), @now, @now + 1, @settings.longest_delay)
   spec opened = @rows
-  factors = growth.with_rows(@folded.started, @rows, :started)
-  proof factors_are_current(factors, @folded.started, @rows, @accepted, @first_period, @now)
+  factors = cycles.overall_factors(@folded, @rows, @now, :started)
+  proof history.only_place_has_all(@accepted)
+  proof history.own_factors_are_learned(
+    factors,
+    @folded,
+    @accepted,
+    @rows,
+    @first_period,
+    @now,
+    0,
+    1,
+    :started,
+  )
   proof places_are_learned(@places, @rows, @accepted, @first_period, @now, @settings)
   outlooks = cycles.outlooks(@places, @rows, @now, factors, @settings.min_evidence)
   record_forecasts(edit @rows, outlooks)

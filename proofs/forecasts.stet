@@ -41,20 +41,6 @@ pub proof fn empty_stays_unprojected(
   claim projected_then(entries, first, settings, period, delay) is none
 }
 
-pub proof fn learned_factors_are_unique(
-  learned: [GrowthFactor],
-  entries: [Entry],
-  first: Int,
-  now: Int,
-  basis: Basis,
-) {
-  require every delay, factor in learned {
-    is_learned(factor, entries, first, now - delay - 1, delay, basis)
-  }
-
-  claim learned == factors(entries, first, now, learned.size, basis)
-}
-
 pub proof fn one_more_forecast(
   after: [Forecast],
   before: [Forecast],

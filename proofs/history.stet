@@ -228,7 +228,7 @@ proof fn rows_add_up(
 }
 
 // The settled periods and the rows together are all of the periods that are old enough.
-pub proof fn rows_complete_factor(
+proof fn rows_complete_factor(
   factor: GrowthFactor,
   folded: GrowthFactor,
   entries: [Entry],
@@ -248,6 +248,20 @@ pub proof fn rows_complete_factor(
   claim is_learned(factor, entries, first, now - delay - 1, delay, basis)
 
   rows_add_up(entries, rows, first, now, delay, rows.size, basis)
+}
+
+proof fn learned_factors_are_unique(
+  learned: [GrowthFactor],
+  entries: [Entry],
+  first: Int,
+  now: Int,
+  basis: Basis,
+) {
+  require every delay, factor in learned {
+    is_learned(factor, entries, first, now - delay - 1, delay, basis)
+  }
+
+  claim learned == factors(entries, first, now, learned.size, basis)
 }
 
 // If each period grew less steeply than `later` over `earlier`, then so did their total.

@@ -34,38 +34,6 @@ proof fn same_reports_keep_counts(after: Tracker, before: Tracker, settled: [Set
   }
 }
 
-// The folded factors and the rows together give the factors of the whole history.
-proof fn factors_are_current(
-  factors: [GrowthFactor],
-  folded: [GrowthFactor],
-  rows: [Row],
-  entries: [Entry],
-  first: Int,
-  now: Int,
-) {
-  spec longest = folded.size
-
-  require first <= now, rows.size == min(now - first, longest) + 1, factors.size == longest
-  require history.is_well_formed(entries, now),
-    triangle.is_triangle(rows),
-    history.fills(entries, rows, now)
-  require every delay, factor in folded {
-    history.is_learned(factor, entries, first, max(first, now - longest), delay, :started)
-  }
-
-  require every delay, factor in factors {
-    growth.adds_rows(factor, folded[delay], rows, delay, :started)
-  }
-
-  claim factors == history.factors(entries, first, now, longest, :started)
-
-  prove every delay, factor in factors {
-    history.is_learned(factor, entries, first, now - delay - 1, delay, :started)
-  } by {
-    history.rows_complete_factor(factor, folded[delay], entries, rows, first, now, delay, :started)
-  }
-}
-
 // So do each place's, of its own reports.
 proof fn places_are_learned(
   places: [Place],
@@ -79,7 +47,8 @@ proof fn places_are_learned(
 
   require Int.min_value() <= first <= now <= Int.max_value(),
     rows.size == min(now - first, longest) + 1
-  require places.size == settings.cycle, cycles.can_add_rows(places, rows, now, longest)
+  require places.size == settings.cycle
+  require every place in places { cycles.can_add_rows(place.folded, rows, now, longest) }
   require places.size <= 1 << 48, rows.size <= 1 << 48
   require history.is_well_formed(entries, now), history.fills(entries, rows, now)
   require history.are_folded(places, entries, first, max(first, now - longest))
@@ -95,12 +64,13 @@ proof fn places_are_learned(
   } by {
     history.own_factors_are_learned(
       cycles.own_factors(places, rows, now, place, :started),
-      places,
+      places[place].folded,
       entries,
       rows,
       first,
       now,
       place,
+      places.size,
       :started,
     )
   }
@@ -158,27 +128,6 @@ proof fn forecasts_are_current(
       age - 1,
     )
   }
-}
-
-proof fn rows_complete_factor(
-  tracker: Tracker,
-  factor: GrowthFactor,
-  folded: GrowthFactor,
-  delay: Int,
-  basis: Basis,
-) {
-  spec first = tracker.first_period
-  spec now = tracker.now
-
-  require 0 <= delay < tracker.settings.longest_delay
-  require history.is_learned(folded, tracker.accepted, first, tracker.oldest(), delay, basis)
-  require growth.adds_rows(factor, folded, tracker.rows, delay, basis)
-
-  claim history.is_learned(factor, tracker.accepted, first, now - delay - 1, delay, basis)
-
-  history.rows_complete_factor(
-    factor, folded, tracker.accepted, tracker.rows, first, now, delay, basis,
-  )
 }
 
 // A report or a withdrawal changes no folded factor, no score and no forecast already made.

@@ -51,22 +51,23 @@ proof fn place_fills_its_rows(entries: [Entry], rows: [Row], now: Int, place: In
 // The factors that are worked out for a place are those of its own reports.
 pub proof fn own_factors_are_learned(
   learned: [GrowthFactor],
-  places: [Place],
+  folded: Folded,
   entries: [Entry],
   rows: [Row],
   first: Int,
   now: Int,
   place: Int,
+  cycle: Int,
   basis: Basis,
 ) {
   spec longest = learned.size
-  spec own = of_place(entries, place, places.size)
-  spec own_rows = cycles.rows_of(rows, now, place, places.size)
+  spec own = of_place(entries, place, cycle)
+  spec own_rows = cycles.rows_of(rows, now, place, cycle)
 
   require is_well_formed(entries, now), triangle.is_triangle(rows), fills(entries, rows, now)
   require first <= now, rows.size == min(now - first, longest) + 1
-  require are_folded(places, entries, first, max(first, now - longest))
-  require cycles.adds_own_rows(learned, places, rows, now, place, basis)
+  require is_folded(folded, own, first, max(first, now - longest))
+  require cycles.adds_own_rows(learned, folded, rows, now, place, cycle, basis)
 
   claim every delay, factor in learned {
     is_learned(factor, own, first, now - delay - 1, delay, basis)
@@ -75,22 +76,15 @@ pub proof fn own_factors_are_learned(
   claim learned == factors(own, first, now, longest, basis)
 
   // A place is like a whole tracker that was given just its own reports.
-  place_is_well_formed(entries, now, place, places.size)
-  place_fills_its_rows(entries, rows, now, place, places.size)
+  place_is_well_formed(entries, now, place, cycle)
+  place_fills_its_rows(entries, rows, now, place, cycle)
   prove every delay, factor in learned {
     is_learned(factor, own, first, now - delay - 1, delay, basis)
   } by {
-    rows_complete_factor(
-      factor,
-      places[place].folded.on(basis)[delay],
-      own,
-      own_rows,
-      first,
-      now,
-      delay,
-      basis,
-    )
+    rows_complete_factor(factor, folded.on(basis)[delay], own, own_rows, first, now, delay, basis)
   }
+
+  learned_factors_are_unique(learned, own, first, now, basis)
 }
 
 // A report that's too late, or for another period, changes no place's folded factors.
