@@ -1,0 +1,143 @@
+// The terms that a tracker's claims are written in. None of this is ever built.
+part of nowcast
+
+pub spec fn Report.delay(self) -> Int { @reported - @happened }
+
+// The oldest period in the triangle. Those from `first_period` up to it are settled.
+pub spec fn Tracker.oldest(self) -> Int { max(@first_period, @now - @settings.longest_delay) }
+
+// The sum of the reports that were accepted for a period in time, less what was withdrawn.
+pub spec fn Tracker.reported_for(self, period: Int) -> Int {
+  history.count_by(@accepted, period, @settings.longest_delay)
+}
+
+// The reports that were accepted for the periods with the same place as this one.
+spec fn Tracker.accepted_at(self, period: Int) -> [Entry] {
+  history.of_place(@accepted, place_in(period, @settings.cycle), @settings.cycle)
+}
+
+// The growth factors that follow, as of `now`, from just these reports.
+spec fn Tracker.learned_from(self, entries: [Entry], basis: Basis) -> [GrowthFactor] {
+  history.factors(entries, @first_period, @now, @settings.longest_delay, basis)
+}
+
+// Whether a report or a withdrawal makes sense, has been made by `latest`, and leaves the settled
+// periods as they are.
+pub spec fn Tracker.allows(self, report: Report, latest: Int) -> Bool {
+  report.count >= 0 and @allows_periods(report, latest)
+}
+
+// Whether all of these reports are allowed, and there's room for their counts together.
+pub spec fn Tracker.accepts(self, reports: [Report], latest: Int) -> Bool {
+  (every report in reports { @allows(report, latest) })
+    and @tally.total() + reports.sum(report => report.count) <= Int.max_value()
+}
+
+spec fn Tracker.allows_periods(self, report: Report, latest: Int) -> Bool {
+  report.happened <= report.reported <= latest
+    and (report.delay() > @settings.longest_delay
+      or not (@first_period <= report.happened < @oldest()))
+}
+
+// What was added for a withdrawal's two periods and hasn't been withdrawn, unless it was too late
+// or before the start.
+pub spec fn Tracker.held_for(self, withdrawal: Report) -> Int {
+  if withdrawal.delay() > @settings.longest_delay or withdrawal.happened < @first_period {
+    return 0
+  }
+
+  history.count_at(@accepted, withdrawal.happened, withdrawal.delay())
+}
+
+// Whether `refused` names one of the reports that were offered, and gives a reason that's true.
+pub spec fn Tracker.is_reason_true(self, refused: Refused, offered: [Report], latest: Int) -> Bool {
+  report = refused.report
+  offered.has(report) and match refused.reason {
+    :negative_count => report.count < 0
+    :reported_too_soon => report.delay() < 0
+    :in_the_future => report.reported > latest
+    :already_settled => 0 <= report.delay() <= @settings.longest_delay
+      and @first_period <= report.happened < @oldest()
+    :total_too_large => @tally.total() + offered.sum(each => max(each.count, 0)) > Int.max_value()
+    :more_than_held => false
+  }
+}
+
+// Whether a reason is true of a withdrawal. Those that it shares with reports come first.
+pub spec fn Tracker.is_withdrawal_reason_true(self, withdrawal: Report, reason: Refusal) -> Bool {
+  if @allows(withdrawal, @now) {
+    reason is :more_than_held and withdrawal.count > @held_for(withdrawal)
+  } else {
+    reason is not :total_too_large
+      and @refusal(withdrawal) == reason
+      and @is_reason_true(Refused { report: withdrawal, reason }, [withdrawal], @now)
+  }
+}
+
+// What a report adds to one period by the end of a delay.
+pub spec fn Report.count_by(self, period: Int, delay: Int) -> Int {
+  if @happened == period and @delay() <= delay { @count } else { 0 }
+}
+
+// What a report adds to one period at one delay.
+pub spec fn Report.count_at(self, period: Int, delay: Int) -> Int {
+  if @happened == period and @reported == period + delay { @count } else { 0 }
+}
+
+// The count for a period in the triangle, and 0 for any other.
+pub spec fn Tracker.count_for(self, period: Int) -> Int {
+  if 0 <= @now - period < @rows.size { @rows[@now - period].counts.sum() } else { 0 }
+}
+
+// Whether all that's happened to the counts since `before` is that `settled` left the triangle.
+pub spec fn Tracker.keeps_counts_of(self, before: Tracker, settled: [Settled]) -> Bool {
+  @settings == before.settings
+    and @first_period == before.first_period
+    and @tally.too_late == before.tally.too_late
+    and @tally.before_start == before.tally.before_start
+    and @tally.recent + @tally.settled == before.tally.recent + before.tally.settled
+    and @tally.settled == before.tally.settled + settled.sum(each => each.count)
+    and (every each in settled { each.count == before.count_for(each.period) })
+    and every period: Int {
+      period < @now - @settings.longest_delay or @count_for(period) == before.count_for(period)
+    }
+}
+
+// Whether each settled period has just the projections that were made for it at the time.
+pub spec fn Tracker.has_forecasts_of(self, settled: [Settled]) -> Bool {
+  every each in settled {
+    history.are_as_made(
+      each.forecasts, @accepted, @first_period, @settings, each.period, @settings.longest_delay,
+    )
+  }
+}
+
+// Whether an estimate has the exact count, and any projection is at least that and has evidence.
+pub spec fn Tracker.is_sound(self, estimate: Estimate) -> Bool {
+  age = @now - estimate.period
+  least = @settings.min_evidence
+  own = @learned_from(@accepted_at(estimate.period), :started)
+  chosen = projection.chosen(own, @learned_from(@accepted, :started), least)
+  0 <= age < @rows.size
+    and estimate.observed == @count_for(estimate.period)
+    and estimate.observed == @reported_for(estimate.period)
+    and (if estimate.outlook is :projected(projected) {
+      projected.final >= estimate.observed
+        and projected.final == estimate.observed + projected.still_expected
+        and 0.0 <= projected.completeness <= 1.0
+        and projection.is_completeness(projected.completeness, estimate.observed, projected.final)
+        and projected.borrowed == projection.lacking(own, age - 1, least)
+    })
+    and projection.is_outlook(
+      estimate.outlook,
+      age,
+      @rows[age].counts[..age].sum(),
+      estimate.observed,
+      chosen,
+      least,
+    )
+    and (estimate.outlook is :projected(_) | :withheld(:too_large))
+      == (age > 0
+        and @rows[age].counts[..age].sum() >= least.observed
+        and projection.has_history(chosen, age - 1, least))
+}
