@@ -2,12 +2,15 @@
 //
 // A period is a day, a week or any other unit, and the caller numbers them consecutively. A
 // report's delay is the number of periods from when it happened to when it was reported.
+//
+// This file has a tracker's public types and calls. Their private workings are in tracker/, and the
+// terms that their claims use are in terms.stet and history.stet.
 
 pub module
 
 must only panic explicitly
 
-part terms, laws, proofs/nowcast
+part tracker/accepting, tracker/advancing, tracker/estimating, terms, laws, proofs/nowcast
 
 import ./cycles { Place, place_in }
 import ./growth { Basis, Folded }
@@ -270,52 +273,6 @@ pub fn Tracker.place_usual_completeness(self, period: Int) -> List<F64?> {
   projection.usual_completeness(@own_factors(period, :every_period), @settings.min_evidence)
 }
 
-fn Tracker.overall_factors(self, basis: Basis) -> List<GrowthFactor> {
-  claim result == @learned_from(@accepted, basis)
-  claim every delay, factor in result {
-    history.is_learned(factor, @accepted, @first_period, @now - delay - 1, delay, basis)
-  }
-
-  factors = cycles.overall_factors(@folded, @rows, @now, basis)
-  proof history.only_place_has_all(@accepted)
-  proof history.own_factors_are_learned(
-    factors,
-    @folded,
-    @accepted,
-    @rows,
-    @first_period,
-    @now,
-    0,
-    1,
-    basis,
-  )
-  factors
-}
-
-fn Tracker.own_factors(self, period: Int, basis: Basis) -> List<GrowthFactor> {
-  spec own = @accepted_at(period)
-
-  claim result == @learned_from(own, basis)
-  claim every delay, factor in result {
-    history.is_learned(factor, own, @first_period, @now - delay - 1, delay, basis)
-  }
-
-  place = cycles.place_of(period, @settings.cycle)
-  factors = cycles.own_factors(@places, @rows, @now, place, basis)
-  proof history.own_factors_are_learned(
-    factors,
-    @places[place].folded,
-    @accepted,
-    @rows,
-    @first_period,
-    @now,
-    place,
-    @places.size,
-    basis,
-  )
-  factors
-}
-
 // Like `scores`, but for just the periods that have the same place as `period`, whether or not
 // their forecasts borrowed.
 pub fn Tracker.place_scores(self, period: Int) -> List<Score> {
@@ -336,16 +293,6 @@ pub fn Tracker.estimates(self) -> List<Estimate> {
   proof places_are_learned(@places, @rows, @accepted, @first_period, @now, @settings)
   outlooks = cycles.outlooks(@places, @rows, @now, @growth_factors(), @settings.min_evidence)
   List.filled_by(@rows.size, at => @estimate(@rows.size - 1 - at, outlooks))
-}
-
-fn Tracker.estimate(self, age: Size, outlooks: [Outlook]) -> Estimate {
-  proved require age < @rows.size and outlooks.size == @rows.size
-  proved require history.are_outlooks(outlooks, @rows, @accepted, @first_period, @now, @settings)
-
-  claim result.period == @now - age and @is_sound(result)
-
-  proof history.row_is_exact(@accepted, @rows, @now, age, @settings.longest_delay)
-  Estimate { period: @now - age, observed: @rows[age].total(), outlook: outlooks[age] }
 }
 
 // Counts a report. Reports add up, so one that's added twice is counted twice.
@@ -400,25 +347,6 @@ pub fn Tracker.add(edit self, report: Report) fails Refused {
   @accept(report)
 }
 
-// This is inline so that `add` doesn't pay for a second call.
-inline fn Tracker.accept(edit self, report: Report) {
-  proved require @refusal(report) is none
-
-  proof adding_keeps_the_past(self, report)
-  proof history.stays_well_formed(@accepted, Entry { report, added: @now })
-  if @is_too_late(report) {
-    @tally.too_late += report.count
-  } else if report.happened < @first_period {
-    // Its period's earlier reports were never seen, so it would make reporting look slower.
-    @tally.before_start += report.count
-  } else {
-    @rows[@now - report.happened].counts[report.reported - report.happened] += report.count
-    @tally.recent += report.count
-  }
-
-  @accepted = proof_only(@accepted + [Entry { report, added: @now }])
-}
-
 // Takes back all or part of what was added for just these two periods. From then on it's as if that
 // count had never been added, except that forecasts already made are still scored as they were.
 pub fn Tracker.withdraw(edit self, withdrawal: Report) fails WithdrawalRefused {
@@ -465,68 +393,6 @@ pub fn Tracker.withdraw(edit self, withdrawal: Report) fails WithdrawalRefused {
   }
 
   @accepted = proof_only(@accepted + [entry])
-}
-
-fn Tracker.is_too_late(self, report: Report) -> Bool {
-  i128(report.reported) - report.happened > @settings.longest_delay
-}
-
-// The reasons that reports and withdrawals have in common. None may be made after `latest`.
-fn Tracker.common_refusal(self, report: Report, latest: Int) -> Refusal? {
-  if report.count < 0 { return :negative_count }
-  if report.reported < report.happened { return :reported_too_soon }
-
-  // If a report could move the clock, one mistyped date would settle every period.
-  if report.reported > latest { return :in_the_future }
-
-  is_settled =
-    report.happened >= @first_period and i128(@now) - report.happened > @settings.longest_delay
-  if is_settled and not @is_too_late(report) { return :already_settled }
-  none
-}
-
-// How much more can be counted before the total of all counts overflows.
-fn Tracker.room(self) -> Count {
-  Int.max_value() - (@tally.recent + @tally.settled + @tally.too_late + @tally.before_start)
-}
-
-fn Tracker.refusal(self, report: Report) -> Refusal? {
-  if @common_refusal(report, @now) is some(reason) { return reason }
-  if report.count > @room() { return :total_too_large }
-  none
-}
-
-// Returns the first report that would be refused if each were added as it was made. That can be
-// told without advancing, since a period that settles before one of its reports is made only makes
-// that report too late.
-fn Tracker.replay_refusal(self, in_order: [Report], now: Int) -> Refused? {
-  spec last = max(@now, now)
-
-  claim (result is none) == @accepts(in_order, last)
-  claim if result is some(refused) { @is_reason_true(refused, in_order, last) }
-
-  var room = @room()
-  for at, report in in_order {
-    invariant room == @room() - in_order[..at].sum(each => each.count)
-    invariant every each in in_order[..at] { @allows(each, last) }
-
-    if @common_refusal(report, max(@now, now)) is some(reason) { return Refused { report, reason } }
-    if report.count > room { return Refused { report, reason: :total_too_large } }
-    room -= report.count
-  }
-
-  none
-}
-
-fn Tracker.withdrawal_refusal(self, withdrawal: Report) -> Refusal? {
-  if @common_refusal(withdrawal, @now) is some(reason) { return reason }
-
-  // Counts that were too late or before the start are only kept as totals.
-  Report { happened, reported, count } = withdrawal
-  has_row = happened >= @first_period and not @is_too_late(withdrawal)
-  held = if has_row { @rows[@now - happened].counts[reported - happened] } else { 0 }
-  if count > held { return :more_than_held }
-  none
 }
 
 // A period that can get no more reports, and has left the triangle.
@@ -675,143 +541,4 @@ pub fn Tracker.catch_up(edit self, reports: [Report], now: Int) fails Refused {
   }
 
   @advance_to(now)
-}
-
-fn in_order_made(reports: [Report]) -> List<Report> {
-  claim is_permutation(result, reports)
-  claim every at in 1..result.size { result[at - 1].reported <= result[at].reported }
-
-  reports.sorted_by(each => each.reported)
-}
-
-// A triangle of zeros has nothing to project or learn from, unless a period whose count was
-// withdrawn still has forecasts to score.
-fn Tracker.is_idle(self) -> Bool { @tally.recent == 0 and not @has_unscored }
-
-fn Tracker.skip_to(edit self, period: Int) {
-  proved require @is_idle(), @now < period
-
-  claim identical(self, Tracker { ..old self, now: period, rows: @rows })
-  claim history.is_empty_from(@accepted, (old self).oldest(), @settings.longest_delay)
-
-  spec before = self
-  if @rows.size <= @settings.longest_delay {
-    oldest_age = min(i128(period) - @first_period, @settings.longest_delay)
-    triangle.extend_to(edit @rows, Size(oldest_age))
-  }
-
-  @now = period
-  proof skipping_loses_nothing(before, period, @rows)
-}
-
-fn Tracker.advance_once(edit self) -> Settled? {
-  proved require @now < Int.max_value()
-
-  claim @now == old @now + 1 and @accepted == old @accepted
-  claim @settings == old @settings and @first_period == old @first_period
-  claim if result is some(oldest) {
-    oldest.period == (old self).oldest()
-      and @oldest() == oldest.period + 1
-      and oldest.count == @reported_for(oldest.period)
-      and @tally.settled == old @tally.settled + oldest.count
-  } else {
-    @oldest() == (old self).oldest() and @tally.settled == old @tally.settled
-  }
-
-  claim if result is some(oldest) { @has_forecasts_of([oldest]) }
-
-  // A period is only folded into the factors as its longest delay ends.
-  claim if result is none {
-    @folded == old @folded
-  } else {
-    old @rows.size == @settings.longest_delay + 1
-      and @folded.has_added(old @folded, (old @rows)[@settings.longest_delay].counts)
-  }
-
-  // The delays that open here start at 0, since no report is from the future.
-  proof history.future_is_empty(@accepted, @now)
-  settled = if @rows.size > @settings.longest_delay {
-    proof oldest_is_complete(self)
-    row = @rows.remove(@settings.longest_delay)
-    period = @now - @settings.longest_delay
-    cycles.settle(edit @folded, edit @scores, edit @places, period, row)
-    proof history.settling_keeps_folded(
-      @folded,
-      old @folded,
-      @accepted,
-      @first_period,
-      period,
-      row.counts,
-    )
-    proof cycles.settling_stays_within(@places, old @places, period, row, @tally.settled)
-    proof history.settling_keeps_places(@places, old @places, @accepted, @first_period, period, row)
-
-    count = row.total()
-    proof cycles.scores_still_add_up(@places, old @places, @scores, old @scores, period, row)
-    proof history.settling_keeps_scores(
-      @scores,
-      old @scores,
-      @places,
-      old @places,
-      @accepted,
-      @first_period,
-      @settings,
-      period,
-      row,
-    )
-    @tally.recent -= count
-    @tally.settled += count
-    some(Settled { period, count, forecasts: row.forecasts })
-  } else {
-    none
-  }
-
-  triangle.open_period(edit @rows)
-  @now += 1
-
-  // The new period adds nothing to the recent total.
-  proof history.total_splits(@accepted, @oldest(), @now, @now + 1, @settings.longest_delay)
-  spec opened = @rows
-  factors = cycles.overall_factors(@folded, @rows, @now, :started)
-  proof history.only_place_has_all(@accepted)
-  proof history.own_factors_are_learned(
-    factors,
-    @folded,
-    @accepted,
-    @rows,
-    @first_period,
-    @now,
-    0,
-    1,
-    :started,
-  )
-  proof places_are_learned(@places, @rows, @accepted, @first_period, @now, @settings)
-  outlooks = cycles.outlooks(@places, @rows, @now, factors, @settings.min_evidence)
-  record_forecasts(edit @rows, outlooks)
-  @has_unscored = @rows.any(row => not row.forecasts.is_empty())
-  proof forecasts_are_current(@rows, opened, outlooks, @accepted, @first_period, @now, @settings)
-  settled
-}
-
-// Notes each projection as it stands at the start of a period, so that it can be scored later.
-fn record_forecasts(edit rows: List<Row>, outlooks: [Outlook]) {
-  proved require outlooks.size == rows.size, triangle.is_triangle(rows)
-  proved require every row in rows { row.counts.sum() <= Int.max_value() }
-
-  claim rows.size == old rows.size and triangle.is_triangle(rows)
-  claim every age, row in rows { has_noted(row, (old rows)[age], age, outlooks[age]) }
-
-  for age in 1..rows.size {
-    if outlooks[age] is :projected(made) {
-      edit row = rows[age]
-      row.forecasts.push(Forecast { delay: age - 1, observed: row.total(), projected: made.final })
-    }
-  }
-}
-
-// Whether `row` is `before` with any projection that was made as its last delay opened.
-spec fn has_noted(row: Row, before: Row, age: Int, outlook: Outlook) -> Bool {
-  projected: Int? = if age > 0 and outlook is :projected(made) { made.final } else { none }
-  row.counts == before.counts
-    and scoring.is_noted(row.forecasts, before.forecasts, age - 1, before.counts.sum(), projected)
 }
