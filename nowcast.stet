@@ -290,8 +290,8 @@ pub fn Tracker.estimates(self) -> List<Estimate> {
     estimate.period == @now - (result.size - 1 - at) and @is_sound(estimate)
   }
 
-  proof places_are_learned(@places, @rows, @accepted, @first_period, @now, @settings)
-  outlooks = cycles.outlooks(@places, @rows, @now, @growth_factors(), @settings.min_evidence)
+  proof factors_are_current(@folded, @places, @rows, @accepted, @first_period, @now, @settings)
+  outlooks = cycles.outlooks(@folded, @places, @rows, @now, @settings.min_evidence)
   List.filled_by(@rows.size, at => @estimate(@rows.size - 1 - at, outlooks))
 }
 

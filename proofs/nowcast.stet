@@ -34,8 +34,10 @@ proof fn same_reports_keep_counts(after: Tracker, before: Tracker, settled: [Set
   }
 }
 
-// So do each place's, of its own reports.
-proof fn places_are_learned(
+// The folded factors and the rows together give the factors of the whole history, and each place's
+// give those of its own reports.
+proof fn factors_are_current(
+  folded: Folded,
   places: [Place],
   rows: [Row],
   entries: [Entry],
@@ -44,38 +46,47 @@ proof fn places_are_learned(
   settings: Settings,
 ) {
   spec longest = settings.longest_delay
+  spec cycle = settings.cycle
+  spec oldest = max(first, now - longest)
 
-  require Int.min_value() <= first <= now <= Int.max_value(),
-    rows.size == min(now - first, longest) + 1
-  require places.size == settings.cycle
+  require Int.min_value() <= first <= now <= Int.max_value()
+  require rows.size == now - oldest + 1, places.size == cycle
+  require cycles.can_add_rows(folded, rows, now, longest)
   require every place in places { cycles.can_add_rows(place.folded, rows, now, longest) }
-  require places.size <= 1 << 48, rows.size <= 1 << 48
   require history.is_well_formed(entries, now), history.fills(entries, rows, now)
-  require history.are_folded(places, entries, first, max(first, now - longest))
+  require history.is_folded(folded, entries, first, oldest)
+  require history.are_folded(places, entries, first, oldest)
 
-  claim every place in 0..places.size {
-    cycles.own_factors(places, rows, now, place, :started) == history.factors(
-      history.of_place(entries, place, places.size),
-      first,
-      now,
-      longest,
-      :started,
-    )
+  // The claims pass these lists to code, whose lists have a limit that a proof's don't.
+  require places.size <= Size.max_items(), rows.size <= Size.max_items()
+
+  claim cycles.overall_factors(folded, rows, now, :started)
+    == history.factors(entries, first, now, longest, :started)
+  claim every place in 0..cycle {
+    cycles.own_factors(places, rows, now, place, :started)
+      == history.factors(history.of_place(entries, place, cycle), first, now, longest, :started)
   } by {
+    spec own = cycles.own_factors(places, rows, now, place, :started)
     history.own_factors_are_learned(
-      cycles.own_factors(places, rows, now, place, :started),
+      own,
       places[place].folded,
       entries,
       rows,
       first,
       now,
       place,
-      places.size,
+      cycle,
       :started,
     )
   }
 
-  claim history.of_place(entries, 0, 1) == entries
+  claim if cycle == 1 { places[0].folded == folded } by {
+    history.folded_are_unique(places[0].folded, folded, entries, first, oldest)
+  }
+
+  spec overall = cycles.overall_factors(folded, rows, now, :started)
+  history.only_place_has_all(entries)
+  history.own_factors_are_learned(overall, folded, entries, rows, first, now, 0, 1, :started)
 }
 
 // The forecasts that are noted as a period begins are those that its history calls for.
@@ -296,6 +307,41 @@ proof fn oldest_is_complete(tracker: Tracker) {
     == history.total_by(entries, oldest + 1, now + 1, longest)
 
   history.row_is_exact(entries, tracker.rows, now, longest, longest)
+}
+
+// Once that row has been added to the factors and scores, they're those of one more settled period.
+proof fn settling_adds_the_oldest(
+  tracker: Tracker,
+  folded: Folded,
+  scores: [Score],
+  places: [Place],
+) {
+  spec entries = tracker.accepted
+  spec first = tracker.first_period
+  spec settings = tracker.settings
+  spec longest = settings.longest_delay
+  spec oldest = tracker.oldest()
+  spec row = tracker.rows[longest]
+  spec total = tracker.tally.settled + row.counts.sum()
+
+  require tracker.rows.size > longest, folded.has_added(tracker.folded, row.counts)
+  require scoring.has_recorded(scores, tracker.scores, row.forecasts, row.counts.sum())
+  require cycles.has_settled(places, tracker.places, oldest, row)
+
+  claim folded.is_within(longest, total) and cycles.are_within(places, longest, total)
+  claim places.size == settings.cycle and cycles.scores_add_up(places, scores)
+  claim history.is_folded(folded, entries, first, oldest + 1)
+  claim history.are_folded(places, entries, first, oldest + 1)
+  claim history.are_scored(scores, places, entries, first, oldest + 1, settings)
+
+  oldest_is_complete(tracker)
+  cycles.settling_stays_within(places, tracker.places, oldest, row, tracker.tally.settled)
+  cycles.scores_still_add_up(places, tracker.places, scores, tracker.scores, oldest, row)
+  history.settling_keeps_folded(folded, tracker.folded, entries, first, oldest, row.counts)
+  history.settling_keeps_places(places, tracker.places, entries, first, oldest, row)
+  history.settling_keeps_scores(
+    scores, tracker.scores, places, tracker.places, entries, first, settings, oldest, row,
+  )
 }
 
 // A period's counts follow from the reports of its place alone.

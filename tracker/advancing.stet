@@ -21,6 +21,7 @@ fn Tracker.skip_to(edit self, period: Int) {
   proof skipping_loses_nothing(before, period, @rows)
 }
 
+// Ends the period in progress. If the triangle was full, it returns the period that this settles.
 fn Tracker.advance_once(edit self) -> Settled? {
   proved require @now < Int.max_value()
 
@@ -45,69 +46,55 @@ fn Tracker.advance_once(edit self) -> Settled? {
       and @folded.has_added(old @folded, (old @rows)[@settings.longest_delay].counts)
   }
 
-  // The delays that open here start at 0, since no report is from the future.
-  proof history.future_is_empty(@accepted, @now)
+  spec before = self
   settled = if @rows.size > @settings.longest_delay {
-    proof oldest_is_complete(self)
-    row = @rows.remove(@settings.longest_delay)
-    period = @now - @settings.longest_delay
-    cycles.settle(edit @folded, edit @scores, edit @places, period, row)
-    proof history.settling_keeps_folded(
-      @folded,
-      old @folded,
-      @accepted,
-      @first_period,
-      period,
-      row.counts,
-    )
-    proof cycles.settling_stays_within(@places, old @places, period, row, @tally.settled)
-    proof history.settling_keeps_places(@places, old @places, @accepted, @first_period, period, row)
-
-    count = row.total()
-    proof cycles.scores_still_add_up(@places, old @places, @scores, old @scores, period, row)
-    proof history.settling_keeps_scores(
-      @scores,
-      old @scores,
-      @places,
-      old @places,
-      @accepted,
-      @first_period,
-      @settings,
-      period,
-      row,
-    )
-    @tally.recent -= count
-    @tally.settled += count
-    some(Settled { period, count, forecasts: row.forecasts })
+    proof oldest_is_complete(before)
+    oldest = settle_oldest(edit @rows, edit @tally, edit @folded, edit @scores, edit @places, @now)
+    proof settling_adds_the_oldest(before, @folded, @scores, @places)
+    some(oldest)
   } else {
     none
   }
 
+  // The delays that open here start at 0, since no report is from the future.
+  proof history.future_is_empty(@accepted, @now)
   triangle.open_period(edit @rows)
   @now += 1
-
-  // The new period adds nothing to the recent total.
   proof history.total_splits(@accepted, @oldest(), @now, @now + 1, @settings.longest_delay)
+
   spec opened = @rows
-  factors = cycles.overall_factors(@folded, @rows, @now, :started)
-  proof history.only_place_has_all(@accepted)
-  proof history.own_factors_are_learned(
-    factors,
-    @folded,
-    @accepted,
-    @rows,
-    @first_period,
-    @now,
-    0,
-    1,
-    :started,
-  )
-  proof places_are_learned(@places, @rows, @accepted, @first_period, @now, @settings)
-  outlooks = cycles.outlooks(@places, @rows, @now, factors, @settings.min_evidence)
+  proof factors_are_current(@folded, @places, @rows, @accepted, @first_period, @now, @settings)
+  outlooks = cycles.outlooks(@folded, @places, @rows, @now, @settings.min_evidence)
   record_forecasts(edit @rows, outlooks)
   @has_unscored = @rows.any(row => not row.forecasts.is_empty())
   proof forecasts_are_current(@rows, opened, outlooks, @accepted, @first_period, @now, @settings)
   settled
+}
+
+// Moves the oldest row of a full triangle into what's kept of settled periods. It takes a tracker's
+// fields, since the tracker's claims don't hold again until the next period has opened.
+inline fn settle_oldest(
+  edit rows: List<Row>,
+  edit tally: Tally,
+  edit folded: Folded,
+  edit scores: List<Score>,
+  edit places: List<Place>,
+  now: Int,
+) -> Settled {
+  proved require rows.size >= 1, now - rows.size + 1 >= Int.min_value(), triangle.is_triangle(rows)
+  proved require rows[rows.size - 1].counts.sum() <= tally.recent, tally.total() <= Int.max_value()
+  proved require folded.is_within(rows.size - 1, tally.settled), scores.size == rows.size - 1
+  proved require cycles.are_within(places, rows.size - 1, tally.settled)
+
+  age = rows.size - 1
+  period = now - age
+  row = rows.remove(age)
+  cycles.settle(edit folded, edit scores, edit places, period, row)
+
+  count = row.total()
+  tally.recent -= count
+  tally.settled += count
+  Settled { period, count, forecasts: row.forecasts }
 }
 
 // Notes each projection as it stands at the start of a period, so that it can be scored later.
