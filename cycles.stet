@@ -130,19 +130,17 @@ inline fn with_rows(
   factors
 }
 
-// Returns each row's outlook, by age. `folded` is for all periods, and a place can borrow from it.
+// Returns each row's outlook, by age. `overall` has the factors that a place can borrow.
 pub fn outlooks(
-  folded: Folded,
   places: [Place],
   rows: [Row],
   now: Int,
+  overall: [GrowthFactor],
   least: Evidence,
 ) -> List<Outlook> {
-  spec longest = folded.started.size
-
-  proved require places.size >= 1, can_add_rows(folded, rows, now, longest)
-  proved require every place in places { can_add_rows(place.folded, rows, now, longest) }
-  proved require places.size > 1 or places[0].folded == folded
+  proved require places.size >= 1
+  proved require every place in places { can_add_rows(place.folded, rows, now, overall.size) }
+  proved require places.size > 1 or overall == own_factors(places, rows, now, 0, :started)
 
   claim result.size == rows.size
   claim every age, row in rows {
@@ -150,14 +148,12 @@ pub fn outlooks(
       result[age],
       row,
       own_factors(places, rows, now, place_in(now - age, places.size), :started),
-      overall_factors(folded, rows, now, :started),
+      overall,
       least,
     )
   }
 
   cycle = places.size
-  overall = overall_factors(folded, rows, now, :started)
-  prove cycle > 1 or overall == own_factors(places, rows, now, 0, :started)
   var by_age = List.filled(rows.size, Outlook.withheld(:in_progress))
 
   // Exact shares are large and slow to work out, so all of a place's rows are done together.

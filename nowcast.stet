@@ -10,7 +10,8 @@ pub module
 
 must only panic explicitly
 
-part tracker/accepting, tracker/advancing, tracker/estimating, terms, laws, proofs/nowcast
+part tracker/accepting, tracker/advancing, tracker/estimating, tracker/replaying
+part terms, laws, proofs/nowcast
 
 import ./cycles { Place, place_in }
 import ./growth { Basis, Folded }
@@ -291,7 +292,7 @@ pub fn Tracker.estimates(self) -> List<Estimate> {
   }
 
   proof factors_are_current(@folded, @places, @rows, @accepted, @first_period, @now, @settings)
-  outlooks = cycles.outlooks(@folded, @places, @rows, @now, @settings.min_evidence)
+  outlooks = cycles.outlooks(@places, @rows, @now, @growth_factors(), @settings.min_evidence)
   List.filled_by(@rows.size, at => @estimate(@rows.size - 1 - at, outlooks))
 }
 
@@ -450,25 +451,9 @@ pub fn Tracker.advance_to(edit self, period: Int) -> ignorable List<Settled> {
 pub fn Tracker.replay(edit self, reports: [Report], now: Int) -> ignorable List<Settled>
     fails Refused {
   spec longest = old @settings.longest_delay
-  spec last = max(old @now, now)
 
-  claim if fails { identical(self, old self) } else { @now == last }
-  claim @settings == old @settings and @first_period == old @first_period
-  claim succeeds == (old self).accepts(reports, last)
-  claim if fails Refused(refused) { (old self).is_reason_true(refused, reports, last) }
-  claim if fails Refused(refused) {
-    (old self).replay_refusal(in_order_made(reports), now) == refused
-  }
-
-  // Each report is accepted once, in the period that it was made in, unless that one had ended.
-  claim if succeeds {
-    @accepted == old @accepted + history.as_if_live(in_order_made(reports), old @now)
-  }
-
-  claim if succeeds {
-    @tally.total() == (old @tally).total() + reports.sum(report => report.count)
-  }
-
+  claim if succeeds { @has_replayed(old self, reports, now) }
+  claim if fails Refused(refused) { @has_refused_replay(old self, reports, now, refused) }
   claim if succeeds {
     every period: Int {
       @reported_for(period)
@@ -482,31 +467,19 @@ pub fn Tracker.replay(edit self, reports: [Report], now: Int) -> ignorable List<
 
   claim if succeeds { @has_forecasts_of(result) }
 
-  in_order = in_order_made(reports)
-  if @replay_refusal(in_order, now) is some(refused) { fail refused }
-
-  var settled = List<Settled>()
-  for at, report in in_order {
-    invariant @now == if at == 0 { old @now } else { max(old @now, in_order[at - 1].reported) }
-    invariant @accepted == old @accepted + history.as_if_live(in_order[..at], old @now)
-    invariant @tally.total() == (old @tally).total() + in_order[..at].sum(each => each.count)
-    invariant history.lists_settled(settled, @accepted, (old self).oldest(), @oldest(), longest)
-
-    // Later reports don't change the forecasts of the periods that have already settled.
-    invariant @has_forecasts_of(settled)
-
-    if report.reported > @now { settled.append(@advance_to(report.reported)) }
-    spec before = self
-    @accept(report)
-    proof adding_keeps_the_settled(before, report, settled, (old self).oldest())
-  }
-
-  settled.append(@advance_to(now))
+  settled = @add_as_made(reports, now, keeps_settled: true)
   prove every period: Int {
     @reported_for(period)
       == (old self).reported_for(period) + reports.sum(report => report.count_by(period, longest))
   } by {
-    history.order_is_ignored(old @accepted, reports, in_order, old @now, period, longest)
+    history.order_is_ignored(
+      old @accepted,
+      reports,
+      in_order_made(reports),
+      old @now,
+      period,
+      longest,
+    )
   }
 
   settled
@@ -515,30 +488,8 @@ pub fn Tracker.replay(edit self, reports: [Report], now: Int) -> ignorable List<
 // Does just what `replay` does, but keeps none of the periods that settle, so it's the way to
 // restart from a long history.
 pub fn Tracker.catch_up(edit self, reports: [Report], now: Int) fails Refused {
-  spec last = max(old @now, now)
+  claim if succeeds { @has_replayed(old self, reports, now) }
+  claim if fails Refused(refused) { @has_refused_replay(old self, reports, now, refused) }
 
-  claim if fails { identical(self, old self) } else { @now == last }
-  claim @settings == old @settings and @first_period == old @first_period
-  claim succeeds == (old self).accepts(reports, last)
-  claim if fails Refused(refused) { (old self).is_reason_true(refused, reports, last) }
-  claim if fails Refused(refused) {
-    (old self).replay_refusal(in_order_made(reports), now) == refused
-  }
-
-  claim if succeeds {
-    @accepted == old @accepted + history.as_if_live(in_order_made(reports), old @now)
-  }
-
-  in_order = in_order_made(reports)
-  if @replay_refusal(in_order, now) is some(refused) { fail refused }
-
-  for at, report in in_order {
-    invariant @now == if at == 0 { old @now } else { max(old @now, in_order[at - 1].reported) }
-    invariant @tally.total() == (old @tally).total() + in_order[..at].sum(each => each.count)
-
-    @advance_to(report.reported)
-    @accept(report)
-  }
-
-  @advance_to(now)
+  _ = @add_as_made(reports, now, keeps_settled: false)
 }

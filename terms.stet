@@ -74,6 +74,32 @@ pub spec fn Tracker.is_withdrawal_reason_true(self, withdrawal: Report, reason: 
   }
 }
 
+// Whether it's `before` with each report accepted once, in the period that it was made in unless
+// that one had ended, and then advanced to `now`.
+pub spec fn Tracker.has_replayed(self, before: Tracker, reports: [Report], now: Int) -> Bool {
+  @now == max(before.now, now)
+    and before.accepts(reports, @now)
+    and @settings == before.settings
+    and @first_period == before.first_period
+    and @accepted == before.accepted + history.as_if_live(in_order_made(reports), before.now)
+    and @tally.total() == before.tally.total() + reports.sum(report => report.count)
+}
+
+// Whether it's `before` unchanged, which couldn't accept the reports for the reason given.
+pub spec fn Tracker.has_refused_replay(
+  self,
+  before: Tracker,
+  reports: [Report],
+  now: Int,
+  refused: Refused,
+) -> Bool {
+  last = max(before.now, now)
+  identical(self, before)
+    and not before.accepts(reports, last)
+    and before.is_reason_true(refused, reports, last)
+    and before.replay_refusal(in_order_made(reports), now) == refused
+}
+
 // What a report adds to one period by the end of a delay.
 pub spec fn Report.count_by(self, period: Int, delay: Int) -> Int {
   if @happened == period and @delay() <= delay { @count } else { 0 }

@@ -80,8 +80,9 @@ proof fn factors_are_current(
     )
   }
 
-  claim if cycle == 1 { places[0].folded == folded } by {
-    history.folded_are_unique(places[0].folded, folded, entries, first, oldest)
+  claim if cycle == 1 {
+    cycles.own_factors(places, rows, now, 0, :started)
+      == cycles.overall_factors(folded, rows, now, :started)
   }
 
   spec overall = cycles.overall_factors(folded, rows, now, :started)

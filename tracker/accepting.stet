@@ -49,28 +49,6 @@ fn Tracker.refusal(self, report: Report) -> Refusal? {
   none
 }
 
-// Returns the first report that would be refused if each were added as it was made. That can be
-// told without advancing, since a period that settles before one of its reports is made only makes
-// that report too late.
-fn Tracker.replay_refusal(self, in_order: [Report], now: Int) -> Refused? {
-  spec last = max(@now, now)
-
-  claim (result is none) == @accepts(in_order, last)
-  claim if result is some(refused) { @is_reason_true(refused, in_order, last) }
-
-  var room = @room()
-  for at, report in in_order {
-    invariant room == @room() - in_order[..at].sum(each => each.count)
-    invariant every each in in_order[..at] { @allows(each, last) }
-
-    if @common_refusal(report, max(@now, now)) is some(reason) { return Refused { report, reason } }
-    if report.count > room { return Refused { report, reason: :total_too_large } }
-    room -= report.count
-  }
-
-  none
-}
-
 fn Tracker.withdrawal_refusal(self, withdrawal: Report) -> Refusal? {
   if @common_refusal(withdrawal, @now) is some(reason) { return reason }
 
@@ -80,11 +58,4 @@ fn Tracker.withdrawal_refusal(self, withdrawal: Report) -> Refusal? {
   held = if has_row { @rows[@now - happened].counts[reported - happened] } else { 0 }
   if count > held { return :more_than_held }
   none
-}
-
-fn in_order_made(reports: [Report]) -> List<Report> {
-  claim is_permutation(result, reports)
-  claim every at in 1..result.size { result[at - 1].reported <= result[at].reported }
-
-  reports.sorted_by(each => each.reported)
 }

@@ -64,7 +64,8 @@ fn Tracker.advance_once(edit self) -> Settled? {
 
   spec opened = @rows
   proof factors_are_current(@folded, @places, @rows, @accepted, @first_period, @now, @settings)
-  outlooks = cycles.outlooks(@folded, @places, @rows, @now, @settings.min_evidence)
+  overall = cycles.overall_factors(@folded, @rows, @now, :started)
+  outlooks = cycles.outlooks(@places, @rows, @now, overall, @settings.min_evidence)
   record_forecasts(edit @rows, outlooks)
   @has_unscored = @rows.any(row => not row.forecasts.is_empty())
   proof forecasts_are_current(@rows, opened, outlooks, @accepted, @first_period, @now, @settings)
