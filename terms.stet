@@ -49,28 +49,31 @@ pub spec fn Tracker.held_for(self, withdrawal: Report) -> Int {
   history.count_at(@accepted, withdrawal.happened, withdrawal.delay())
 }
 
-// Whether `refused` names one of the reports that were offered, and gives a reason that's true.
-pub spec fn Tracker.is_reason_true(self, refused: Refused, offered: [Report], latest: Int) -> Bool {
-  report = refused.report
-  offered.has(report) and match refused.reason {
-    :negative_count => report.count < 0
-    :reported_too_soon => report.delay() < 0
-    :in_the_future => report.reported > latest
-    :already_settled => 0 <= report.delay() <= @settings.longest_delay
-      and @first_period <= report.happened < @oldest()
-    :total_too_large => @tally.total() + offered.sum(each => max(each.count, 0)) > Int.max_value()
-    :more_than_held => false
-  }
+// Whether a reason is one that reports and withdrawals have in common, and is true of this one.
+spec fn Tracker.is_common_reason_true(self, report: Report, reason: Refusal, latest: Int) -> Bool {
+  would_change_settled =
+    0 <= report.delay() <= @settings.longest_delay and @first_period <= report.happened < @oldest()
+  (reason is :negative_count and report.count < 0)
+    or (reason is :reported_too_soon and report.delay() < 0)
+    or (reason is :in_the_future and report.reported > latest)
+    or (reason is :already_settled and would_change_settled)
 }
 
-// Whether a reason is true of a withdrawal. Those that it shares with reports come first.
+// Whether `refused` names one of the reports that were offered, and gives a reason that's true.
+pub spec fn Tracker.is_reason_true(self, refused: Refused, offered: [Report], latest: Int) -> Bool {
+  total = @tally.total() + offered.sum(each => max(each.count, 0))
+  offered.has(refused.report)
+    and (@is_common_reason_true(refused.report, refused.reason, latest)
+      or (refused.reason is :total_too_large and total > Int.max_value()))
+}
+
+// Whether a reason is true of a withdrawal. Those that it has in common with reports come first,
+// and it gets the same one that a report would.
 pub spec fn Tracker.is_withdrawal_reason_true(self, withdrawal: Report, reason: Refusal) -> Bool {
   if @allows(withdrawal, @now) {
     reason is :more_than_held and withdrawal.count > @held_for(withdrawal)
   } else {
-    reason is not :total_too_large
-      and @refusal(withdrawal) == reason
-      and @is_reason_true(Refused { report: withdrawal, reason }, [withdrawal], @now)
+    @is_common_reason_true(withdrawal, reason, @now) and @refusal(withdrawal) == reason
   }
 }
 
