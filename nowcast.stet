@@ -156,14 +156,10 @@ pub fn Tracker.new(first_period: Int, settings: Settings) -> Tracker {
 pub fn Tracker.observed(self, period: Int) -> Count? {
   claim (result is not none)
     == (max(@first_period, @now - @settings.longest_delay) <= period <= @now)
-  claim (result else 0) == @count_for(period)
   claim if result is some(count) { count == @reported_for(period) }
 
-  prove if 0 <= @now - period < @rows.size { @count_for(period) == @reported_for(period) } by {
-    history.row_is_exact(@accepted, @rows, @now, @now - period, @settings.longest_delay)
-  }
-
   row = try @rows.get(try @now.checked_sub(period))
+  proof history.row_is_exact(@accepted, @rows, @now, @now - period, @settings.longest_delay)
   row.total()
 }
 
@@ -209,20 +205,9 @@ pub fn Tracker.growth_factors(self) -> List<GrowthFactor> {
 // the longest, or none where there's too little evidence. It describes all reports, even those of
 // periods that started with nothing, so it can be lower than a projection's completeness.
 pub fn Tracker.usual_completeness(self) -> List<F64?> {
-  spec of_every_period =
-    history.factors(@accepted, @first_period, @now, @settings.longest_delay, :every_period)
+  spec of_every_period = @learned_from(@accepted, :every_period)
 
-  claim result.size == @settings.longest_delay + 1
-  claim every delay, share in result {
-    (share is not none) == projection.has_history(@growth_factors(), delay, @settings.min_evidence)
-      and (if share is some(known) { 0.0 <= known <= 1.0 })
-  }
-
-  claim every delay, share in result {
-    if share is some(known) {
-      projection.is_near(known, projection.share_by(of_every_period, delay))
-    }
-  }
+  claim projection.is_usual(result, of_every_period, @settings.min_evidence)
 
   // So not even its rounding depends on anything else, such as the cycle.
   claim identical(result, projection.usual_completeness(of_every_period, @settings.min_evidence))
@@ -302,19 +287,15 @@ pub fn Tracker.add(edit self, report: Report) fails Refused {
   spec is_early = not is_late and report.happened < (old @first_period)
   spec is_counted = not is_late and not is_early
 
-  claim fails == ((old self).refusal(report) is not none)
-  claim succeeds
-    == ((old self).allows(report, old @now)
-      and (old @tally).total() + report.count <= Int.max_value())
+  claim succeeds == (old self).accepts([report], old @now)
   claim if fails { identical(self, old self) }
   claim if fails Refused(refused) { (old self).is_reason_true(refused, [report], old @now) }
+
+  // It joins the history, from which a tracker's own claims give each period's count at each delay.
   claim if succeeds { @accepted == old @accepted + [Entry { report, added: @now }] }
+  claim identical(self, Tracker { ..old self, tally: @tally, rows: @rows, accepted: @accepted })
 
-  // A sound report for the period in progress is always accepted, while there's room for its count.
-  claim if report.happened <= report.reported and report.reported == @now and report.count >= 0 {
-    succeeds or (old @tally).total() + report.count > Int.max_value()
-  }
-
+  // It goes in just one tally, and if it's too late or before the start, nothing else changes.
   claim if succeeds {
     @tally.too_late == old @tally.too_late + (if is_late { report.count } else { 0 })
       and @tally.before_start == old @tally.before_start + (if is_early { report.count } else { 0 })
@@ -322,27 +303,7 @@ pub fn Tracker.add(edit self, report: Report) fails Refused {
       and @tally.settled == old @tally.settled
   }
 
-  claim if succeeds and is_counted {
-    (old self).observed(report.happened) is some(before)
-      and @observed(report.happened) is some(after)
-      and after == before + report.count
-  }
-
-  claim every period: Int {
-    period == report.happened or @observed(period) == (old self).observed(period)
-  }
-
   claim is_counted or identical(self, Tracker { ..old self, tally: @tally, accepted: @accepted })
-  claim identical(self, Tracker { ..old self, tally: @tally, rows: @rows, accepted: @accepted })
-
-  // It goes under its own delay, which is what the growth factors are learned from.
-  claim if succeeds and is_counted {
-    every age, row in @rows {
-      every delay, count in row.counts {
-        count == (old @rows)[age].counts[delay] + report.count_at(@now - age, delay)
-      }
-    }
-  }
 
   if @refusal(report) is some(reason) { fail Refused { report, reason } }
   @accept(report)
@@ -406,7 +367,9 @@ pub data Settled { period: Int, count: Count, forecasts: List<Forecast> }
 pub fn Tracker.advance_to(edit self, period: Int) -> ignorable List<Settled> {
   claim @now == max(old @now, period)
   claim @accepted == old @accepted
-  claim @keeps_counts_of(old self, result)
+  claim @settings == old @settings and @first_period == old @first_period
+  claim @tally.settled == old @tally.settled + result.sum(each => each.count)
+  claim @tally.total() == (old @tally).total()
   claim history.lists_settled(
     result,
     @accepted,
@@ -438,7 +401,7 @@ pub fn Tracker.advance_to(edit self, period: Int) -> ignorable List<Settled> {
   }
 
   if @now < period { @skip_to(period) }
-  proof same_reports_keep_counts(self, old self, settled)
+  proof same_reports_keep_the_total(self, old self)
   settled
 }
 

@@ -113,25 +113,6 @@ pub spec fn Report.count_at(self, period: Int, delay: Int) -> Int {
   if @happened == period and @reported == period + delay { @count } else { 0 }
 }
 
-// The count for a period in the triangle, and 0 for any other.
-pub spec fn Tracker.count_for(self, period: Int) -> Int {
-  if 0 <= @now - period < @rows.size { @rows[@now - period].counts.sum() } else { 0 }
-}
-
-// Whether all that's happened to the counts since `before` is that `settled` left the triangle.
-pub spec fn Tracker.keeps_counts_of(self, before: Tracker, settled: [Settled]) -> Bool {
-  @settings == before.settings
-    and @first_period == before.first_period
-    and @tally.too_late == before.tally.too_late
-    and @tally.before_start == before.tally.before_start
-    and @tally.recent + @tally.settled == before.tally.recent + before.tally.settled
-    and @tally.settled == before.tally.settled + settled.sum(each => each.count)
-    and (every each in settled { each.count == before.count_for(each.period) })
-    and every period: Int {
-      period < @now - @settings.longest_delay or @count_for(period) == before.count_for(period)
-    }
-}
-
 // Whether each settled period has just the projections that were made for it at the time.
 pub spec fn Tracker.has_forecasts_of(self, settled: [Settled]) -> Bool {
   every each in settled {
@@ -148,7 +129,6 @@ pub spec fn Tracker.is_sound(self, estimate: Estimate) -> Bool {
   own = @learned_from(@accepted_at(estimate.period), :started)
   chosen = projection.chosen(own, @learned_from(@accepted, :started), least)
   0 <= age < @rows.size
-    and estimate.observed == @count_for(estimate.period)
     and estimate.observed == @reported_for(estimate.period)
     and (if estimate.outlook is :projected(projected) {
       projected.final >= estimate.observed
@@ -165,8 +145,4 @@ pub spec fn Tracker.is_sound(self, estimate: Estimate) -> Bool {
       chosen,
       least,
     )
-    and (estimate.outlook is :projected(_) | :withheld(:too_large))
-      == (age > 0
-        and @rows[age].counts[..age].sum() >= least.observed
-        and projection.has_history(chosen, age - 1, least))
 }

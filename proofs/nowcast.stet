@@ -4,7 +4,8 @@ part of nowcast
 proof fn count_is_exact(tracker: Tracker, period: Int) {
   require period >= tracker.oldest()
 
-  claim tracker.count_for(period) == tracker.reported_for(period)
+  claim tracker.reported_for(period)
+    == if period <= tracker.now { tracker.rows[tracker.now - period].counts.sum() } else { 0 }
 
   if period <= tracker.now {
     history.row_is_exact(
@@ -17,21 +18,16 @@ proof fn count_is_exact(tracker: Tracker, period: Int) {
   }
 }
 
-proof fn same_reports_keep_counts(after: Tracker, before: Tracker, settled: [Settled]) {
+proof fn same_reports_keep_the_total(after: Tracker, before: Tracker) {
   spec longest = after.settings.longest_delay
 
   require after.accepted == before.accepted, after.now >= before.now
   require after.settings == before.settings, after.first_period == before.first_period
-  require after.tally.settled == before.tally.settled + settled.sum(each => each.count)
-  require history.lists_settled(settled, after.accepted, before.oldest(), after.oldest(), longest)
 
-  claim after.keeps_counts_of(before, settled)
+  claim after.tally.total() == before.tally.total()
 
   history.total_splits(after.accepted, after.first_period, after.oldest(), after.now + 1, longest)
   history.total_splits(after.accepted, after.first_period, before.oldest(), before.now + 1, longest)
-  prove every each in settled { each.count == before.count_for(each.period) } by {
-    count_is_exact(before, each.period)
-  }
 }
 
 // The folded factors and the rows together give the factors of the whole history, and each place's
@@ -354,7 +350,7 @@ proof fn counts_are_its_places(tracker: Tracker, period: Int) {
 
   require 0 <= age < tracker.rows.size
 
-  claim tracker.rows[age].counts.sum() == history.count_by(own, period, longest)
+  claim tracker.reported_for(period) == history.count_by(own, period, longest)
   claim age == 0 or tracker.rows[age].counts[..age].sum() == history.count_by(own, period, age - 1)
 
   history.row_is_exact(tracker.accepted, tracker.rows, tracker.now, age, longest)

@@ -44,6 +44,8 @@ fn Tracker.room(self) -> Count {
 }
 
 fn Tracker.refusal(self, report: Report) -> Refusal? {
+  claim (result is none) == @accepts([report], @now)
+
   if @common_refusal(report, @now) is some(reason) { return reason }
   if report.count > @room() { return :total_too_large }
   none
