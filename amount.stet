@@ -1,11 +1,11 @@
-// Numbers with 18 decimal places. A float would drop the low digits of a large count.
+// Numbers with 18 decimals. A float would drop the low digits of a large count.
 
 import big { Integer }
 import ./triangle { Count }
 
 pub const one = 1_000_000_000_000_000_000
 
-pub data Amount { units: Count, places: Int } where 0 <= places < one
+pub data Amount { units: Count, decimals: Int } where 0 <= decimals < one
 
 pub Amount is Ordered
 
@@ -18,24 +18,24 @@ pub fn Amount.quotient(top: Integer, bottom: Integer) -> Amount? {
 
   division = top.mul_int(one).div_rem_floor(bottom) else never
   digits = try division.quotient.to_i128()
-  Amount { units: try Int.of(digits / one), places: Int(digits % one) }
+  Amount { units: try Int.of(digits / one), decimals: Int(digits % one) }
 }
 
 // Returns the nearest Int, with a half going up, or none if it's too large.
 pub fn Amount.rounded(self) -> Int? {
-  @units.checked_add(if 2 * @places >= one { 1 } else { 0 })
+  @units.checked_add(if 2 * @decimals >= one { 1 } else { 0 })
 }
 
 pub fn Amount.to_float(self) -> F64 {
   claim if @digits() <= one { is_near(result, @digits()) } by { cases @units == 0 }
 
-  F64(@units) + F64(@places) / F64(one)
+  F64(@units) + F64(@decimals) / F64(one)
 }
 
 // The number without its decimal point.
-pub spec fn Amount.digits(self) -> Int { @units * one + @places }
+pub spec fn Amount.digits(self) -> Int { @units * one + @decimals }
 
-// Whether a float is from 0 to 1, and has these 18 places, apart from its own rounding.
+// Whether a float is from 0 to 1, and has these 18 decimals, apart from its own rounding.
 pub spec fn is_near(part: F64, digits: Int) -> Bool {
   0.0 <= part <= 1.0
     and 0 <= digits <= one

@@ -160,10 +160,10 @@ pub fn outlooks(
   for youngest in 1..min(rows.size, cycle + 1) {
     shares = if cycle == 1 {
       // The only place has the overall factors, so the triangle needn't be read again.
-      projection.usual_shares(overall, overall, least)
+      projection.shares_by_delay(overall, overall, least)
     } else {
       own = own_factors(places, rows, now, place_of(now - youngest, cycle), :started)
-      projection.usual_shares(own, overall, least)
+      projection.shares_by_delay(own, overall, least)
     }
 
     spec learned = own_factors(places, rows, now, place_in(now - youngest, cycle), :started)

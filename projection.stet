@@ -48,10 +48,14 @@ pub fn Share.to_float(self) -> F64 {
   Amount.quotient(@earlier, @later)?.to_float() else never
 }
 
-// Returns the share of a final count that has usually arrived by the end of each delay, up to and
+// Returns the share of a final count that these factors expect by the end of each delay, up to and
 // including the longest. It borrows an overall factor wherever a place's own has too little
 // evidence, and is none if both have too little at some delay from that one on.
-pub fn usual_shares(own: [GrowthFactor], overall: [GrowthFactor], least: Evidence) -> List<Share?> {
+pub fn shares_by_delay(
+  own: [GrowthFactor],
+  overall: [GrowthFactor],
+  least: Evidence,
+) -> List<Share?> {
   spec factors = chosen(own, overall, least)
 
   proved require own.size == overall.size
@@ -94,10 +98,10 @@ pub fn usual_shares(own: [GrowthFactor], overall: [GrowthFactor], least: Evidenc
 pub fn usual_completeness(factors: [GrowthFactor], least: Evidence) -> List<F64?> {
   claim is_usual(result, factors, least)
 
-  usual_shares(factors, factors, least).map(share => share.map(known => known.to_float()))
+  shares_by_delay(factors, factors, least).map(share => share.map(known => known.to_float()))
 }
 
-// `shares` comes from `usual_shares`.
+// `shares` comes from `shares_by_delay`.
 pub fn outlook(row: Row, shares: [Share?], least: Evidence) -> Outlook {
   spec open = row.counts.size - 1
 
@@ -161,7 +165,7 @@ fn scale_up(count: Count, share: Share) -> Amount? {
     not fits(count, share.value())
   }
 
-  proof places_round_alike(count * share.later.value(), share.earlier.value())
+  proof decimals_round_alike(count * share.later.value(), share.earlier.value())
   Amount.quotient(share.later.mul_int(count), share.earlier)
 }
 
@@ -188,7 +192,7 @@ pub spec fn Share.value(self) -> Fraction {
   Fraction { earlier: @earlier.value(), later: @later.value() }
 }
 
-// Whether a float is this share to 18 places, apart from its own rounding.
+// Whether a float is this share to 18 decimals, apart from its own rounding.
 pub spec fn is_near(part: F64, share: Fraction) -> Bool {
   share.later > 0 and amount.is_near(part, share.earlier * one / share.later)
 }
@@ -256,7 +260,7 @@ pub spec fn has_history(factors: [GrowthFactor], delay: Int, least: Evidence) ->
   every at, factor in factors { at < delay or has_evidence(factor, least) }
 }
 
-// The share of a final count that has usually arrived by the end of `delay`. It's 1 over the
+// The share of a final count that these factors expect by the end of `delay`. It's 1 over the
 // product of the factors from there on.
 pub spec fn share_by(factors: [GrowthFactor], delay: Int) -> Fraction {
   decreases factors.size - delay

@@ -1,15 +1,6 @@
 // Lemmas about the projections that were made along the way.
 part of history
 
-pub proof fn starts_without_forecasts(
-  entries: [Entry],
-  first: Int,
-  settings: Settings,
-  period: Int,
-) {
-  claim are_as_made([], entries, first, settings, period, 0)
-}
-
 // A report changes no forecast from before it was added.
 pub proof fn has_no_hindsight(
   forecasts: [Forecast],

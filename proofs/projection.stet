@@ -1,8 +1,8 @@
 // Lemmas about the arithmetic of shares.
 part of projection
 
-// Cutting a quotient off at 18 places doesn't change the whole number that it's nearest to.
-proof fn places_round_alike(top: Int, bottom: Int) {
+// Cutting a quotient off at 18 decimals doesn't change the whole number that it's nearest to.
+proof fn decimals_round_alike(top: Int, bottom: Int) {
   require top >= 0, bottom > 0
 
   claim (top * one / bottom + one / 2) / one == (2 * top + bottom) / (2 * bottom)
