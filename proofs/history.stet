@@ -132,6 +132,7 @@ pub proof fn settling_keeps_folded(
 
   claim is_folded(after, entries, first, period + 1)
 
+  // Each of a factor's sums gains just what that period had.
   prove every basis: Basis {
     every delay, factor in after.on(basis) {
       is_learned(factor, entries, first, period + 1, delay, basis)
@@ -398,6 +399,4 @@ pub proof fn folded_are_unique(a: Folded, b: Folded, entries: [Entry], from: Int
   require is_folded(a, entries, from, to), is_folded(b, entries, from, to)
 
   claim a == b
-
-  prove a.on(:started) == b.on(:started) and a.on(:every_period) == b.on(:every_period)
 }

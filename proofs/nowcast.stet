@@ -445,7 +445,6 @@ proof fn history_decides(a: Tracker, b: Tracker) {
     )
   }
 
-  history.folded_are_unique(a.folded, b.folded, entries, first, a.oldest())
   history.scores_are_unique(a.scores, b.scores, entries, first, a.oldest(), settings, 0, 1)
   prove every at, place in a.places { place == b.places[at] } by {
     history.folded_are_unique(

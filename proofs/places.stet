@@ -84,6 +84,7 @@ pub proof fn own_factors_are_learned(
     rows_complete_factor(factor, folded.on(basis)[delay], own, own_rows, first, now, delay, basis)
   }
 
+  // Only one list of factors has those sums.
   learned_factors_are_unique(learned, own, first, now, basis)
 }
 
