@@ -1,7 +1,8 @@
 # nowcast
-Yesterday's sales or fault counts always look low, because some reports haven't arrived. This Stet package learns how late reports usually are, and estimates what recent periods will add up to. What was observed is kept apart from what's still expected, and each projection is scored once its period's real total is known.
+Yesterday's sales or fault counts always look low, because some reports haven't arrived. This Stet package learns how late reports usually are, and estimates what recent days will add up to. It keeps what has arrived apart from what's still expected, and tells you how well its earlier estimates held up.
 
-Add it to your project with `stet add PATH/TO/nowcast local/nowcast`.
+## A first example
+Add the package to your project with `stet add PATH/TO/nowcast local/nowcast`. Save this program as src/main.stet, and run it with `stet run src/main.stet`. Each day has 100 sales, of which 50 are reported that day, 30 the next day and 20 the day after.
 
 ```stet
 import local/nowcast { Report, Settings, Tracker }
@@ -31,35 +32,107 @@ day 5: 80 so far, 20 to come, 100 in all (0.8 complete)
 day 6: 50 so far, 50 to come, 100 in all (0.5 complete)
 day 7: 0 so far, no projection (in_progress)
 ```
-demo/main.stet is a longer example, with dates, a stored history, quiet weekends, and scores with and without a weekly cycle. Build it with `stet build demo/main.stet -o tmp/demo`.
+demo/main.stet is a longer example, with real dates and quiet weekends. Run it with `stet run demo/main.stet`.
 
 ## Using it
-A *period* is a day, a week or any other unit that you number consecutively, as `Date.day_number()` does. A report's *delay* is `reported - happened`. The tracker reads no clock: `now` is the period in progress, and you move it on. The *triangle* has `now` and the `longest_delay` periods before it. An older period is *settled*, and is folded into the growth factors.
+### Adding reports
+A *period* is a day, an hour or any other unit that you number consecutively, as `Date.day_number()` does. A *report* says that some count happened in one period and was reported in the same or a later one. Its *delay* is `reported - happened`. A *tracker* collects reports and learns from them.
 
-| Call or field | What it does |
-|-|-|
-| `Tracker.new(first_period, settings)` | Starts at the first period for which you have every report. |
-| `add(report)` | Counts a report, or fails with `Refused`. Counts add up, so send each one once. |
-| `withdraw(report)` | Takes back all or part of what was added for those two periods, or fails with `WithdrawalRefused`. |
-| `advance_to(period)` | Ends reporting for the periods before this one, so add their reports first. It can't be undone. Returns those that settle with a count above 0, each with its final count and the projections that were made for it. |
-| `replay(reports, now: today)` | Adds a history in any order, as if it had come in live, so it's also a backtest. Returns the periods that settle, as `advance_to` does. If one report is refused, nothing changes. |
-| `catch_up(reports, now: today)` | Does just what `replay` does, but returns nothing, so it needs far less memory. Use it to restart. |
-| `estimates()` | Returns each period in the triangle, with its observed count, and a projection or the reason that it has none. |
-| `observed(period)` | Returns one such period's count. |
-| `scores[delay]` | Says how the projections made at that delay held up. Compare its `error()` and `bias()` with `error_without_projecting()`. |
-| `tally` | Has the totals that are `recent`, `settled`, `too_late` (beyond the longest delay) and `before_start`. |
-| `growth_factors()` | Returns the factors of all periods together, by delay. With no cycle, projections use these. |
-| `usual_completeness()` | Returns the share of all reports that has usually arrived by the end of each delay. |
-| `place_growth_factors(period)`, `place_usual_completeness(period)`, `place_scores(period)` | Return the factors, usual completeness and scores of one place in a cycle. |
+1. Make a tracker with `Tracker.new(first_period, settings)`. The first period is the first for which you have every report, and the setting `longest_delay` says how long to wait for a period's reports.
+2. Give it each report with `add(report)`. Counts add up, so send each report only once.
+3. When a period's reports are all in, call `advance_to` with the next period. The tracker reads no clock, so this is how you move `now`, the period in progress. Advancing to a period that it has already reached does nothing.
 
-A report is refused if its count is negative, if it was reported before it happened or after `now`, or if the total of all counts would overflow an Int. For `replay` and `catch_up`, `now` is the later of the tracker's and the one that you pass. A report that's backdated is accepted, unless it's within the longest delay for a period that has settled, whose final count has been given. To have that one tallied as too late, add it with `reported: tracker.now`.
+The *recent* periods are `now` and the `longest_delay` periods before it. An older period is *settled*, which means that its count is final. `advance_to` returns the periods that it settles with a count above 0.
 
-Add a period's reports before you advance past it. A backdated report doesn't correct the forecasts that were made without it, so if you advance first, `scores` makes the projections look too low, even when the estimates that you read afterward were right.
+The field `tally` has four totals: `recent`, `settled`, `too_late` for reports beyond the longest delay, and `before_start` for periods before the first.
 
-## Restarting
-A tracker can't be saved, so keep your reports, and give them to a new tracker with `catch_up`. Use `replay` only if you want the settled periods back, since it keeps them all, with their forecasts, even if you ignore its result. Both leave the tracker exactly the same, with the same scores and the same forecasts still to be scored.
+### Reading estimates
+A period's *observed* count is what has arrived for it, and `observed(period)` returns that for a recent period. `estimates()` returns all of the recent periods, oldest first, each with its observed count and usually a *projection*. A projection gives the likely `final` count, how much is `still_expected`, and the `completeness`, which is the share that has likely arrived.
 
-Both need room for a sorted copy of the reports. Beyond that, `catch_up`'s memory doesn't grow with the history, while `replay` takes 24 to 48 bytes for each forecast, of which a period can have `longest_delay`. They take the same time, which is that of sorting the reports and advancing through each period. These are a whole program's figures, with 4 reports an hour:
+Projections use the chain-ladder method. For each delay, the tracker learns a *growth factor*, which is the total count by the end of the next delay over the total by the end of this one. A factor uses the periods that have finished both delays and had a count by the end of the earlier one, and `growth_factors()` returns them all. A period's count is multiplied by each factor that's still to come. Reports made during `now` never lower a projection, and raise it only once they pass what was expected of that whole period.
+
+A projection is *withheld*, with a reason, until its period has ended and there's enough *evidence*. By default, the period needs a count of 1 that was reported before `now`, and each factor that it uses needs 3 periods with a count of 10 between them. So the first projections come after `longest_delay + 3` periods. To ask for more, add a setting such as `min_evidence: Evidence { periods: 14, count: 200, observed: 5 }`.
+
+`usual_completeness()` returns the share of all reports that has usually arrived by the end of each delay. It includes the periods that started with nothing, so it can be lower than a projection's completeness.
+
+### Checking the projections
+Whenever one of a period's delays ends, the tracker notes its projection as a *forecast*. When the period settles, it's returned with its forecasts, and they're compared with its final count. The results add up to a *score* for each delay, which you read as `scores[delay]`.
+
+A score's `error()` says how far off the forecasts were, as a share of the final counts. Its `bias()` is positive if they ran high, and negative if they ran low. Compare them with `error_without_projecting()`, which is the error of just using the observed counts.
+
+### Loading a history
+`catch_up(reports, now: today)` adds a list of reports in any order, as if each had come in live, and then advances to that period. A tracker can't be saved, so keep your reports, and restart by giving them to a new tracker this way.
+
+`replay(reports, now: today)` does the same, and also returns the periods that settle, so you can see how past projections would have done. Use it only if you want those, since it takes far more memory, even if you ignore its result.
+
+### Weekly patterns
+If a Saturday's reports arrive differently from a Tuesday's, use `Settings { longest_delay: 2, cycle: 7 }`. The *cycle* is the number of periods after which the pattern repeats, and is 1 by default. Periods that are a whole number of cycles apart have the same *place*, as all Saturdays do. A report goes by the period that it happened in.
+
+Each place learns its own growth factors. Where one of those has too little evidence, a projection *borrows* the *overall* factor for that delay, which comes from all periods. Its field `borrowed` counts these, from its last ended delay on, so you can mark the rougher projections. With the default evidence, borrowing stops after `3 * cycle + longest_delay` periods, or later if counts are small.
+
+To ask about a place, pass any period that has it, past or future:
+- `place_growth_factors(period)` returns its factors as learned, with or without enough evidence.
+- `place_usual_completeness(period)` never borrows, so it's none where the place has too little evidence.
+- `place_scores(period)` covers all of the place's forecasts, even those that borrowed.
+
+`growth_factors()`, `usual_completeness()` and `scores` still cover all periods, so an overall bias near 0 can hide places that miss in opposite directions.
+
+## When something goes wrong
+### A report is refused
+`add`, `replay` and `catch_up` fail with `Refused`, and change nothing, if any report:
+- has a negative count.
+- was reported before it happened.
+- was reported after `now`. For `replay` and `catch_up`, that's the later of the tracker's `now` and the one that you pass.
+- is within the longest delay, but for a period that has settled. To have it tallied as too late, add it with `reported: tracker.now`.
+- would make the total of all counts too large for an Int.
+
+### You advanced before adding a period's reports
+A *backdated* report, which is one that was reported before `now`, is still accepted for a recent period. It corrects the estimates, but not the forecasts that were made without it, so `scores` makes the projections look too low. Add each period's reports before you advance past it.
+
+### You added the wrong count
+If it was too little, `add` the rest. If it was too much, `withdraw` all or part of it, with the same two periods as it was added with, and not today's. For example, `sales.withdraw(Report { happened: 0, reported: 1, count: 2970 })` corrects a 3,000 that should have been 30. From then on, it's as if that much had never been added. If you keep your reports to restart from, correct those too, since a negative count is refused.
+
+Three things can't be taken back. To be rid of them, restart from your corrected reports.
+- A count in a settled period is refused as `already_settled`, so withdraw it before you advance past `happened + longest_delay`.
+- A count that was too late or before the start is refused as `more_than_held`, as is any more than is left for those two periods.
+- The forecasts that were made while the mistake was in, for any period, are still scored against the corrected final counts. That's so even for a period that's left with 0, though it isn't returned as settled. A score's `overcount` adds up how far the observed counts were above the final ones, and `error_without_projecting()` counts that as a miss.
+
+A withdrawal is also refused if its count is negative, or if it's reported before it happened or after `now`. A refused one fails with `WithdrawalRefused`. It changes nothing, and nor does one of 0.
+
+### You advanced too far
+Advancing can't be undone, whether by `advance_to`, `replay` or `catch_up`. If on day 30 you advance to 300 in place of 31, the recent days settle with just what had arrived, and go into the factors and scores like that. Day 31's report is then refused as `already_settled`. So if the period comes from someone's typing, check it against your own clock first.
+
+To recover, make a new tracker with the same first period and settings, and `catch_up` to the right period with all of your reports, even those that were just refused. Throw away the settled periods that the mistaken call returned, since their counts may be short. Use `replay` instead if you need those that really have settled.
+
+## Limits
+The method assumes that periods grow at about the same pace once they have a count. Nothing here shows that this suits your data, so check `scores`.
+
+**Reports beyond the longest delay are left out** of final counts and completeness. Raise `longest_delay` if `tally.too_late` is large.
+
+**Small counts give rough projections,** which may be no closer than the observed counts. Rounding matters then, since a 1 that should grow to 1.6 is always projected at 2. In simulations with 30% of faults reported at once, yesterday's projections averaged about 17% too high at one fault a day, 17% too low at one in three days, and 2% too high at ten a day. Check `scores[delay].bias()`, and use longer periods if it's large.
+
+**Reports that trickle in over many delays are projected high,** even at ordinary sizes, since periods that start late and small steepen the later factors. Only `scores` shows it, so here too, check the bias and use longer periods. Asking for a larger `observed` in the evidence can push projections higher, since then only the periods that started well are projected. These are the results of three simulations. In the first two, the projections were still closer than the observed counts.
+
+| Reports in a period | Delays | Bias at delay 0 |
+|-|-|-|
+| 5 | A mean of 10, and a longest of 30 | +18% |
+| 10 | A mean of 48, and a longest of 168 | +47% |
+| About 100 | A longest of 2,160 | +42% |
+
+**A cycle only covers a fixed pattern.** Without one, the tracker knows nothing of weekends. With one, a holiday Monday is still projected like any other Monday, and what it shows is learned for all Mondays. Months and years differ in length, so a cycle of 30 or 365 drifts away from them. Three periods are also thin evidence for a place, so compare the scores with and without the cycle.
+
+**Old periods don't fade, so a lasting change in reporting spoils projections for years.** Say that for two years 30 of each day's 100 were reported at once, and since then 90 have been. A month later a day is projected at 279, and a year later at 180. `scores` is slow to show it: after that month its error is 0.07, though the month's own is 1.83.
+- To see the recent error, keep an earlier score and subtract its fields from today's, as in `Score { missed_by: today.missed_by - before.missed_by, final: today.final - before.final }.error()`. That works for `place_scores` too. After a restart, get the earlier score by catching up in two parts: first the reports made before that period, and then the rest.
+- To start afresh, make a new tracker whose first period is that of the change, and give it your reports. Those for earlier periods are only tallied. Like any new tracker, it has no projections until it has enough evidence.
+
+## Costs
+**Adding and withdrawing** take constant time, with any settings.
+
+**The longest delay sets most of the cost.** A tracker's memory, and the time for `estimates` or for advancing one period, grow with the square of `longest_delay`, and not with the length of the history. So don't use a huge one to mean no limit, since the program can run out of memory.
+
+**A cycle** takes about 140 bytes for each place and delay, all when the tracker is made, so a huge cycle can run the program out of memory too. Estimating and advancing can take up to `min(cycle, longest_delay)` times as long, though usually much less. With a longest delay of 365, a cycle of 7 took twice as long as none. With one of 168, a cycle of 24 took 4 times as long, and a cycle of 168 took 20 times.
+
+**Loading a history** takes the time to sort its reports and advance through its periods, and room for a sorted copy of the reports. `catch_up` needs nothing else that grows with the history. `replay` also takes 24 to 48 bytes for each forecast, and a period can have `longest_delay` of those. Both check every report first, so a refusal takes only about as long as the sort. These are a whole program's figures, with 4 reports an hour:
 
 | History | `longest_delay` | Peak with `catch_up` | Peak with `replay` | Time for either |
 |-|-|-|-|-|
@@ -67,136 +140,9 @@ Both need room for a sorted copy of the reports. Beyond that, `catch_up`'s memor
 | Ten years | 168 | 27 MB | 380 MB | 18 s |
 | Ten years | 720 | 36 MB | 2.8 GB | 4 minutes |
 
-Both check every report before they advance, so a refusal takes about as long as sorting the reports, however many periods they span.
+A million reports over ten years of days took about 1.2 s with a longest delay of 365, but a year of hours took 80 s with one of 2,160.
 
-## Correcting a mistake
-To take back a count, `withdraw` it with the same `happened` and `reported` as it was added with, and not with today's date. It can be all or part of what was added for those two periods, by one report or several. If you typed too little, `add` the rest.
-
-```stet
-import local/nowcast { Report, Settings, Tracker }
-
-fn main() {
-  var sales = Tracker.new(0, Settings { longest_delay: 3 })
-  sales.add(Report { happened: 0, reported: 0, count: 50 })
-  sales.advance_to(1)
-  sales.add(Report { happened: 0, reported: 1, count: 3000 })  // This should have been 30.
-  sales.advance_to(2)
-
-  sales.withdraw(Report { happened: 0, reported: 1, count: 3000 - 30 })
-  Console.print("day 0: {sales.estimates()[0].observed} so far")
-}
-```
-```
-day 0: 80 so far
-```
-
-From then on, the counts, tallies, factors, usual completeness and estimates are as if that count had never been added, overall and by place. `withdraw` takes constant time and no memory, and doesn't move `now`. `add`, `replay` and `catch_up` refuse a negative count, so if you keep your reports to replay them, correct those too.
-
-**What can't be taken back:**
-- A count in a period that has settled. That's refused as `already_settled`, so withdraw it before you advance past `happened + longest_delay`.
-- A count that was too late or before the start, since those aren't kept by period. That's refused as `more_than_held`, as is any more than is left for just those two periods.
-- The forecasts that were made while the mistake was in, for its own period or any other. They're scored as they were made, against the corrected final counts, so `scores` still shows what the mistake cost. A period that's left with 0 is scored too, though it isn't returned as settled. A score's `overcount` adds up how far the observed counts were above the final ones, and `error_without_projecting()` counts that as a miss.
-
-To be rid of any of these, restart from your corrected reports.
-
-A withdrawal is also refused if its count is negative, or if it's reported before it happened or after `now`. Any other is accepted. One that's refused changes nothing, and nor does one of 0.
-
-## Advancing too far
-**Advancing can't be undone,** whether by `advance_to` or by the `now` of `replay` or `catch_up`. The tracker can't tell a typo from a real gap. If on day 30 you advance to 300 in place of 31, the recent days settle with just what had arrived, and go into the factors and scores like that. Advancing to 31 then does nothing, and day 31's report is refused as `already_settled`.
-
-To recover, make a new tracker with the same first period and settings, and `catch_up` on all of your reports, even those that were just refused, with the right `now`. Throw away the settled periods that the mistaken call returned, since their counts may be short. Use `replay` instead if you need those that really have settled. If the period comes from someone's typing, check it against your own clock before you advance.
-
-## How it projects
-It uses the chain-ladder method. A delay's growth factor is the total count by the end of the next delay over the total by the end of that one, for the periods that have finished both and had a count above 0 by the end of the earlier one. So a period that starts late is in the factors from its first count on. A period's count is multiplied by each factor that's still to come. This assumes that periods grow at about the same pace once they have a count, and it knows nothing of weekends unless you set a cycle. "Final" and "complete" leave out reports beyond the longest delay, so raise that setting if `tally.too_late` is large.
-
-A period gets no projection until it has ended. By default, it also needs a count of 1 that was reported before `now`, and each factor that it uses needs 3 periods with a count of 10 between them. So the first projections come after `longest_delay + 3` periods. To ask for more, set `min_evidence`, as in `Settings { longest_delay: 7, min_evidence: Evidence { periods: 14, count: 200, observed: 5 } }`.
-
-`usual_completeness()` can be lower than a projection's completeness. It says how soon your reports arrive, so it takes in the periods that started with nothing. A projection is only made for a period that has a count, and is learned from others that had one. If each day has 100 reports that come a day late, and every 30th also has 1 on time, then 1 in 3,001 usually arrives at once, but a day that has that 1 is 1/101 complete.
-
-With counts as small as rare faults, projections are rough, and may be no closer than the observed counts. Rounding to a whole count matters then, since a 1 that should grow to 1.6 is always projected at 2. In simulations with 30% of faults reported at once, yesterday's projections averaged about 17% too high at one fault a day, 17% too low at one in three days, and 2% too high at ten a day. Projections also run high if a period's reports trickle in over many delays, since periods that start late and small then steepen the later factors. In one simulation, with about 100 reports a period over 2,160 delays, those made at delay 0 were 42% too high. Asking for a larger `observed` can push them higher, since then only the periods that started well are projected. Check `scores[delay].bias()`, and use longer periods if it's large.
-
-A tracker's memory, and the time for `estimates` or for advancing one period, grow with the square of `longest_delay`, and not with the length of the history. `add` takes constant time. Replaying a million reports over ten years of days took about 1.2 s with a longest delay of 365, but a year of hours took 80 s with a longest delay of 2,160. So don't use a huge `longest_delay` to mean no limit: the program can run out of memory.
-
-An empty stretch is skipped at once, with or without a cycle, and within a replay too. While the triangle has no count, and no forecast waiting to be scored, advancing any distance takes no longer than making an empty triangle once, which is a few milliseconds with a longest delay of 2,160. Until then each period has its usual cost, so a gap that follows a report is worked through until that report's period has settled, which can take `longest_delay + 1` periods.
-
-## When reporting habits change
-**Old periods don't fade, so a lasting change spoils projections for years.** Say that for two years 30 of each day's 100 were reported at once, and since then 90 have been. A month later a day is projected at 279, and a year later at 180. `scores` is slow to show it, since it covers the whole history too.
-
-To get the error of just the recent periods, keep a score from earlier, and subtract its fields from today's. That leaves the periods that settled in between, and works for `place_scores` too. After a restart, get the earlier score by catching up in two parts: first the reports made before that period, and then the rest.
-
-To start afresh, make a new tracker whose first period is that of the change, and give it your reports. Any for earlier periods are only tallied. Like any new tracker, it has no projections until it has enough evidence.
-
-```stet
-import local/nowcast { Report, Score, Settings, Tracker }
-
-fn main() {
-  var reports = List<Report>()
-  for day in 0..760 {
-    at_once = if day < 730 { 30 } else { 90 }
-    reports.push(Report { happened: day, reported: day, count: at_once })
-    if day < 759 { reports.push(Report { happened: day, reported: day + 1, count: 100 - at_once }) }
-  }
-
-  var sales = Tracker.new(0, Settings { longest_delay: 1 })
-  sales.catch_up(reports.filter(report => report.reported < 730), now: 730)
-  before = sales.scores[0]
-  sales.catch_up(reports.filter(report => report.reported >= 730), now: 760)
-  today = sales.scores[0]
-
-  recent = Score { missed_by: today.missed_by - before.missed_by, final: today.final - before.final }
-  if today.error() is some(overall) and recent.error() is some(lately) {
-    Console.print("error: {overall.to_fixed(2)} overall, {lately.to_fixed(2)} in the last 30 days")
-  }
-
-  var afresh = Tracker.new(730, sales.settings)
-  afresh.catch_up(reports, now: 760)
-  if afresh.estimates()[0].outlook is :projected(p) { Console.print("day 759: {p.final} in all") }
-}
-```
-```
-error: 0.07 overall, 1.83 in the last 30 days
-day 759: 100 in all
-```
-
-## Weekly patterns and other cycles
-If a Saturday grows differently from a Tuesday, set `cycle` to the pattern's length in periods, such as 7 for days or 24 for hours. It's 1 by default. Periods that are a whole number of cycles apart have the same *place*, and a report goes by the period that it happened in.
-
-```stet
-import local/nowcast { Report, Settings, Tracker }
-
-fn main() {
-  // Day 0 is a Monday. Of each day's 100 sales, 80 are reported at once, or just 10 at a weekend.
-  var sales = Tracker.new(0, Settings { longest_delay: 1, cycle: 7 })
-  var unreported = 0
-  for day in 0..=26 {
-    at_once = if day % 7 >= 5 { 10 } else { 80 }
-    sales.add(Report { happened: day, reported: day, count: at_once })
-    sales.add(Report { happened: day - 1, reported: day, count: unreported })
-    unreported = 100 - at_once
-    sales.advance_to(day + 1)
-
-    if day % 7 == 5 and sales.estimates()[0].outlook is :projected(p) {
-      Console.print("Saturday, day {day}: {p.final} in all ({p.borrowed} borrowed)")
-    }
-  }
-}
-```
-```
-Saturday, day 5: 13 in all (1 borrowed)
-Saturday, day 12: 15 in all (1 borrowed)
-Saturday, day 19: 15 in all (1 borrowed)
-Saturday, day 26: 100 in all (0 borrowed)
-```
-
-Each place learns growth factors from its own periods. For each delay still to come, a period uses its place's factor if that has the evidence that `min_evidence` asks for. Otherwise it *borrows* the overall factor for that delay alone. A projection's `borrowed` counts those, from its last ended delay on, so you can mark the rougher ones. A cycle doesn't change which periods are withheld, apart from those that are too large.
-
-To ask about a place, name any period that has it, past or future. Its factors are given as learned, with or without enough evidence. Its usual completeness never borrows, so it's none where the place has too little. Its scores have all of its periods' forecasts, even those that borrowed. `growth_factors()`, `usual_completeness()` and `scores` cover all periods, so an overall bias near 0 can hide places that miss in opposite directions.
-
-**How much history it needs.** By default, a place stops borrowing a factor once 3 of its own periods have finished both delays, each with a count at the earlier one and with 10 between them. With counts that large, no place borrows after `3 * cycle + longest_delay` periods, which is 26 days for a week and a longest delay of 5. Small counts take longer. Three periods are thin evidence, so compare the scores with and without the cycle.
-
-**Holidays and month ends aren't a fixed cycle of days.** Months and years differ in length, so a cycle of 30 or 365 drifts away from them. A holiday Monday is projected like any other Monday, and what it shows is learned for all Mondays.
-
-**Cost.** With no cycle, it's as given above. A cycle takes about 140 bytes for each place and delay, however long the history, and all of it when the tracker is made, so a huge cycle can run the program out of memory. `estimates` and advancing one period can take up to `min(cycle, longest_delay)` times as long, though usually much less. With a longest delay of 365, a cycle of 7 took twice as long as none. With one of 168, a cycle of 24 took 4 times as long, and a cycle of 168 took 20 times. `add` still takes constant time.
+**An empty stretch** is skipped at once, even within a history or with a cycle. While no recent period has a count or a forecast, advancing any distance takes no longer than making one empty set of recent periods, which is a few milliseconds with a longest delay of 2,160. A gap that follows a report has the usual cost until that report's period has settled, which can take `longest_delay + 1` periods.
 
 ## What's proved
 These rules hold after any series of calls, with any cycle and with counts of any size. Those about floats allow for rounding, of at most 1 part in 10^12.
@@ -208,7 +154,7 @@ These rules hold after any series of calls, with any cycle and with counts of an
 - **Catching up.** `catch_up` leaves a tracker exactly as `replay` would, with the same scores and the same forecasts still to be scored, overall and by place. It refuses in the same cases, and names the same report and reason.
 - **Settling.** `advance_to` and `replay` return each period that they settle with a count above 0, once, oldest first and with its exact count.
 - **Growth factors.** A factor uses exactly the periods that have finished both of its delays and had a count by the end of the earlier one. So if every period with a count had some of it at delay 0, nothing is left out for starting late. A factor is never steeper than the steepest growth that one of its periods showed between those delays, and `ratio()` is its later total over its earlier one. The same goes for a place's factors, which use just its own periods.
-- **Evidence.** A period in the triangle gets a projection exactly when it has ended, it has the evidence that the settings ask for, and the projection fits in an Int. Otherwise it gets the right reason.
+- **Evidence.** A recent period gets a projection exactly when it has ended, it has the evidence that the settings ask for, and the projection fits in an Int. Otherwise it gets the right reason.
 - **Projections.** A projection is the observed count plus what's still expected, so it's never below what has arrived. It's the count reported before `now`, times the factors still to come, rounded to the nearest whole number. If reports made in `now` have already passed what was expected of it, the observed count is scaled up instead. Each factor is the place's own if that has enough evidence, or else the overall one, and `borrowed` counts the overall ones.
 - **Completeness.** A projection's completeness is from 0 to 1, and multiplying the final count by it gives the observed count, to within a half.
 - **Usual completeness.** It's 1 over the product of the factors still to come, to 18 decimal places, except that here the factors also take in the periods that had no count yet. It's none exactly when one of them has too little evidence. A place's comes from just its own periods.
@@ -217,15 +163,17 @@ These rules hold after any series of calls, with any cycle and with counts of an
 - **Choosing a cycle.** The cycle changes no count, tally, refusal, overall factor or overall usual completeness. Nor does it change which periods are withheld or why, apart from projections too large for an Int. With a cycle of 1, projections use the overall factors and borrow nothing.
 - **No overflow.** No index or sum goes out of range, apart from the scores' fields. Those are checked at run time, and would take over 2^56 periods to fill.
 
-The proofs compare a tracker with a plain list of every report and withdrawal that it has accepted, which history.stet describes. laws.stet says what a cycle, a withdrawal or the way of replaying may change, and the lemmas are in proofs/.
+The proofs compare a tracker with a plain list of every report and withdrawal that it has accepted.
 
 ## What's only tested
-- The exact value of a projection's completeness. "Within a half" is all that's proved of it, which is loose for small counts. So where the rules above say that withdrawn counts or other places make no difference, that's only tested for this one field.
-- The floats that `error()`, `bias()` and `error_without_projecting()` work out from the proved sums.
-- Which reason and report a refusal names, when several would do.
-- The default evidence and cycle, and the wording of refusals.
-- The limits on a restart's memory, and on the cost of a refused replay or an empty stretch.
+- A projection's completeness is only proved to "within a half", which is loose for small counts. Its exact value is tested, as is the rule that withdrawn counts and other places make no difference to it.
+- The sums in a score are proved, but the floats that `error()`, `bias()` and `error_without_projecting()` work out from them are tested.
+- When a refusal could name several reports or reasons, tests check which it names. They also check its wording, and the default evidence and cycle.
+- The limits on a restart's memory, and on the cost of a refused history or an empty stretch, are tested. The other figures for speed, memory and simulated bias were only measured by hand.
 
-tests/model.tests compares the tracker with a slow model that keeps every report and uses exact fractions. It tries longest delays up to 12, cycles up to 7, first periods across nearly the whole range of an Int, withdrawals, and replays in batches, with counts up to 100,000. With counts of any size, it compares the counts, factors and projections. tests/late_starts.tests checks that periods which grow alike are projected exactly, however late they start. tests/cycles.tests has worked examples of places and borrowing, and tests/withdrawals.tests of mistakes that are taken back. tests/costs.tests tries those three limits on drawn histories, tests/limits.tests has the change of habits and the mistyped advance, and test/ten_years.stet restarts from ten years of hours.
+Besides worked examples, the tests compare the tracker with a slow model that keeps every report and uses exact fractions, on random histories with longest delays up to 12 and cycles up to 7. They compare everything for counts up to 100,000, and the counts, factors and projections for counts of any size.
 
-The figures for speed, memory and rare faults were only measured by hand, and nothing here shows that the chain-ladder method suits your data. That's what `scores` is for.
+## Working on the package
+nowcast.stet has the public types and calls, and tracker/ has their private workings. The claims use terms from terms.stet and history.stet. laws.stet has the rules that compare two trackers, and the lemmas are in proofs/. The tests are in nowcast.tests, tests/ and test/.
+
+To check a change, run `stet prove --thorough`, and then `stet test --thorough --scripts`.
